@@ -1,0 +1,126 @@
+// Who plays whom, with no names or times. Teams and stages are numbered from 0.
+//
+// A stage is anything that ranks its entrants: a game ranks two, and a pool ranks all its members.
+// An outcome of the tournament is a finishing order for every stage.
+import bitset { BitSet }
+
+pub type Team = Size
+
+pub const winner = 0
+pub const loser = 1
+
+// A finishing position in a stage. The best rank is 0.
+pub data Place { stage: Size, rank: Size }
+
+// One side of a game, or one member of a pool.
+pub type Slot = team(Team) | place(Place)
+
+pub data Stage {
+  entrants: List<Slot>,
+  teams: BitSet,  // The teams that can reach this stage.
+}
+
+// Each stage comes after the stages that feed it.
+pub type Bracket { pub readonly stages: List<Stage> = [] }
+  claim every index, stage in @stages {
+    every slot in stage.entrants { is_defined(@stages, slot, index) }
+  }
+  claim every stage in @stages {
+    every slot in stage.entrants {
+      every team: Team {
+        if may_fill(@stages, slot, team) { stage.teams.has(team) }
+      }
+    }
+  }
+
+pub fn Bracket.new() -> Bracket { Bracket {} }
+
+pub fn Bracket.add_stage(edit self, take entrants: List<Slot>) {
+  require every slot in entrants {
+    if slot is :place(place) {
+      place.stage < @stages.size and place.rank < @stages[place.stage].entrants.size
+    }
+  }
+
+  var teams = BitSet.new()
+  for slot in entrants { teams.add_all(@teams_in(slot)) }
+  @stages.push(Stage { entrants, teams })
+}
+
+// Returns the teams that fill the slot in some outcome.
+pub fn Bracket.teams_in(self, slot: Slot) -> BitSet {
+  claim every team: Team { result.has(team) == may_fill(@stages, slot, team) }
+
+  match slot {
+    :team(team) => BitSet.of([team])
+    :place(place) => @stages[place.stage].teams
+  }
+}
+
+// The slot is a team, or a place in one of the first `count` stages.
+pub spec fn is_defined(stages: [Stage], slot: Slot, count: Int) -> Bool {
+  :place(place) = slot else return true
+  place.stage < count <= stages.size and place.rank < stages[place.stage].entrants.size
+}
+
+pub spec fn may_fill(stages: [Stage], slot: Slot, team: Team) -> Bool {
+  match slot {
+    :team(named) => named == team
+    :place(place) => place.stage < stages.size and stages[place.stage].teams.has(team)
+  }
+}
+
+// A finishing order gives each rank to a different entrant.
+pub spec fn is_order(order: [Int], size: Int) -> Bool {
+  order.size == size
+    and (every rank in 0..size { 0 <= order[rank] < size })
+    and every a in 0..size {
+      every b in 0..size {
+        if a != b { order[a] != order[b] }
+      }
+    }
+}
+
+pub spec fn is_outcome(stages: [Stage], outcome: [[Int]]) -> Bool {
+  outcome.size == stages.size
+    and every index, stage in stages { is_order(outcome[index], stage.entrants.size) }
+}
+
+// Playing the tournament with this outcome puts the team in the slot.
+pub spec fn fills(stages: [Stage], outcome: [[Int]], slot: Slot, team: Team) -> Bool {
+  decreases match slot {
+    :team(_) => 0
+    :place(place) => place.stage + 1
+  }
+
+  :place(place) = slot else return slot == :team(team)
+  stage = stages.get(place.stage) else return false
+  order = outcome.get(place.stage) else return false
+  entrant = order.get(place.rank) else return false
+  source = stage.entrants.get(entrant) else return false
+  is_defined(stages, source, place.stage) and fills(stages, outcome, source, team)
+}
+
+// No outcome puts a team in a slot that `teams_in` says it can't reach.
+pub proof fn no_team_is_overlooked(bracket: Bracket, outcome: [[Int]], slot: Slot, team: Team) {
+  require fills(bracket.stages, outcome, slot, team)
+  claim may_fill(bracket.stages, slot, team)
+}
+
+// If a stage starts with different teams, no team finishes in two of its places. So the winner of a
+// game is never its loser.
+pub proof fn places_differ(bracket: Bracket, outcome: [[Int]], a: Place, b: Place, team: Team) {
+  require is_outcome(bracket.stages, outcome)
+  require a.stage == b.stage < bracket.stages.size and a.rank != b.rank
+  require every i, one in bracket.stages[a.stage].entrants {
+    every j, other in bracket.stages[a.stage].entrants {
+      if fills(bracket.stages, outcome, one, team) and fills(bracket.stages, outcome, other, team) {
+        i == j
+      }
+    }
+  }
+
+  require fills(bracket.stages, outcome, :place(a), team)
+
+  claim not fills(bracket.stages, outcome, :place(b), team)
+}
