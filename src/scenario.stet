@@ -1,0 +1,100 @@
+// Finds the fewest results that bring certain teams to two games together.
+import bitset { BitSet }
+import ./bracket { Bracket, Slot, Team }
+import ./results { Finish, are_consistent, fit_bracket, is_put_in, puts_in }
+import ./tracing { Step, Trace }
+
+// Who has to be in the two games: one of these teams in both, or a different one in each.
+pub type Goal = same_team(BitSet) | two_teams(BitSet)
+
+// A team in each game, and the results that bring them there, earlier rounds first.
+pub data Scenario { first: Team, second: Team, results: List<Finish> }
+
+// Returns a shortest scenario that meets the goal with one slot of each game, if any outcome does.
+pub fn find(bracket: Bracket, first: [Slot], second: [Slot], goal: Goal) -> Scenario? {
+  claim if result is some(found) {
+    fit_bracket(bracket.stages, found.results)
+      and (any slot in first { is_put_in(found.results, slot, found.first) })
+      and (any slot in second { is_put_in(found.results, slot, found.second) })
+  }
+
+  found = try search(bracket, first, second, goal)
+  is_sound = are_consistent(bracket, found.results)
+    and first.any(slot => puts_in(found.results, slot, found.first))
+    and second.any(slot => puts_in(found.results, slot, found.second))
+  if not is_sound { panic("the search found results that don't fit the bracket") }
+  found
+}
+
+// Says whether the slots might meet the goal, going only by the teams that can reach each. The
+// answer is exact when both are teams.
+fn Goal.is_in_reach(self, bracket: Bracket, first: Slot, second: Slot) -> Bool {
+  var here = bracket.teams_in(first), there = bracket.teams_in(second)
+  match self {
+    :same_team(teams) => {
+      here.retain_all(teams)
+      here.has_any(there)
+    }
+    :two_teams(teams) => {
+      here.retain_all(teams)
+      there.retain_all(teams)
+      not here.is_empty() and not there.is_empty() and (here.count() > 1 or not here.has_all(there))
+    }
+  }
+}
+
+// A trace that the search has reached, and the index of the visit that it came from.
+type Visit = start(Trace) | after(Size, Step)
+
+fn Visit.left_to_trace(self) -> Trace {
+  match self {
+    :start(whole) => whole
+    :after(_, step) => step.rest
+  }
+}
+
+// Searches breadth first. Each step is one result, so the first scenario found is a shortest one.
+fn search(bracket: Bracket, first: [Slot], second: [Slot], goal: Goal) -> Scenario? {
+  var visits = List<Visit>(), seen = Set<Trace>()
+  for here in first {
+    for there in second {
+      if goal.is_in_reach(bracket, here, there) { visits.push(:start(Trace([here], [there]))) }
+    }
+  }
+
+  var at: Size = 0
+  while at < visits.size {
+    current = visits[at].left_to_trace()
+    if current.first is [:team(one)] and current.second is [:team(other)] {
+      return Scenario { first: one, second: other, results: results_for(bracket, visits, at) }
+    }
+
+    for step in current.steps(bracket) {
+      if not goal.is_in_reach(bracket, step.rest.first[0], step.rest.second[0]) { continue }
+      if seen.add(step.rest) { visits.push(:after(at, step)) }
+    }
+
+    at += 1
+  }
+
+  none
+}
+
+// Retraces the search from a visit to its start, which goes forward through the tournament.
+fn results_for(bracket: Bracket, visits: [Visit], last: Size) -> List<Finish> {
+  var finishes = List<Finish>(), at = last
+  while visits[at] is :after(previous, step) {
+    team = match bracket.stages[step.place.stage].entrants[step.entrant] {
+      :team(named) => named
+      :place(source) => {
+        earlier = finishes.last_where(finish => finish.place == source)
+        earlier?.team else panic("every place was traced back to a team")
+      }
+    }
+
+    finishes.push(Finish { place: step.place, entrant: step.entrant, team })
+    at = previous
+  }
+
+  finishes
+}

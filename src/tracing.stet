@@ -1,0 +1,57 @@
+// Follows slots backward through the bracket, one result at a time, until only teams are left.
+//
+// The latest stage always goes first. So all the slots that pass through a stage are there at the
+// same time, and its choices can be forgotten once they've left it. That keeps the number of
+// different traces polynomial, although the number of outcomes is exponential.
+import ./bracket { Bracket, Place, Slot }
+
+data Entrant { stage: Size, index: Size }
+
+// The slots whose teams go on to each of two games.
+pub type Trace {
+  pub readonly first: List<Slot>,
+  pub readonly second: List<Slot>,
+  placed: List<Entrant>,  // These already have a place in the stage that's being decided.
+}
+
+// One way to fill a place, and what's left to trace after choosing it.
+pub data Step { place: Place, entrant: Size, rest: Trace }
+
+pub fn Trace.new(take first: List<Slot>, take second: List<Slot>) -> Trace {
+  Trace { first, second, placed: [] }
+}
+
+// Returns every way to fill the latest place. There are none if only teams are left.
+pub fn Trace.steps(self, bracket: Bracket) -> List<Step> {
+  place = @places().max_by(each => each.stage) else return []
+  var steps = List<Step>()
+  for index, source in bracket.stages[place.stage].entrants {
+    // This is what keeps the winner of a game from also being its loser.
+    entrant = Entrant { stage: place.stage, index }
+    if @placed.has(entrant) { continue }
+
+    var rest = Trace {
+      first: replaced(@first, place, source),
+      second: replaced(@second, place, source),
+      placed: @placed + [entrant],
+    }
+
+    rest.forget_decided_stages()
+    steps.push(Step { place, entrant: index, rest })
+  }
+
+  steps
+}
+
+fn Trace.places(self) -> List<Place> {
+  (@first + @second).filter_map(slot => if slot is :place(place) { some(place) } else { none })
+}
+
+fn Trace.forget_decided_stages(edit self) {
+  places = @places()
+  @placed.retain(entrant => places.any(place => place.stage == entrant.stage))
+}
+
+fn replaced(slots: [Slot], place: Place, source: Slot) -> List<Slot> {
+  slots.map(slot => if slot == :place(place) { source } else { slot })
+}
