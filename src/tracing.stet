@@ -43,6 +43,18 @@ pub fn Trace.steps(self, bracket: Bracket) -> List<Step> {
   steps
 }
 
+// Stops following each slot that doesn't matter to any slot of the other game.
+pub fn Trace.narrowed(self, matters: fn(Slot, Slot) -> Bool) -> Trace {
+  var rest = Trace {
+    first: @first.filter(here => @second.any(there => matters(here, there))),
+    second: @second.filter(there => @first.any(here => matters(here, there))),
+    placed: @placed,
+  }
+
+  rest.forget_decided_stages()
+  rest
+}
+
 fn Trace.places(self) -> List<Place> {
   (@first + @second).filter_map(slot => if slot is :place(place) { some(place) } else { none })
 }
