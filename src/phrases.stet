@@ -1,0 +1,98 @@
+// Reads the values that a schedule's lines are made of: names, minutes, times and sides.
+import unicode
+import ./timing { Minutes, max_minutes, minutes_per_day }
+
+pub data BadPhrase { message: Text }
+
+// Who plays, as it's written. A standing has a position, counted from 1, and a pool.
+pub type Side = team(Text) | winner_of(Text) | loser_of(Text) | standing(Position, Text)
+pub type Position = Size where it >= 1
+pub type MinuteOfDay = Int where 0 <= it < minutes_per_day
+
+// Trims the text, and leaves one space between its words. The other functions expect this form.
+pub fn tidy(text: Str) -> Text { unicode.words(text).join(" ") }
+
+pub fn items(text: Str) -> List<Text> { text.split(',').map(item => tidy(item)) }
+
+pub fn name(text: Str) -> Text {
+  if text.is_empty() { fail BadPhrase { message: "a name is missing" } }
+  if text.has(',') or text.has(':') {
+    fail BadPhrase { message: "the name \"{text}\" can't have a comma or a colon in it" }
+  }
+
+  text
+}
+
+pub fn team_name(text: Str) -> Text {
+  if side(text) is not :team(_) or text.lower_ascii().words().has("vs") {
+    fail BadPhrase { message: "\"{text}\" can't name a team, since a game would read it otherwise" }
+  }
+
+  text
+}
+
+pub fn minutes(text: Str) -> Minutes {
+  if text.parse_digits(10) is some(number) and Minutes.of(number) is some(count) { return count }
+  fail expected("whole minutes from 0 to {max_minutes}", text)
+}
+
+// A bare "1:30" is refused, because reading it as the middle of the night would hide its clashes.
+pub fn time_of_day(text: Str) -> MinuteOfDay {
+  clock_reading(text.lower_ascii()) else fail expected("a time such as 09:00 or 1:30pm", text)
+}
+
+fn clock_reading(text: Str) -> MinuteOfDay? {
+  twelve_hour = text.strip_suffix("am") else text.strip_suffix("pm")
+  (hours, some(rest)) = (twelve_hour else text).trim().cut(':') else return none
+  hour = try hours.parse_digits(10)
+  minute = try rest.parse_digits(10)
+  if rest.size != 2 or minute > 59 { return none }
+
+  if twelve_hour is none {
+    if hours.size != 2 or hour > 23 { return none }
+    return MinuteOfDay.of(hour * 60 + minute)
+  }
+
+  if not 1 <= hour <= 12 { return none }
+  MinuteOfDay.of((hour % 12 + if text.ends_with("pm") { 12 } else { 0 }) * 60 + minute)
+}
+
+pub fn side(text: Str) -> Side {
+  if after_keyword(text, "winner of") is some(game) { return :winner_of(name(game)) }
+  if after_keyword(text, "loser of") is some(game) { return :loser_of(name(game)) }
+  if text.cut(' ') is (word, some(rest)) and position_of(word) is some(position) {
+    if after_keyword(rest, "in") is some(pool) { return :standing(position, name(pool)) }
+  }
+
+  :team(name(text))
+}
+
+// Reads "Lions vs winner of SF1".
+pub fn matchup(text: Str) -> List<Side> {
+  at = text.lower_ascii().find_bytes(" vs ") else fail expected("SIDE vs SIDE", text)
+  [side(text[..at]), side(text[at + " vs ".size..])]
+}
+
+pub fn after_keyword(text: Str, keyword: Str) -> Text? {
+  if text.lower_ascii().starts_with("{keyword} ") { text[keyword.size + 1..] } else { none }
+}
+
+fn position_of(word: Str) -> Position? {
+  digits = try word.slice(0, word.size - 2)
+  position = try Position.of(try digits.parse_digits(10))
+  if word.lower_ascii() == ordinal(position) { position } else { none }
+}
+
+pub fn ordinal(position: Int) -> Text { "{position}{suffix(position / 10 % 10, position % 10)}" }
+
+table suffix(tens: Int, units: Int) -> Str {
+  1 | _ => "th"
+  _ | 1 => "st"
+  _ | 2 => "nd"
+  _ | 3 => "rd"
+  _ | _ => "th"
+}
+
+pub fn expected(wanted: Str, found: Str) -> BadPhrase {
+  BadPhrase { message: "expected {wanted}, but found \"{found}\"" }
+}
