@@ -1,0 +1,118 @@
+// Builds the bracket from a draft's games and pools, and keeps the names of its teams and stages.
+import bitset { BitSet }
+import graph { Graph }
+import ./bracket { Bracket, Place, Slot, loser, winner }
+import ./draft { Draft, Mistake, Name }
+import ./names { Names }
+import ./phrases { Side }
+
+pub type Kind = game | pool
+
+// What's known of a stage, apart from who enters it.
+pub data Details {
+  kind: Kind,
+  name: Name,
+  awaited: BitSet,  // The stages of the games that have to be over before its teams are known.
+}
+
+pub data Draw {
+  teams: Names,
+  bracket: Bracket,
+  details: List<Details>,   // These are in the order of the bracket's stages.
+  game_stages: List<Size>,  // These are in the order of the draft's games.
+}
+
+// A game or a pool before the stages are put in order. Nodes are numbered as in the draft, with the
+// pools after the games, and the places of a node's entrants use those numbers.
+data Node { kind: Kind, name: Name, entrants: List<Slot>, pool_games: List<Size> = [] }
+
+pub fn Draw.new(written: Draft) -> Draw {
+  lookup = Lookup(written)
+  nodes = lookup.nodes(written)
+  order = playing_order(nodes)
+  var stage_of = List.filled(nodes.size, Size(0))
+  for stage, node in order { stage_of[node] = stage }
+
+  // `deciders` has the games that settle each stage's places.
+  var built = Bracket.new(), details = List<Details>(), deciders = List<BitSet>()
+  for stage, index in order {
+    node = nodes[index]
+    var entrants = node.entrants, awaited = BitSet.new()
+    for edit slot in entrants {
+      :place(place) = slot else continue
+      source = Place { stage: stage_of[place.stage], rank: place.rank }
+      awaited.add_all(deciders[source.stage])
+      slot = :place(source)
+    }
+
+    deciders.push(match node.kind {
+      :game => BitSet.of([stage])
+      :pool => BitSet.of(awaited.list() + node.pool_games.map(game => stage_of[game]))
+    })
+
+    built.add_stage(entrants)
+    details.push(Details { kind: node.kind, name: node.name, awaited })
+  }
+
+  Draw { teams: lookup.teams, bracket: built, details, game_stages: stage_of[..written.games.size] }
+}
+
+// Returns the nodes' numbers, each after those that it depends on.
+fn playing_order(nodes: [Node]) -> List<u32> {
+  dependencies = Graph.of(nodes, (edit edges, node) => {
+    for game in node.pool_games { edges.add(game) }
+    for slot in node.entrants {
+      if slot is :place(place) { edges.add(place.stage) }
+    }
+  })
+
+  dependencies.reverse_toposort() catch cycle {
+    titles = cycle.nodes.map(index => "{nodes[index].kind.name} {nodes[index].name.text}")
+    message = "{titles[0]} depends on {(titles[1..] + [titles[0]]).join(", which depends on ")}"
+    fail Mistake { line: nodes[cycle.nodes[0]].name.line, message }
+  }
+}
+
+type Lookup { teams: Names, games: Names, pools: Names, pool_sizes: List<Size> }
+
+fn Lookup.new(written: Draft) -> Lookup {
+  Lookup {
+    teams: Names("team", written.teams),
+    games: Names("game", written.games.map(game => game.name)),
+    pools: Names("pool", written.pools.map(pool => pool.name)),
+    pool_sizes: written.pools.map(pool => pool.members.size),
+  }
+}
+
+fn Lookup.nodes(self, written: Draft) -> List<Node> {
+  games = written.games.map(game => @node(:game, game.name, game.sides))
+  var pools = written.pools.map(pool => @node(:pool, pool.name, pool.members))
+  for index, game in written.games {
+    for name in game.pools {
+      pools[@pools.number_of(name, game.name.line)].pool_games.push(index)
+    }
+  }
+
+  games + pools
+}
+
+fn Lookup.node(self, kind: Kind, name: Name, sides: [Side]) -> Node {
+  Node { kind, name, entrants: sides.map(side => @slot(side, name.line)) }
+}
+
+fn Lookup.slot(self, side: Side, line: Int) -> Slot {
+  match side {
+    :team(name) => :team(@teams.number_of(name, line))
+    :winner_of(name) => :place(Place { stage: @games.number_of(name, line), rank: winner })
+    :loser_of(name) => :place(Place { stage: @games.number_of(name, line), rank: loser })
+    :standing(position, name) => {
+      pool = @pools.number_of(name, line)
+      size = @pool_sizes[pool]
+      if position > size {
+        fail Mistake { line, message: "pool {name} has only {size.with_noun("team")}" }
+      }
+
+      :place(Place { stage: @games.list.size + pool, rank: position - 1 })
+    }
+  }
+}

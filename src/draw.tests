@@ -1,0 +1,50 @@
+// The given lines start at line 5.
+fn draw_of(lines: [Str]) -> Draw {
+  Draw(draft.parse("length: 50\nextra: 0\nrest: 0\nteams: A, B, C, D\n" + lines.join("\n")))
+}
+
+fn refusal(lines: [Str]) -> Text {
+  _ = draw_of(lines) catch e { return "{e.line else 0}: {e.message}" }
+  "accepted"
+}
+
+fn awaited_by(cup: Draw, game: Size) -> List<Text> {
+  stages = cup.details[cup.game_stages[game]].awaited.list()
+  stages.map(stage => cup.details[stage].name.text).sorted()
+}
+
+test "a game may be listed before the game that feeds it" {
+  cup = draw_of(["game Final: 12:00, N, C vs loser of Semi", "game Semi: 09:00, N, A vs B"])
+  expect cup.game_stages == [1, 0]
+  expect cup.bracket.stages[1].entrants == [:team(2), :place(Place { stage: 0, rank: loser })]
+  expect awaited_by(cup, 0) == ["Semi"] and awaited_by(cup, 1).is_empty()
+}
+
+test "a wild card waits for the games of every pool that it's chosen from" {
+  cup = draw_of([
+    "pool East: A, B",
+    "pool West: C, D",
+    "pool Wild: 2nd in East, 2nd in West",
+    "game E1: 09:00, N, A vs B, pool East",
+    "game W1: 10:00, N, C vs D, pool West",
+    "game Semi: 12:00, N, 1st in East vs 1st in Wild",
+  ])
+
+  expect awaited_by(cup, 2) == ["E1", "W1"]
+}
+
+test "a side has to exist" {
+  expect refusal(["game G: 09:00, N, A vs E"]) == `5: there's no team named "E"`
+  expect refusal(["game G: 09:00, N, A vs winner of H"]) == `5: there's no game named "H"`
+  expect refusal(["game G: 09:00, N, A vs 1st in P"]) == `5: there's no pool named "P"`
+  expect refusal(["pool P: B, C", "game G: 09:00, N, A vs 3rd in P"])
+    == "6: pool P has only 2 teams"
+}
+
+test "a game can't depend on itself" {
+  expect refusal(["game G: 09:00, N, A vs winner of G"]) == "5: game G depends on game G"
+  expect refusal(["game G: 09:00, N, A vs winner of H", "game H: 09:00, N, B vs loser of G"])
+    == "5: game G depends on game H, which depends on game G"
+  expect refusal(["pool P: A", "game G: 09:00, N, A vs 1st in P, pool P"])
+    == "6: game G depends on pool P, which depends on game G"
+}
