@@ -88,12 +88,30 @@ fn Lookup.nodes(self, written: Draft) -> List<Node> {
   games = written.games.map(game => @node(:game, game.name, game.sides))
   var pools = written.pools.map(pool => @node(:pool, pool.name, pool.members))
   for index, game in written.games {
+    line = game.name.line
     for name in game.pools {
-      pools[@pools.number_of(name, game.name.line)].pool_games.push(index)
+      edit pool = pools[@pools.number_of(name, line)]
+      if not games[index].entrants.any(slot => pool.entrants.has(slot)) {
+        fail Mistake { line, message: "neither side of this game is in pool {pool.name.text}" }
+      }
+
+      pool.pool_games.push(index)
     }
   }
 
+  for pool in pools { @check_teams_play(pool, games) }
   games + pools
+}
+
+// A pool whose games weren't marked would seem to be settled from the start. Members that come from
+// earlier results needn't play, so that a pool can rank the candidates for a wild card.
+fn Lookup.check_teams_play(self, pool: Node, games: [Node]) {
+  for slot in pool.entrants {
+    :team(team) = slot else continue
+    if pool.pool_games.any(game => games[game].entrants.has(slot)) { continue }
+    message = "{@teams.name_of(team)} have no game that ends with \", pool {pool.name.text}\""
+    fail Mistake { line: pool.name.line, message }
+  }
 }
 
 fn Lookup.node(self, kind: Kind, name: Name, sides: [Side]) -> Node {

@@ -48,3 +48,12 @@ test "a game can't depend on itself" {
   expect refusal(["pool P: A", "game G: 09:00, N, A vs 1st in P, pool P"])
     == "6: game G depends on pool P, which depends on game G"
 }
+
+test "a pool's games have to be marked, and may cross over to another pool" {
+  expect refusal(["pool P: A, B", "game G: 09:00, N, A vs B"])
+    == `5: A have no game that ends with ", pool P"`
+  expect refusal(["pool P: A, B", "game G: 09:00, N, C vs D, pool P"])
+    == "6: neither side of this game is in pool P"
+  expect refusal(["pool P: A", "pool Q: B", "game G: 09:00, N, A vs B, pool P, pool Q"])
+    == "accepted"
+}

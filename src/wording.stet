@@ -1,0 +1,43 @@
+// Puts slots and results into the organizer's words.
+import ./bracket { Slot, winner }
+import ./draw { Draw }
+import ./phrases { ordinal }
+import ./results { Finish }
+
+// Words a slot as a schedule does, such as "winner of SF1".
+pub fn side(cup: Draw, slot: Slot) -> Text {
+  match slot {
+    :team(team) => cup.teams.name_of(team)
+    :place(place) => {
+      stage = cup.details[place.stage]
+      match stage.kind {
+        :game if place.rank == winner => "winner of {stage.name.text}"
+        :game => "loser of {stage.name.text}"
+        :pool => "{ordinal(place.rank + 1)} in {stage.name.text}"
+      }
+    }
+  }
+}
+
+// Returns a phrase such as "if Lions win QF1 and Lions lose SF1".
+pub fn condition(cup: Draw, finishes: [Finish]) -> Text {
+  if finishes.is_empty() { return "whatever the results" }
+  "if {series(finishes.map(finish => result_of(cup, finish)))}"
+}
+
+fn result_of(cup: Draw, finish: Finish) -> Text {
+  team = cup.teams.name_of(finish.team)
+  stage = cup.details[finish.place.stage]
+  match stage.kind {
+    :game if finish.place.rank == winner => "{team} win {stage.name.text}"
+    :game => "{team} lose {stage.name.text}"
+    :pool => "{team} finish {ordinal(finish.place.rank + 1)} in {stage.name.text}"
+  }
+}
+
+fn series(items: [Text]) -> Text {
+  if items.size <= 2 { return items.join(" and ") }
+  "{items[..items.size - 1].join(", ")} and {items[items.size - 1]}"
+}
+
+expect series(["a"]) == "a" and series(["a", "b", "c"]) == "a, b and c"
