@@ -7,6 +7,12 @@ import ./tracing { Step, Trace }
 // Who has to be in the two games: one of these teams in both, or a different one in each.
 pub type Goal = same_team(BitSet) | two_teams(BitSet)
 
+pub fn Goal.teams(self) -> read BitSet {
+  match self {
+    :same_team(teams) | :two_teams(teams) => teams
+  }
+}
+
 // A team in each game, and the results that bring them there, earlier rounds first.
 pub data Scenario { first: Team, second: Team, results: List<Finish> }
 
@@ -30,14 +36,11 @@ pub fn find(bracket: Bracket, first: [Slot], second: [Slot], goal: Goal) -> Scen
 // answer is exact when both are teams.
 fn Goal.is_in_reach(self, bracket: Bracket, first: Slot, second: Slot) -> Bool {
   var here = bracket.teams_in(first), there = bracket.teams_in(second)
+  here.retain_all(@teams())
+  there.retain_all(@teams())
   match self {
-    :same_team(teams) => {
-      here.retain_all(teams)
-      here.has_any(there)
-    }
-    :two_teams(teams) => {
-      here.retain_all(teams)
-      there.retain_all(teams)
+    :same_team(_) => here.has_any(there)
+    :two_teams(_) => {
       not here.is_empty() and not there.is_empty() and (here.count() > 1 or not here.has_all(there))
     }
   }
