@@ -47,9 +47,9 @@ pub fn Schedule.teams_reaching(self, game: Game) -> read BitSet {
 // Fails if any outcome has a team play itself, or enter one pool twice.
 fn check_entrants_differ(cup: Draw) {
   for index, stage in cup.bracket.stages {
+    any_team = scenario.Goal.same_team(stage.teams)
     for count, slot in stage.entrants {
-      earlier = stage.entrants[..count]
-      twice = scenario.find(cup.bracket, earlier, [slot], :same_team(stage.teams)) else continue
+      twice = scenario.find(cup.bracket, stage.entrants[..count], [slot], any_team) else continue
 
       details = cup.details[index]
       team = cup.teams.name_of(twice.first)

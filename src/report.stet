@@ -1,0 +1,98 @@
+// Writes what was found, for the organizer to read.
+import unicode
+import ./clashes { Case, Clash }
+import ./schedule { Game, Schedule }
+import ./timing { minutes_per_day }
+import ./wording
+
+const usual_case_count = 3
+const weekdays = ["Mon", "Tue", "Wed", "Thu", "Fri", "Sat", "Sun"]
+
+pub fn of_clashes(plan: Schedule, found: [Clash], lists_all_cases: Bool) -> Text {
+  games = plan.games.size.with_noun("game")
+  if found.is_empty() { return "No clashes in {games}, whatever the results.\n" }
+
+  certain = found.filter(clash => clash.is_certain)
+  possible = found.filter(clash => not clash.is_certain)
+  section(plan, "CERTAIN CLASHES (in every outcome)", certain, lists_all_cases)
+    + section(plan, "POSSIBLE CLASHES (in some outcomes)", possible, lists_all_cases)
+    + "Clashes in {games}: {certain.size.with_commas()} certain, "
+    + "{possible.size.with_commas()} possible.\n"
+}
+
+fn section(plan: Schedule, heading: Str, found: [Clash], lists_all_cases: Bool) -> Text {
+  if found.is_empty() { return "" }
+  var text = "{heading}\n\n"
+  for clash in found { text.add("{entry(plan, clash, lists_all_cases)}\n") }
+  text
+}
+
+table title(kind: clashes.Kind) -> Str {
+  :order => "Order"
+  :field => "Field"
+  :rest  => "Rest"
+  :coach => "Coach"
+}
+
+fn entry(plan: Schedule, clash: Clash, lists_all_cases: Bool) -> Text {
+  first = plan.games[clash.first]
+  second = plan.games[clash.second]
+  shortfall = (clash.needed - timing.gap(first.period, second.period)).with_noun("minute")
+  var text = "{title(clash.kind)}: {first.name} and {second.name}, {shortfall} short\n"
+  rows = unicode.format_table([game_row(plan, first), game_row(plan, second)], [])
+  for row in rows.lines() { text.add("  {row}\n") }
+  text.add("  {explanation(clash, first, second)}\n")
+
+  // Other results may lead to the same clash.
+  if clash.cases.any(case => not case.scenario.results.is_empty()) { text.add("  For example:\n") }
+  shown = clash.cases.first_items(if lists_all_cases { clash.cases.size } else { usual_case_count })
+  for case in shown { text.add("  - {case_text(plan, case)}\n") }
+  if shown.size < clash.cases.size {
+    text.add("  - and {clash.cases.size - shown.size} more, which --all lists\n")
+  }
+
+  text
+}
+
+fn explanation(clash: Clash, first: Game, second: Game) -> Text {
+  gap = timing.gap(first.period, second.period)
+  distance = gap.abs().with_noun("minute")
+  when = if gap == 0 { "at" } else if gap < 0 { "{distance} before" } else { "{distance} after" }
+  needed = clash.needed.with_noun("minute")
+  reason = match clash.kind {
+    :order => "needs its result"
+    :field => "needs its field"
+    :rest | :coach if clash.needed == 0 => "nobody can be at both"
+    :rest if clash.needed == first.rest => "rest takes {needed}"
+    :rest | :coach => "the walk takes {needed}"
+  }
+
+  "{second.name} starts {when} {first.name}'s latest finish, and {reason}."
+}
+
+fn case_text(plan: Schedule, case: Case) -> Text {
+  found = case.scenario
+  teams = plan.draw.teams
+  condition = wording.condition(plan.draw, found.results)
+  if found.first == found.second { return "{case.who}, {condition}" }
+  "{case.who} with {teams.name_of(found.first)} and {teams.name_of(found.second)}, {condition}"
+}
+
+fn game_row(plan: Schedule, game: Game) -> List<Text> {
+  matchup = plan.sides(game).map(slot => wording.side(plan.draw, slot)).join(" vs ")
+  [game.name, times(game), plan.venue.fields.name_of(game.field), matchup]
+}
+
+// Gives the day if there is one, the kickoff and the latest finish.
+fn times(game: Game) -> Text {
+  kickoff = game.period.kickoff.floor_mod(minutes_per_day)
+  finish = kickoff + (game.period.latest_finish() - game.period.kickoff)
+  var text = "{clock(kickoff)}-{clock(finish % minutes_per_day)}"
+  if finish >= minutes_per_day {
+    text.add(" (+{(finish / minutes_per_day).with_noun("day")})")
+  }
+
+  if game.day is some(date) { "{weekdays[date.weekday() - 1]} {date} {text}" } else { text }
+}
+
+fn clock(minute: Int) -> Text { "{(minute / 60).zero_pad(2)}:{(minute % 60).zero_pad(2)}" }
