@@ -14,7 +14,8 @@ const exit_output_lost = 3
 data Options {
   file: cli.FileOrDash,  // the schedule, or - for standard input
   all: Bool,             // list every team or coach that a clash could affect
-}
+  reach: Bool,           // list the teams that can reach each game, and not the clashes
+} where not (all and reach), "--all and --reach can't be used together"
 
 Options is cli.Cli { file as "FILE" }
 
@@ -29,6 +30,8 @@ fn main() -> u8 {
     io.print_error("clashes: {position}{mistake.message}")
     return exit_bad_input
   }
+
+  if options.reach { return finish_with(report.of_reach(plan), exit_clear) }
 
   found = clashes.find_all(plan)
   text = report.of_clashes(plan, found, lists_all_cases: options.all)

@@ -83,6 +83,27 @@ test "three cases are listed, or all of them with --all" with scenarios {
   })
 }
 
+test "--reach lists the teams that can reach each game" with scenarios {
+  input = opening + """
+    game Final: 13:00, North, loser of G2 vs D
+    game G2: 10:00, South, C vs winner of G1
+    """
+
+  listing = """
+    G1     09:00-10:00  North  A vs B
+    G2     10:00-11:00  South  C vs winner of G1
+      winner of G1: A, B
+    Final  13:00-14:00  North  loser of G2 vs D
+      loser of G2: A, B, C
+
+    """
+
+  with_tool(() => {
+    expect run_command("--reach -", input: input) == CommandResult { stdout: listing }
+    expect run_command("--reach --all cup").exit_code == 2
+  })
+}
+
 test "damaged input is refused or checked, with no panic or hang" (position: u16, new_byte: u8?) {
   var input = copy spring_cup
   index = Int(position) % input.size

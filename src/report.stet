@@ -78,6 +78,22 @@ fn case_text(plan: Schedule, case: Case) -> Text {
   "{case.who} with {teams.name_of(found.first)} and {teams.name_of(found.second)}, {condition}"
 }
 
+// Lists the games in order of kickoff, each with the teams that can fill its undecided sides.
+pub fn of_reach(plan: Schedule) -> Text {
+  var text = ""
+  rows = unicode.format_table(plan.games.map(game => game_row(plan, game)), [])
+  for index, row in rows.lines() {
+    text.add("{row}\n")
+    for slot in plan.sides(plan.games[index]) {
+      if slot is :team(_) { continue }
+      teams = plan.draw.bracket.teams_in(slot).list().map(team => plan.draw.teams.name_of(team))
+      text.add("  {wording.side(plan.draw, slot)}: {teams.join(", ")}\n")
+    }
+  }
+
+  text
+}
+
 fn game_row(plan: Schedule, game: Game) -> List<Text> {
   matchup = plan.sides(game).map(slot => wording.side(plan.draw, slot)).join(" vs ")
   [game.name, times(game), plan.venue.fields.name_of(game.field), matchup]
