@@ -21,7 +21,7 @@ pub fn is_certain(bracket: Bracket, first: [Slot], second: [Slot], groups: [BitS
     })
 
     if has_no_way_out { continue }
-    for step in current.steps(bracket) { pending.push(step.rest) }
+    for step in current.steps(bracket, _ => true) { pending.push(step.rest) }
   }
 
   true

@@ -66,6 +66,11 @@ fn rest_clash(plan: Schedule, first: Size, second: Size) -> Clash? {
   needed = max(early.rest, plan.venue.walk(early.field, late.field))
   if not is_too_tight(early.period, late.period, needed) { return none }
 
+  // A final and a third-place game are open to the same teams, but never have one in common. One
+  // search shows that much faster than a search for each team.
+  any_team = Goal.same_team(plan.teams_reaching(early))
+  _ = try scenario.find(plan.draw.bracket, plan.sides(early), plan.sides(late), any_team)
+
   teams = in_both(plan.teams_reaching(early), plan.teams_reaching(late))
   candidates = teams.map(team => {
     Candidate { who: plan.draw.teams.name_of(team), goal: :same_team(BitSet.of([team])) }

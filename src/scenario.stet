@@ -32,6 +32,8 @@ pub fn find(bracket: Bracket, first: [Slot], second: [Slot], goal: Goal) -> Scen
   found
 }
 
+fn Goal.excludes(self, slot: Slot) -> Bool { slot is :team(team) and not @teams().has(team) }
+
 // Says whether the slots might meet the goal, going only by the teams that can reach each. The
 // answer is exact when both are teams.
 fn Goal.is_in_reach(self, bracket: Bracket, first: Slot, second: Slot) -> Bool {
@@ -72,7 +74,7 @@ fn search(bracket: Bracket, first: [Slot], second: [Slot], goal: Goal) -> Scenar
       return Scenario { first: one, second: other, results: results_for(bracket, visits, at) }
     }
 
-    for step in current.steps(bracket) {
+    for step in current.steps(bracket, source => not goal.excludes(source)) {
       if not goal.is_in_reach(bracket, step.rest.first[0], step.rest.second[0]) { continue }
       if seen.add(step.rest) { visits.push(:after(at, step)) }
     }

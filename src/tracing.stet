@@ -21,11 +21,14 @@ pub fn Trace.new(take first: List<Slot>, take second: List<Slot>) -> Trace {
   Trace { first, second, placed: [] }
 }
 
-// Returns every way to fill the latest place. There are none if only teams are left.
-pub fn Trace.steps(self, bracket: Bracket) -> List<Step> {
+// Returns every way to fill the latest place with an entrant that's wanted. There are none if only
+// teams are left.
+pub fn Trace.steps(self, bracket: Bracket, is_wanted: fn(Slot) -> Bool) -> List<Step> {
   place = @places().max_by(each => each.stage) else return []
   var steps = List<Step>()
   for index, source in bracket.stages[place.stage].entrants {
+    if not is_wanted(source) { continue }
+
     // This is what keeps the winner of a game from also being its loser.
     entrant = Entrant { stage: place.stage, index }
     if @placed.has(entrant) { continue }

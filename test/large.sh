@@ -1,0 +1,46 @@
+#!/bin/sh
+# Runs the built program on tournaments with far too many outcomes to play out.
+set -eu
+
+expect_summary() {
+  code=0
+  "$PROGRAM" "$1" > out || code=$?
+  if [ "$code" != 1 ] || [ "$(tail -n 1 out)" != "$2" ]; then
+    echo "$1: expected exit code 1 and '$2', but got $code and '$(tail -n 1 out)'"
+    exit 1
+  fi
+}
+
+# 500 divisions of four teams each play a pool on their own field, and then all the finals kick off
+# together. Each pair of divisions shares a coach, whose pool games are an hour apart.
+awk 'BEGIN {
+  print "walk: 10\nlength: 40\nextra: 10\nrest: 60"
+  split("a b c d a c b d a d b c", side, " ")
+  for (d = 0; d < 500; d++) {
+    teams = "a" d ", b" d ", c" d ", d" d
+    print "fields: F" d "\nteams: " teams "\npool P" d ": " teams
+    if (d % 2) print "coach C" d ": a" d ", a" (d - 1)
+    for (g = 0; g < 6; g++) {
+      printf "game G%d-%d: %02d:00, F%d, ", d, g, 6 + 2 * g + d % 2, d
+      print side[2 * g + 1] d " vs " side[2 * g + 2] d ", pool P" d
+    }
+    print "game Final" d ": 20:00, F" d ", 1st in P" d " vs 2nd in P" d
+  }
+}' > divisions
+expect_summary divisions 'Clashes in 3,500 games: 0 certain, 250 possible.'
+
+# A knockout of 1,024 teams, in which every winner but the last gets a minute too little rest.
+awk 'BEGIN {
+  print "walk: 5\nlength: 40\nextra: 10\nrest: 11"
+  for (t = 1024; t < 2048; t++) print "teams: T" t
+  hour = 20
+  for (first = 1; first < 1024; first *= 2) {
+    from = first == 512 ? "T" : "winner of G"
+    for (g = first; g < 2 * first; g++) {
+      print "fields: F" g
+      print "game G" g ": " hour ":00, F" g ", " from (2 * g) " vs " from (2 * g + 1)
+    }
+    hour--
+  }
+}' > knockout
+expect_summary knockout 'Clashes in 1,023 games: 1,022 certain, 0 possible.'
