@@ -73,7 +73,13 @@ fn playing_order(nodes: [Node]) -> List<u32> {
   }
 }
 
-type Lookup { teams: Names, games: Names, pools: Names, pool_sizes: List<Size> }
+type Lookup {
+  teams: Names,
+  games: Names,
+  pools: Names,
+  pool_sizes: List<Size>,
+  is_pool_game: List<Bool>,
+}
 
 fn Lookup.new(written: Draft) -> Lookup {
   Lookup {
@@ -81,6 +87,7 @@ fn Lookup.new(written: Draft) -> Lookup {
     games: Names("game", written.games.map(game => game.name)),
     pools: Names("pool", written.pools.map(pool => pool.name)),
     pool_sizes: written.pools.map(pool => pool.members.size),
+    is_pool_game: written.games.map(game => not game.pools.is_empty()),
   }
 }
 
@@ -121,8 +128,8 @@ fn Lookup.node(self, kind: Kind, name: Name, sides: [Side]) -> Node {
 fn Lookup.slot(self, side: Side, line: Int) -> Slot {
   match side {
     :team(name) => :team(@teams.number_of(name, line))
-    :winner_of(name) => :place(Place { stage: @games.number_of(name, line), rank: winner })
-    :loser_of(name) => :place(Place { stage: @games.number_of(name, line), rank: loser })
+    :winner_of(name) => :place(Place { stage: @knockout_game(name, line), rank: winner })
+    :loser_of(name) => :place(Place { stage: @knockout_game(name, line), rank: loser })
     :standing(position, name) => {
       pool = @pools.number_of(name, line)
       size = @pool_sizes[pool]
@@ -133,4 +140,15 @@ fn Lookup.slot(self, side: Side, line: Int) -> Slot {
       :place(Place { stage: @games.list.size + pool, rank: position - 1 })
     }
   }
+}
+
+// A pool game's result isn't independent of the pool's standings, so using both could give a clash
+// results that contradict each other.
+fn Lookup.knockout_game(self, name: Str, line: Int) -> Size {
+  game = @games.number_of(name, line)
+  if @is_pool_game[game] {
+    fail Mistake { line, message: "{name} is a pool game, so it may have no winner or loser" }
+  }
+
+  game
 }

@@ -57,3 +57,9 @@ test "a pool's games have to be marked, and may cross over to another pool" {
   expect refusal(["pool P: A", "pool Q: B", "game G: 09:00, N, A vs B, pool P, pool Q"])
     == "accepted"
 }
+
+test "nothing can depend on the winner or the loser of a pool game" {
+  next = "game H: 12:00, N, 1st in P vs {each("winner", "loser")} of G"
+  expect refusal(["pool P: A, B", "game G: 09:00, N, A vs B, pool P", next])
+    == "7: G is a pool game, so it may have no winner or loser"
+}
