@@ -19,3 +19,21 @@ SPEC.md is silent on these. Each has the answer that the program uses today.
 4. No clash that some outcome would produce is left out.
 5. A clash is called certain exactly when no outcome avoids it.
 6. A schedule with a mistake in it is refused, and never passed as free of clashes.
+
+## Other rules
+- A clash is one kind of trouble between two games, and two games can have several kinds. Clashes
+  are listed by kickoff, and games that kick off together go in the order that they were written.
+- Exactly enough time is no clash, so games on one field may be back to back.
+- "Minutes short" is how much later the second game would have to kick off.
+- A team that's due in two places is a rest clash. A coach is only listed if two different teams of
+  theirs can be in the games, and the clash is then certain if a listed coach is always due at both.
+- Every listed game is played, including a replay that's only "if necessary".
+- Times are all on one clock, with no time zones or changes for daylight saving.
+- A kickoff such as `1:30` is refused as ambiguous. It needs two digits for the hour, or am or pm.
+- A duration is at most 525,600 minutes, which is a year, and a game's length is at least 1.
+- Names match whatever their case and spacing, and have no commas or colons. Two teams, fields,
+  coaches, pools or games can't share one, and a team's can't read as a result or contain "vs".
+- A schedule is refused if it has no games, a setting with no game below it, a game that depends on
+  itself, or an outcome in which a team plays itself or is in one pool twice. One mistake is
+  reported at a time.
+- `--reach` looks for no clashes, and exits with 0 for any schedule that isn't refused.
