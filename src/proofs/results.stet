@@ -28,12 +28,6 @@ spec fn outcome_for(stages: [Stage], results: [Finish], count: Int) -> [[Int]] {
   before.with_item_at(finish.place.stage, with_entrant_at(order, finish.place.rank, finish.entrant))
 }
 
-proof fn swap_keeps_order(order: [Int], size: Int, rank: Int, entrant: Int) {
-  require is_order(order, size) and 0 <= rank < size and 0 <= entrant < size
-
-  claim is_order(with_entrant_at(order, rank, entrant), size)
-}
-
 proof fn outcome_has_results(stages: [Stage], results: [Finish], count: Int) {
   require fit_bracket(stages, results) and 0 <= count <= results.size
   decreases count
@@ -43,7 +37,4 @@ proof fn outcome_has_results(stages: [Stage], results: [Finish], count: Int) {
 
   if count == 0 { return }
   outcome_has_results(stages, results, count - 1)
-  finish = results[count - 1]
-  order = outcome_for(stages, results, count - 1)[finish.place.stage]
-  swap_keeps_order(order, order.size, finish.place.rank, finish.entrant)
 }
