@@ -1,111 +1,14 @@
-// Writes random schedules, plays out every outcome of each, and compares what goes wrong with what
-// the program finds. The model works on the schedule's words, and uses none of the program's code.
+// Compares what the program finds in random schedules with what goes wrong when every outcome is
+// played out.
 import random
-import ./bracket_model { permutations }
 import ./clashes
+import ./cup_model { Cup, Game, random_cup, teams }
 import ./draft { Mistake }
 import ./schedule { Schedule }
 import ./wording
 
-const teams: List<Text> = ["A", "B", "C", "D", "E", "F"]
-
-data Game {
-  name: Text,
-  sides: List<Text>,
-  is_pool_game: Bool,
-  field: Int,
-  kickoff: Int,
-  length: Int,
-  extra: Int,
-  rest: Int,
-}
-
-// The team that each side, such as "winner of G1", turns out to be.
-type Outcome = Map<Text, Text>
-
-data Cup { games: List<Game>, coaches: List<List<Text>>, outcomes: List<Outcome> }
-
-// Times are a few minutes, so that they often tie, or miss a limit by one.
-fn random_game(edit rng: random.Rng, name: Str, sides: [Text], is_pool_game: Bool) -> Game {
-  Game {
-    name,
-    sides,
-    is_pool_game,
-    field: rng.below(3),
-    kickoff: rng.below(25),
-    length: rng.between(1, 3),
-    extra: rng.below(3),
-    rest: rng.below(6),
-  }
-}
-
-fn walk(one: Int, other: Int) -> Int {
-  if one == other { 0 } else { one + other }
-}
-
-fn Cup.text(self) -> Text {
-  var text = "fields: 0, 1, 2\nwalk 0, 1: 1\nwalk 2, 0: 2\nwalk: 3\n"
-  text.add("teams: {teams.join(", ")}\npool P: A, B, C\n")
-  for index, coached in @coaches { text.add("coach {index}: {coached.join(", ")}\n") }
-  for game in @games {
-    text.add("length: {game.length}\nextra: {game.extra}\nrest: {game.rest}\n")
-    text.add("game {game.name}: 09:{game.kickoff.zero_pad(2)}, {game.field}, ")
-    text.add(game.sides.join(" vs ") + if game.is_pool_game { ", pool P\n" } else { "\n" })
-  }
-
-  text
-}
-
-fn pool_stage(edit rng: random.Rng) -> Cup {
-  games = [
-    random_game(edit rng, "P1", teams[..2], true),
-    random_game(edit rng, "P2", teams[1..3], true),
-  ]
-  coaches = List.filled_by(3, _ => rng.sample(teams, rng.between(1, 3)))
-  outcomes = permutations([0, 1, 2]).map(order => {
-    var outcome = Map.of(teams, team => (team, team))
-    for rank, side in ["1st in P", "2nd in P", "3rd in P"] { outcome[side] = teams[order[rank]] }
-    outcome
-  })
-
-  Cup { games, coaches, outcomes }
-}
-
-fn after_playing(outcomes: [Outcome], game: Game) -> List<Outcome> {
-  outcomes.flat_map(before => [0, 1].map(winning_side => {
-    var outcome = copy before
-    outcome["winner of {game.name}"] = before[game.sides[winning_side]]
-    outcome["loser of {game.name}"] = before[game.sides[1 - winning_side]]
-    outcome
-  }))
-}
-
-// Also checks that a game in which a team could meet itself is refused, before leaving it out.
-fn random_cup(edit rng: random.Rng) -> Cup {
-  var cup = pool_stage(edit rng)
-  for number in 0..6 {
-    game = random_game(edit rng, "G{number}", rng.sample(cup.outcomes[0].keys(), 2), false)
-    at = rng.below(cup.games.size + 1)
-    cup.games.insert(at, game)
-    if cup.outcomes.any(outcome => outcome[game.sides[0]] == outcome[game.sides[1]]) {
-      expect schedule.parse(cup.text()) fails Mistake { .. }
-      _ = cup.games.remove(at)
-    } else {
-      cup.outcomes = after_playing(cup.outcomes, game)
-    }
-  }
-
-  cup
-}
-
 fn summary(kind: Str, first: Str, second: Str, is_certain: Bool, who: [Text]) -> Text {
   "{kind} {first} {second} {is_certain} {who.sorted()}"
-}
-
-fn needs_result(game: Game, earlier: Game) -> Bool {
-  game.sides.any(
-    side => side.ends_with(if earlier.is_pool_game { " in P" } else { earlier.name[..] })
-  )
 }
 
 fn Cup.expected_clashes(self) -> List<Text> {
@@ -113,7 +16,7 @@ fn Cup.expected_clashes(self) -> List<Text> {
   for i, first in @games {
     for j, second in @games {
       spare = second.kickoff - (first.kickoff + first.length + first.extra)
-      if spare < 0 and needs_result(second, first) {
+      if spare < 0 and @deciders(second.sides).has(first.name) {
         expected.push(summary("order", first.name, second.name, true, []))
       }
 
@@ -137,7 +40,7 @@ fn Cup.clashes_between(self, first: Game, second: Game, spare: Int) -> List<Text
     first.sides.flat_map(one => second.sides.map(other => (outcome[one], outcome[other])))
   })
 
-  is_too_far = spare < walk(first.field, second.field)
+  is_too_far = spare < @walk(first.field, second.field)
   tired = teams.filter(team => lineups.any(pairs => pairs.any(((a, b)) => a == team and b == team)))
   if (spare < first.rest or is_too_far) and not tired.is_empty() {
     is_certain = lineups.all(pairs => pairs.any(((a, b)) => a == b))
@@ -181,7 +84,8 @@ fn Cup.check_case(self, plan: Schedule, clash: clashes.Clash, case: clashes.Case
 test "the clashes are exactly those that playing out every outcome finds" (seed: u64) {
   set_time_limit(120s)
   var rng = random.new(seed)
-  cup = random_cup(edit rng)
+  (cup, invalid) = random_cup(edit rng)
+  for text in invalid { expect schedule.parse(text) fails Mistake { .. } }
   plan = schedule.parse(cup.text())
   var summaries = List<Text>()
   for clash in clashes.find_all(plan) {
