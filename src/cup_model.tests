@@ -7,7 +7,7 @@ pub const teams: List<Text> = ["A", "B", "C", "D", "E", "F", "G"]
 
 const max_outcomes = 300
 const field_count = 3
-const minutes_in_day = 1440
+pub const minutes_in_day = 1440
 const ordinals = ["1st", "2nd", "3rd", "4th"]
 
 pub data Game {

@@ -1,6 +1,9 @@
 // These tests run the real main on a simulated machine.
+import random
 import tasks
 import server/scenarios { CommandResult, run_command, start_command }
+import ./cup_model { random_cup }
+import ./tournament_model
 
 const spring_cup: [u8] = embed "../examples/spring-cup.txt"
 const spring_cup_report: [u8] = embed "../examples/spring-cup.out"
@@ -101,6 +104,22 @@ test "--reach lists the teams that can reach each game" with scenarios {
   with_tool(() => {
     expect run_command("--reach -", input: input) == CommandResult { stdout: listing }
     expect run_command("--reach --all cup").exit_code == 2
+  })
+}
+
+test "what's printed is what playing out every outcome finds" (seed: u64) with scenarios {
+  set_time_limit(120s)
+  var rng = random.new(seed)
+  (cup, invalid) = random_cup(edit rng)
+  with_tool(() => {
+    run = run_command("--all -", input: cup.text())
+    count = tournament_model.check_report(cup, run.stdout)
+    expect run.exit_code == if count == 0 { 0 } else { 1 }
+    tournament_model.check_reach(cup, run_command("--reach -", input: cup.text()).stdout)
+    for text in invalid {
+      refusal = run_command("-", input: text)
+      expect refusal.exit_code == 2 and refusal.stdout == "" and refusal.stderr.contains(" twice, ")
+    }
   })
 }
 

@@ -1,38 +1,51 @@
-// Compares what the program finds in random schedules with what goes wrong when every outcome is
-// played out.
-import random
-import ./clashes
-import ./cup_model { Cup, Game, random_cup, teams }
-import ./draft { Mistake }
-import ./schedule { Schedule }
-import ./wording
+// Checks a printed report against playing out every outcome of its schedule. It reads the report as
+// an organizer would, and uses none of the program's code.
+import ./cup_model { Cup, Game, Outcome, clock, minutes_in_day, teams }
 
-fn summary(kind: Str, first: Str, second: Str, is_certain: Bool, who: [Text]) -> Text {
-  "{kind} {first} {second} {is_certain} {who.sorted()}"
+// A team or a coach, and the teams that make a clash theirs if one is in each game.
+data Party { who: Text, pairs: List<(Text, Text)> }
+
+data Clash {
+  title: Text,
+  first: Game,
+  second: Game,
+  needed: Int,
+  reason: Text,
+  is_certain: Bool = true,
+  affected: List<Party> = [],
 }
 
-fn Cup.expected_clashes(self) -> List<Text> {
-  var expected = List<Text>()
-  for i, first in @games {
-    for j, second in @games {
-      spare = second.kickoff - (first.kickoff + first.length + first.extra)
-      if spare < 0 and @deciders(second.sides).has(first.name) {
-        expected.push(summary("order", first.name, second.name, true, []))
+fn latest_finish(game: Game) -> Int { game.kickoff + game.length + game.extra }
+
+fn Cup.games_by_kickoff(self) -> List<Game> { @games.sorted_by(game => game.kickoff) }
+
+fn Cup.expected_clashes(self) -> List<Clash> {
+  var expected = List<Clash>()
+  games = @games_by_kickoff()
+  for i, first in games {
+    for j, second in games {
+      if second.kickoff < latest_finish(first) and @deciders(second.sides).has(first.name) {
+        expected.push(Clash {
+          title: "Order",
+          first,
+          second,
+          needed: 0,
+          reason: "needs its result",
+        })
       }
 
-      if (first.kickoff, i) < (second.kickoff, j) {
-        expected += @clashes_between(first, second, spare)
-      }
+      if i < j { expected += @clashes_between(first, second) }
     }
   }
 
-  expected.sorted()
+  expected
 }
 
-fn Cup.clashes_between(self, first: Game, second: Game, spare: Int) -> List<Text> {
-  var expected = List<Text>()
+fn Cup.clashes_between(self, first: Game, second: Game) -> List<Clash> {
+  var expected = List<Clash>()
+  spare = second.kickoff - latest_finish(first)
   if spare < 0 and first.field == second.field {
-    expected.push(summary("field", first.name, second.name, true, []))
+    expected.push(Clash { title: "Field", first, second, needed: 0, reason: "needs its field" })
   }
 
   // For each outcome, every team of the first game paired with every team of the second.
@@ -40,61 +53,198 @@ fn Cup.clashes_between(self, first: Game, second: Game, spare: Int) -> List<Text
     first.sides.flat_map(one => second.sides.map(other => (outcome[one], outcome[other])))
   })
 
-  is_too_far = spare < @walk(first.field, second.field)
-  tired = teams.filter(team => lineups.any(pairs => pairs.any(((a, b)) => a == team and b == team)))
-  if (spare < first.rest or is_too_far) and not tired.is_empty() {
-    is_certain = lineups.all(pairs => pairs.any(((a, b)) => a == b))
-    expected.push(summary("rest", first.name, second.name, is_certain, tired))
-  }
-
-  var torn = Map<Text, List<Text>>()
-  for index, own in @coaches {
-    if lineups.any(pairs => pairs.any(((a, b)) => a != b and own.has(a) and own.has(b))) {
-      torn["{index}"] = own
-    }
-  }
-
-  if is_too_far and not torn.is_empty() {
-    is_certain = lineups.all(pairs => {
-      pairs.any(((a, b)) => torn.any((_, own) => own.has(a) and own.has(b)))
+  possible = Set.of(lineups.flat_map(pairs => pairs))
+  walk = @walk(first.field, second.field)
+  tired = teams.filter(team => possible.has((team, team)))
+  if (spare < first.rest or spare < walk) and not tired.is_empty() {
+    needed = max(first.rest, walk)
+    expected.push(Clash {
+      title: "Rest",
+      first,
+      second,
+      needed,
+      reason: reason_for(if walk > first.rest { "the walk" } else { "rest" }, needed),
+      is_certain: lineups.all(pairs => pairs.any(((a, b)) => a == b)),
+      affected: tired.map(team => Party { who: team, pairs: [(team, team)] }),
     })
+  }
 
-    expected.push(summary("coach", first.name, second.name, is_certain, torn.keys()))
+  var torn = List<Party>(), groups = List<List<Text>>()
+  for index, own in @coaches {
+    pairs = possible.keys().filter(((a, b)) => a != b and own.has(a) and own.has(b))
+    if pairs.is_empty() { continue }
+    torn.push(Party { who: "{index}", pairs })
+    groups.push(own)
+  }
+
+  if spare < walk and not torn.is_empty() {
+    expected.push(Clash {
+      title: "Coach",
+      first,
+      second,
+      needed: walk,
+      reason: reason_for("the walk", walk),
+      is_certain: lineups.all(pairs => {
+        pairs.any(((a, b)) => groups.any(own => own.has(a) and own.has(b)))
+      }),
+      affected: torn,
+    })
   }
 
   expected
 }
 
-fn Cup.check_case(self, plan: Schedule, clash: clashes.Clash, case: clashes.Case) {
-  found = case.scenario
-  names = plan.draw.teams
-  finishes = found.results.map(finish => {
-    (wording.side(plan.draw, :place(finish.place)), names.name_of(finish.team))
-  })
-
-  matching = @outcomes.filter(outcome => finishes.all(((side, team)) => outcome[side] == team))
-  expect not matching.is_empty()
-  for (index, team) in [(clash.first, found.first), (clash.second, found.second)] {
-    game =
-      @games.first_where(each => each.name == plan.games[index].name) else panic("no such game")
-    expect matching.all(outcome => game.sides.any(side => outcome[side] == names.name_of(team)))
+fn reason_for(activity: Str, needed: Int) -> Text {
+  if needed == 0 {
+    "nobody can be at both"
+  } else {
+    "{activity} takes {needed.with_noun("minute")}"
   }
 }
 
-test "the clashes are exactly those that playing out every outcome finds" (seed: u64) {
-  set_time_limit(120s)
-  var rng = random.new(seed)
-  (cup, invalid) = random_cup(edit rng)
-  for text in invalid { expect schedule.parse(text) fails Mistake { .. } }
-  plan = schedule.parse(cup.text())
-  var summaries = List<Text>()
-  for clash in clashes.find_all(plan) {
-    first = plan.games[clash.first].name
-    second = plan.games[clash.second].name
-    who = clash.cases.map(case => case.who)
-    summaries.push(summary(clash.kind.name, first, second, clash.is_certain, who))
-    for case in clash.cases { cup.check_case(plan, clash, case) }
+// A game's row in a table, with one space between the columns.
+fn Cup.row(self, game: Game) -> Text {
+  day = game.kickoff / minutes_in_day
+  date = if @days.is_empty() { "" } else { "{["Fri", "Sat"][day]} {@days[day]} " }
+  overnight = if latest_finish(game) / minutes_in_day > day { " (+1 day)" } else { "" }
+  times = "{date}{clock(game.kickoff)}-{clock(latest_finish(game))}{overnight}"
+  "{game.name} {times} {game.field} {game.sides.join(" vs ")}"
+}
+
+fn Cup.entry(self, clash: Clash) -> List<Text> {
+  (first, second) = (clash.first.name, clash.second.name)
+  delay = latest_finish(clash.first) + clash.needed - clash.second.kickoff
+  spare = clash.second.kickoff - latest_finish(clash.first)
+  side = if spare < 0 { "before" } else { "after" }
+  when = if spare == 0 { "at" } else { "{spare.abs().with_noun("minute")} {side}" }
+  [
+    "{clash.title}: {first} and {second}, {delay.with_noun("minute")} short",
+    @row(clash.first),
+    @row(clash.second),
+    "{second} starts {when} {first}'s latest finish, and {clash.reason}.",
+  ]
+}
+
+fn squeezed_lines(text: Str) -> List<Text> {
+  text.lines().map(line => line.words().list().join(" "))
+}
+
+// Checks all that --all prints, and returns the number of clashes.
+pub fn check_report(cup: Cup, printed: Str) -> Int {
+  expected = cup.expected_clashes()
+  games = cup.games.size.with_noun("game")
+  if expected.is_empty() {
+    expect printed == "No clashes in {games}, whatever the results.\n"
+    return 0
   }
 
-  expect summaries.sorted() == cup.expected_clashes()
+  certain = expected.filter(clash => clash.is_certain)
+  possible = expected.filter(clash => not clash.is_certain)
+  var paragraphs = printed.split_text("\n\n").map(text => squeezed_lines(text))
+  for (heading, section) in [
+    ("CERTAIN CLASHES (in every outcome)", certain),
+    ("POSSIBLE CLASHES (in some outcomes)", possible),
+  ] {
+    if not section.is_empty() { expect paragraphs.remove(0) == [heading] }
+    for clash in section { cup.check_entry(clash, paragraphs.remove(0)) }
+  }
+
+  expect paragraphs == [["Clashes in {games}: {certain.size} certain, {possible.size} possible."]]
+  expected.size
+}
+
+// Several sets of results may be equally short, so the cases are read back and tried.
+fn Cup.check_entry(self, clash: Clash, lines: [Text]) {
+  expect lines.first_items(4) == @entry(clash)
+  needs_results = lines.any(line => line.contains(", if "))
+  if needs_results { expect lines[4] == "For example:" }
+  cases = lines[if needs_results { 5 } else { 4 }..].map(line => read_case(line))
+  expect cases.map(case => case.who).sorted() == clash.affected.map(party => party.who)
+  expect cases.map(case => case.results.size).is_sorted()
+  for case in cases {
+    party = clash.affected.first_where(each => each.who == case.who) else panic("it's listed")
+    expect party.pairs.has(case.pair)
+    for outcome in @outcomes_with(case.results) {
+      expect clash.first.sides.any(side => outcome[side] == case.pair.0)
+      expect clash.second.sides.any(side => outcome[side] == case.pair.1)
+    }
+
+    expect case.results.size == @fewest_results(clash, party)
+  }
+}
+
+// A team, and the side that it turns out to be.
+data Result { team: Text, side: Text }
+
+data Case { who: Text, pair: (Text, Text), results: List<Result> }
+
+// Reads a line such as "- 2 with A and B, if A win K1 and B finish 2nd in East".
+fn read_case(line: Str) -> Case {
+  (subject, some(condition)) = line.cut(',') else panic("a case has a condition: {line}")
+  results = read_results(condition.trim())
+  match subject.words().list() {
+    ["-", team] => Case { who: team, pair: (team, team), results }
+    ["-", who, "with", one, "and", other] => Case { who, pair: (one, other), results }
+    else => panic("a case names a team, or a coach and two teams: {line}")
+  }
+}
+
+fn read_results(condition: Str) -> List<Result> {
+  if condition == "whatever the results" { return [] }
+  series = condition.strip_prefix("if ") else panic("a condition begins with if: {condition}")
+  series.replace(" and ", ",").split(',').map(phrase => match phrase.words().list() {
+    [team, "win", game] => Result { team, side: "winner of {game}" }
+    [team, "lose", game] => Result { team, side: "loser of {game}" }
+    [team, "finish", position, "in", pool] => Result { team, side: "{position} in {pool}" }
+    else => panic("this isn't a result: {phrase}")
+  })
+}
+
+// Also checks that the results can happen, and that each team gets to each of its stages by the
+// results that were listed before it.
+fn Cup.outcomes_with(self, results: [Result]) -> List<Outcome> {
+  for at, each in results {
+    expect @origins[each.side].entrants.any(side => {
+      side == each.team or results[..at].has(Result { team: each.team, side })
+    })
+  }
+
+  matching = @outcomes.filter(outcome => results.all(each => outcome[each.side] == each.team))
+  expect not matching.is_empty()
+  matching
+}
+
+// The results that take a team from the start of the tournament to the side.
+fn Cup.path_to(self, outcome: Outcome, side: Str) -> List<Text> {
+  origin = @origins.get(side) else return []
+  source = origin.entrants.first_where(each => outcome[each] == outcome[side])
+  @path_to(outcome, source else panic("a place goes to an entrant")) + [side]
+}
+
+fn Cup.fewest_results(self, clash: Clash, party: Party) -> Int? {
+  var counts = List<Int>()
+  for outcome in @outcomes {
+    for one in clash.first.sides {
+      for other in clash.second.sides {
+        if not party.pairs.has((outcome[one], outcome[other])) { continue }
+        counts.push(Set.of(@path_to(outcome, one) + @path_to(outcome, other)).size)
+      }
+    }
+  }
+
+  counts.min()
+}
+
+// Checks all that --reach prints.
+pub fn check_reach(cup: Cup, printed: Str) {
+  var expected = List<Text>()
+  for game in cup.games_by_kickoff() {
+    expected.push(cup.row(game))
+    for side in game.sides.filter(each => not teams.has(each)) {
+      reaching = teams.filter(team => cup.outcomes.any(outcome => outcome[side] == team))
+      expected.push("{side}: {reaching.join(", ")}")
+    }
+  }
+
+  expect squeezed_lines(printed) == expected
 }
