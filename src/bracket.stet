@@ -4,6 +4,8 @@
 // An outcome of the tournament is a finishing order for every stage.
 import bitset { BitSet }
 
+part proofs/bracket
+
 pub type Team = Size
 
 pub const winner = 0
@@ -26,10 +28,8 @@ pub type Bracket { pub readonly stages: List<Stage> = [] }
     every slot in stage.entrants { is_defined(@stages, slot, index) }
   }
   claim every stage in @stages {
-    every slot in stage.entrants {
-      every team: Team {
-        if may_fill(@stages, slot, team) { stage.teams.has(team) }
-      }
+    every team: Team {
+      stage.teams.has(team) == any slot in stage.entrants { may_fill(@stages, slot, team) }
     }
   }
 
@@ -105,6 +105,18 @@ pub spec fn fills(stages: [Stage], outcome: [[Int]], slot: Slot, team: Team) -> 
 pub proof fn no_team_is_overlooked(bracket: Bracket, outcome: [[Int]], slot: Slot, team: Team) {
   require fills(bracket.stages, outcome, slot, team)
   claim may_fill(bracket.stages, slot, team)
+}
+
+// Each team that `teams_in` lists gets to the slot in some outcome.
+pub proof fn every_listed_team_can_reach(bracket: Bracket, slot: Slot, team: Team) {
+  require is_defined(bracket.stages, slot, bracket.stages.size)
+  require may_fill(bracket.stages, slot, team)
+
+  claim any outcome: [[Int]] {
+    is_outcome(bracket.stages, outcome) and fills(bracket.stages, outcome, slot, team)
+  }
+
+  path_is_followed(bracket, slot, team)
 }
 
 // If a stage starts with different teams, no team finishes in two of its places. So the winner of a

@@ -1,5 +1,8 @@
 // Checks a set of results against the bracket, independently of the search that found it.
-import ./bracket { Bracket, Place, Slot, Stage, Team, fills, is_defined, is_order, is_outcome }
+import ./bracket {
+  Bracket, Place, Slot, Stage, Team, as_entered, with_result, fills, is_defined, is_order,
+  is_outcome,
+}
 
 part proofs/results
 

@@ -1,0 +1,91 @@
+// Builds outcomes for proofs that one exists, and shows what a change to an outcome leaves alone.
+part of bracket
+
+// The outcome in which every stage finishes in the order that it was entered.
+pub spec fn as_entered(stages: [Stage]) -> [[Int]] {
+  claim is_outcome(stages, result)
+
+  stages.map(stage => range_list(0, stage.entrants.size))
+}
+
+// Gives the place to the entrant, whose old place goes to the one that it displaces.
+pub spec fn with_result(outcome: [[Int]], place: Place, entrant: Int) -> [[Int]] {
+  order = outcome.get(place.stage) else return outcome
+  outcome.with_item_at(place.stage, with_entrant_at(order, place.rank, entrant))
+}
+
+spec fn with_entrant_at(order: [Int], rank: Int, entrant: Int) -> [Int] {
+  claim result.size == order.size
+  claim if 0 <= rank < order.size {
+    every at in 0..order.size { result[at] == swapped(order[at], order[rank], entrant) }
+  }
+
+  displaced = order.get(rank) else return order
+  order.map(each => swapped(each, displaced, entrant))
+}
+
+spec fn swapped(value: Int, a: Int, b: Int) -> Int {
+  if value == a { b } else if value == b { a } else { value }
+}
+
+pub proof fn result_keeps_outcome(stages: [Stage], outcome: [[Int]], place: Place, entrant: Int) {
+  require is_outcome(stages, outcome) and is_defined(stages, :place(place), stages.size)
+  require 0 <= entrant < stages[place.stage].entrants.size
+
+  claim is_outcome(stages, with_result(outcome, place, entrant))
+  claim with_result(outcome, place, entrant)[place.stage][place.rank] == entrant
+}
+
+// The number of stages up to and including the one that decides the slot.
+pub spec fn depth(slot: Slot) -> Int {
+  if slot is :place(place) { place.stage + 1 } else { 0 }
+}
+
+proof fn later_stages_change_nothing(
+  stages: [Stage],
+  one: [[Int]],
+  other: [[Int]],
+  slot: Slot,
+  team: Team,
+) {
+  require depth(slot) <= one.size == other.size
+  require every stage in 0..depth(slot) { one[stage] == other[stage] }
+  require fills(stages, one, slot, team)
+  decreases depth(slot)
+
+  claim fills(stages, other, slot, team)
+
+  :place(place) = slot else return
+  source = stages[place.stage].entrants[one[place.stage][place.rank]]
+  later_stages_change_nothing(stages, one, other, source, team)
+}
+
+// An outcome that takes the team to the slot, if it's listed for it.
+spec fn outcome_with_path(stages: [Stage], slot: Slot, team: Team) -> [[Int]] {
+  decreases depth(slot)
+
+  :place(place) = slot else return as_entered(stages)
+  stage = stages.get(place.stage) else return as_entered(stages)
+  entrant = stage.entrants.find_where(each => may_fill(stages, each, team)) else return []
+  if depth(stage.entrants[entrant]) > place.stage { return [] }
+  with_result(outcome_with_path(stages, stage.entrants[entrant], team), place, entrant)
+}
+
+proof fn path_is_followed(bracket: Bracket, slot: Slot, team: Team) {
+  require is_defined(bracket.stages, slot, bracket.stages.size)
+  require may_fill(bracket.stages, slot, team)
+  decreases depth(slot)
+
+  claim is_outcome(bracket.stages, outcome_with_path(bracket.stages, slot, team))
+  claim fills(bracket.stages, outcome_with_path(bracket.stages, slot, team), slot, team)
+
+  :place(place) = slot else return
+  stages = bracket.stages
+  entrants = stages[place.stage].entrants
+  entrant = entrants.find_where(each => may_fill(stages, each, team)) else return
+  path_is_followed(bracket, entrants[entrant], team)
+  before = outcome_with_path(stages, entrants[entrant], team)
+  result_keeps_outcome(stages, before, place, entrant)
+  after = with_result(before, place, entrant)
+  later_stages_change_nothing(stages, before, after, entrants[entrant], team)
+}
