@@ -1,6 +1,6 @@
 // Finds the fewest results that bring certain teams to two games together.
 import bitset { BitSet }
-import ./bracket { Bracket, Slot, Team }
+import ./bracket { Bracket, Slot, Stage, Team }
 import ./results { Finish, are_consistent, fit_bracket, is_put_in, puts_in }
 import ./tracing { Step, Trace }
 
@@ -13,23 +13,44 @@ pub fn Goal.teams(self) -> read BitSet {
   }
 }
 
+// Having team `a` in the first game and team `b` in the second meets the goal.
+pub spec fn is_met_by(goal: Goal, a: Team, b: Team) -> Bool {
+  match goal {
+    :same_team(teams) => a == b and teams.has(a)
+    :two_teams(teams) => a != b and teams.has(a) and teams.has(b)
+  }
+}
+
 // A team in each game, and the results that bring them there, earlier rounds first.
 pub data Scenario { first: Team, second: Team, results: List<Finish> }
+
+// The scenario's results are consistent, and bring its teams to the two games.
+pub spec fn is_sound(stages: [Stage], first: [Slot], second: [Slot], found: Scenario) -> Bool {
+  fit_bracket(stages, found.results)
+    and (any slot in first { is_put_in(found.results, slot, found.first) })
+    and (any slot in second { is_put_in(found.results, slot, found.second) })
+}
 
 // Returns a shortest scenario that meets the goal with one slot of each game, if any outcome does.
 pub fn find(bracket: Bracket, first: [Slot], second: [Slot], goal: Goal) -> Scenario? {
   claim if result is some(found) {
-    fit_bracket(bracket.stages, found.results)
-      and (any slot in first { is_put_in(found.results, slot, found.first) })
-      and (any slot in second { is_put_in(found.results, slot, found.second) })
+    is_sound(bracket.stages, first, second, found) and is_met_by(goal, found.first, found.second)
   }
 
   found = try search(bracket, first, second, goal)
-  is_sound = are_consistent(bracket, found.results)
+  is_right = goal.accepts(found.first, found.second)
+    and are_consistent(bracket, found.results)
     and first.any(slot => puts_in(found.results, slot, found.first))
     and second.any(slot => puts_in(found.results, slot, found.second))
-  if not is_sound { panic("the search found results that don't fit the bracket") }
+  if not is_right {
+    panic("the search found results that don't lead to its goal")
+  }
+
   found
+}
+
+fn Goal.accepts(self, a: Team, b: Team) -> Bool {
+  @teams().has(a) and @teams().has(b) and (a == b) == (self is :same_team(_))
 }
 
 fn Goal.excludes(self, slot: Slot) -> Bool { slot is :team(team) and not @teams().has(team) }
