@@ -101,6 +101,15 @@ pub spec fn fills(stages: [Stage], outcome: [[Int]], slot: Slot, team: Team) -> 
   is_defined(stages, source, place.stage) and fills(stages, outcome, source, team)
 }
 
+// The outcome puts the team on one of these sides.
+pub spec fn plays_in(stages: [Stage], outcome: [[Int]], sides: [Slot], team: Team) -> Bool {
+  any slot in sides { fills(stages, outcome, slot, team) }
+}
+
+pub spec fn are_defined(stages: [Stage], sides: [Slot]) -> Bool {
+  every slot in sides { is_defined(stages, slot, stages.size) }
+}
+
 // No outcome puts a team in a slot that `teams_in` says it can't reach.
 pub proof fn no_team_is_overlooked(bracket: Bracket, outcome: [[Int]], slot: Slot, team: Team) {
   require fills(bracket.stages, outcome, slot, team)

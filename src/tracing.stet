@@ -3,7 +3,11 @@
 // The latest stage always goes first. So all the slots that pass through a stage are there at the
 // same time, and its choices can be forgotten once they've left it. That keeps the number of
 // different traces polynomial, although the number of outcomes is exponential.
-import ./bracket { Bracket, Place, Slot }
+import ./bracket {
+  Bracket, Place, Slot, Stage, Team, are_defined, depth, fills, is_outcome, plays_in,
+}
+
+part proofs/tracing
 
 data Entrant { stage: Size, index: Size }
 
@@ -24,9 +28,26 @@ pub fn Trace.new(take first: List<Slot>, take second: List<Slot>) -> Trace {
 // Returns every way to fill the latest place with an entrant that's wanted. There are none if only
 // teams are left.
 pub fn Trace.steps(self, bracket: Bracket, is_wanted: fn(Slot) -> Bool) -> List<Step> {
+  claim every step in result { is_step(bracket.stages, self, step) }
+  claim has_only_teams(self) or any place: Place {
+    is_latest(self, place) and every index, source in bracket.stages[place.stage].entrants {
+      if is_wanted(source) and not is_placed(self, place.stage, index) {
+        any step in result { step.place == place and step.entrant == index }
+      }
+    }
+  }
+
   place = @places().max_by(each => each.stage) else return []
+  prove is_latest(self, place)
   var steps = List<Step>()
   for index, source in bracket.stages[place.stage].entrants {
+    invariant every earlier in 0..index {
+      if is_wanted(bracket.stages[place.stage].entrants[earlier])
+          and not is_placed(self, place.stage, earlier) {
+        any step in steps { step.place == place and step.entrant == earlier }
+      }
+    }
+
     if not is_wanted(source) { continue }
 
     // This is what keeps the winner of a game from also being its loser.
@@ -59,14 +80,23 @@ pub fn Trace.narrowed(self, matters: fn(Slot, Slot) -> Bool) -> Trace {
 }
 
 fn Trace.places(self) -> List<Place> {
+  claim every place: Place { result.has(place) == follows(self, :place(place)) }
+
   (@first + @second).filter_map(slot => if slot is :place(place) { some(place) } else { none })
 }
 
 fn Trace.forget_decided_stages(edit self) {
+  claim @first == old @first and @second == old @second
+  claim every entrant: Entrant {
+    @placed.has(entrant) == ((old @placed).has(entrant) and is_deciding(self, entrant.stage))
+  }
+
   places = @places()
   @placed.retain(entrant => places.any(place => place.stage == entrant.stage))
 }
 
 fn replaced(slots: [Slot], place: Place, source: Slot) -> List<Slot> {
+  claim is_replaced(slots, place, source, result)
+
   slots.map(slot => if slot == :place(place) { source } else { slot })
 }
