@@ -1,8 +1,12 @@
 // Finds the fewest results that bring certain teams to two games together.
 import bitset { BitSet }
-import ./bracket { Bracket, Slot, Stage, Team }
+import ./bracket {
+  Bracket, Place, Slot, Stage, Team, fills, is_outcome, may_fill, no_team_is_overlooked, plays_in,
+}
 import ./results { Finish, are_consistent, fit_bracket, is_put_in, puts_in }
 import ./tracing { Step, Trace }
+
+part proofs/scenario
 
 // Who has to be in the two games: one of these teams in both, or a different one in each.
 pub type Goal = same_team(BitSet) | two_teams(BitSet)
@@ -21,6 +25,29 @@ pub spec fn is_met_by(goal: Goal, a: Team, b: Team) -> Bool {
   }
 }
 
+// Playing the tournament with this outcome meets the goal.
+pub spec fn meets(
+  stages: [Stage],
+  outcome: [[Int]],
+  first: [Slot],
+  second: [Slot],
+  goal: Goal,
+) -> Bool {
+  any a: Team {
+    any b: Team {
+      plays_in(stages, outcome, first, a)
+        and plays_in(stages, outcome, second, b)
+        and is_met_by(goal, a, b)
+    }
+  }
+}
+
+pub spec fn can_meet(stages: [Stage], first: [Slot], second: [Slot], goal: Goal) -> Bool {
+  any outcome: [[Int]] {
+    is_outcome(stages, outcome) and meets(stages, outcome, first, second, goal)
+  }
+}
+
 // A team in each game, and the results that bring them there, earlier rounds first.
 pub data Scenario { first: Team, second: Team, results: List<Finish> }
 
@@ -33,6 +60,7 @@ pub spec fn is_sound(stages: [Stage], first: [Slot], second: [Slot], found: Scen
 
 // Returns a shortest scenario that meets the goal with one slot of each game, if any outcome does.
 pub fn find(bracket: Bracket, first: [Slot], second: [Slot], goal: Goal) -> Scenario? {
+  claim (result is not none) == can_meet(bracket.stages, first, second, goal)
   claim if result is some(found) {
     is_sound(bracket.stages, first, second, found) and is_met_by(goal, found.first, found.second)
   }
@@ -46,6 +74,8 @@ pub fn find(bracket: Bracket, first: [Slot], second: [Slot], goal: Goal) -> Scen
     panic("the search found results that don't lead to its goal")
   }
 
+  proof sound_scenario_can_happen(bracket, first, second, goal, found)
+
   found
 }
 
@@ -58,13 +88,19 @@ fn Goal.excludes(self, slot: Slot) -> Bool { slot is :team(team) and not @teams(
 // Says whether the slots might meet the goal, going only by the teams that can reach each. The
 // answer is exact when both are teams.
 fn Goal.is_in_reach(self, bracket: Bracket, first: Slot, second: Slot) -> Bool {
+  claim if may_meet(bracket.stages, first, second, self) { result }
+
   var here = bracket.teams_in(first), there = bracket.teams_in(second)
   here.retain_all(@teams())
   there.retain_all(@teams())
   match self {
     :same_team(_) => here.has_any(there)
     :two_teams(_) => {
-      not here.is_empty() and not there.is_empty() and (here.count() > 1 or not here.has_all(there))
+      one = here.first_from(0) else return false
+      other = there.first_from(0) else return false
+      one != other
+        or here.first_from(one + 1) is not none
+        or there.first_from(other + 1) is not none
     }
   }
 }
@@ -81,29 +117,98 @@ fn Visit.left_to_trace(self) -> Trace {
 
 // Searches breadth first. Each step is one result, so the first scenario found is a shortest one.
 fn search(bracket: Bracket, first: [Slot], second: [Slot], goal: Goal) -> Scenario? {
-  var visits = List<Visit>(), seen = Set<Trace>()
-  for here in first {
-    for there in second {
-      if goal.is_in_reach(bracket, here, there) { visits.push(:start(Trace([here], [there]))) }
-    }
-  }
+  claim if result is none { not can_meet(bracket.stages, first, second, goal) }
 
+  var visits = starts(bracket, first, second, goal), seen = Set<Trace>()
+  spec started = visits
   var at: Size = 0
   while at < visits.size {
+    invariant at <= visits.size and started.is_prefix_of(visits)
+    invariant every path in seen { is_visited(visits, path) }
+    invariant every done in 0..at {
+      is_explored(bracket.stages, goal, visits[done].left_to_trace(), seen)
+    }
+
     current = visits[at].left_to_trace()
     if current.first is [:team(one)] and current.second is [:team(other)] {
       return Scenario { first: one, second: other, results: results_for(bracket, visits, at) }
     }
 
-    for step in current.steps(bracket, source => not goal.excludes(source)) {
-      if not goal.is_in_reach(bracket, step.rest.first[0], step.rest.second[0]) { continue }
+    steps = promising_steps(bracket, current, goal)
+    spec seen_before = seen
+    spec visited_before = visits
+    for count, step in steps {
+      invariant visited_before.is_prefix_of(visits)
+      invariant every path in seen { is_visited(visits, path) }
+      invariant every path in seen_before { seen.has(path) }
+      invariant every earlier in steps[..count] { seen.has(earlier.rest) }
+
       if seen.add(step.rest) { visits.push(:after(at, step)) }
     }
 
+    prove if tracing.has_only_teams(current) { current.first.size != 1 or current.second.size != 1 }
+    prove is_explored(bracket.stages, goal, current, seen)
     at += 1
   }
 
+  proof nothing_is_missed(bracket, first, second, goal, visits, seen)
   none
+}
+
+fn starts(bracket: Bracket, first: [Slot], second: [Slot], goal: Goal) -> List<Visit> {
+  claim has_starts(bracket.stages, first, second, goal, result)
+
+  var visits = List<Visit>()
+  for i, here in first {
+    invariant has_starts(bracket.stages, first[..i], second, goal, visits)
+
+    for j, there in second {
+      invariant has_starts(bracket.stages, first[..i], second, goal, visits)
+      invariant has_starts(bracket.stages, [here], second[..j], goal, visits)
+
+      if goal.is_in_reach(bracket, here, there) { visits.push(:start(Trace([here], [there]))) }
+    }
+  }
+
+  visits
+}
+
+fn promising_steps(bracket: Bracket, path: Trace, goal: Goal) -> List<Step> {
+  claim every outcome: [[Int]] {
+    if leads_to(bracket.stages, outcome, path, goal) and not tracing.has_only_teams(path) {
+      any step in result { is_closer(bracket.stages, outcome, goal, path, step.rest) }
+    }
+  }
+
+  var steps = path.steps(bracket, source => not goal.excludes(source))
+  spec wanted = steps
+  steps.retain(step => goal.is_in_reach(bracket, step.rest.first[0], step.rest.second[0]))
+  prove every outcome: [[Int]] {
+    if leads_to(bracket.stages, outcome, path, goal) and not tracing.has_only_teams(path) {
+      any step in steps { is_closer(bracket.stages, outcome, goal, path, step.rest) }
+    }
+  } by {
+    prove every place: Place {
+      if tracing.is_latest(path, place) {
+        is_worth_trying(bracket.stages, outcome, goal, place)
+          and not tracing.is_placed(path, place.stage, tracing.entrant_in(outcome, place))
+      }
+    } by {
+      entrant_is_wanted(bracket, outcome, goal, path, place)
+    }
+
+    prove any step in wanted { step.entrant == tracing.entrant_in(outcome, step.place) }
+    prove every step in wanted {
+      if step.entrant == tracing.entrant_in(outcome, step.place) {
+        is_closer(bracket.stages, outcome, goal, path, step.rest)
+          and may_meet(bracket.stages, step.rest.first[0], step.rest.second[0], goal)
+      }
+    } by {
+      step_comes_closer(bracket, outcome, goal, path, step)
+    }
+  }
+
+  steps
 }
 
 // Retraces the search from a visit to its start, which goes forward through the tournament.

@@ -22,6 +22,8 @@ pub type Trace {
 pub data Step { place: Place, entrant: Size, rest: Trace }
 
 pub fn Trace.new(take first: List<Slot>, take second: List<Slot>) -> Trace {
+  claim is_start(result, old first, old second)
+
   Trace { first, second, placed: [] }
 }
 

@@ -6,6 +6,10 @@ pub spec fn follows(path: Trace, slot: Slot) -> Bool {
   path.first.has(slot) or path.second.has(slot)
 }
 
+pub spec fn is_start(path: Trace, first: [Slot], second: [Slot]) -> Bool {
+  path.first == first and path.second == second and path.placed.is_empty()
+}
+
 pub spec fn has_only_teams(path: Trace) -> Bool {
   every slot: Slot {
     if follows(path, slot) { slot is :team(_) }

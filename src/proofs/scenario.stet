@@ -1,0 +1,205 @@
+// Why the search finds a scenario exactly when some outcome meets the goal. If a trace leads to the
+// goal, the search goes on to one that has less left to trace, and that can't go on forever.
+part of scenario
+
+// The goal is met by teams that are listed as able to reach the slots.
+spec fn may_meet(stages: [Stage], here: Slot, there: Slot, goal: Goal) -> Bool {
+  any a: Team {
+    any b: Team {
+      may_fill(stages, here, a) and may_fill(stages, there, b) and is_met_by(goal, a, b)
+    }
+  }
+}
+
+// The trace follows one slot of each game, and in this outcome their teams meet the goal.
+spec fn leads_to(stages: [Stage], outcome: [[Int]], path: Trace, goal: Goal) -> Bool {
+  opaque
+  is_outcome(stages, outcome)
+    and path.first.size == 1
+    and path.second.size == 1
+    and tracing.is_valid(stages, path)
+    and tracing.allows(path, outcome)
+    and meets(stages, outcome, path.first, path.second, goal)
+}
+
+spec fn is_closer(stages: [Stage], outcome: [[Int]], goal: Goal, path: Trace, next: Trace) -> Bool {
+  leads_to(stages, outcome, next, goal) and tracing.work_left(next) < tracing.work_left(path)
+}
+
+spec fn is_explored(stages: [Stage], goal: Goal, path: Trace, seen: Set<Trace>) -> Bool {
+  every outcome: [[Int]] {
+    if leads_to(stages, outcome, path, goal) {
+      any next: Trace {
+        seen.has(next) and is_closer(stages, outcome, goal, path, next)
+      }
+    }
+  }
+}
+
+spec fn is_visited(visits: [Visit], path: Trace) -> Bool {
+  any visit in visits { visit.left_to_trace() == path }
+}
+
+spec fn has_starts(
+  stages: [Stage],
+  first: [Slot],
+  second: [Slot],
+  goal: Goal,
+  visits: [Visit],
+) -> Bool {
+  every here in first {
+    every there in second {
+      if may_meet(stages, here, there, goal) {
+        any visit in visits { tracing.is_start(visit.left_to_trace(), [here], [there]) }
+      }
+    }
+  }
+}
+
+// The entrant that takes the place in this outcome exists, and the goal doesn't exclude it.
+spec fn is_worth_trying(stages: [Stage], outcome: [[Int]], goal: Goal, place: Place) -> Bool {
+  stage = stages.get(place.stage) else return false
+  source = stage.entrants.get(tracing.entrant_in(outcome, place)) else return false
+  not goal.excludes(source)
+}
+
+proof fn entrant_is_wanted(
+  bracket: Bracket,
+  outcome: [[Int]],
+  goal: Goal,
+  path: Trace,
+  place: Place,
+) {
+  require leads_to(bracket.stages, outcome, path, goal) and tracing.is_latest(path, place)
+
+  claim is_worth_trying(bracket.stages, outcome, goal, place)
+  claim not tracing.is_placed(path, place.stage, tracing.entrant_in(outcome, place))
+}
+
+proof fn met_goal_is_in_reach(
+  bracket: Bracket,
+  outcome: [[Int]],
+  here: Slot,
+  there: Slot,
+  goal: Goal,
+) {
+  require meets(bracket.stages, outcome, [here], [there], goal)
+
+  claim may_meet(bracket.stages, here, there, goal)
+
+  prove every slot: Slot {
+    every team: Team {
+      if fills(bracket.stages, outcome, slot, team) { may_fill(bracket.stages, slot, team) }
+    }
+  } by {
+    no_team_is_overlooked(bracket, outcome, slot, team)
+  }
+}
+
+proof fn step_comes_closer(
+  bracket: Bracket,
+  outcome: [[Int]],
+  goal: Goal,
+  path: Trace,
+  step: Step,
+) {
+  require leads_to(bracket.stages, outcome, path, goal)
+    and tracing.is_step(bracket.stages, path, step)
+  require step.entrant == tracing.entrant_in(outcome, step.place)
+
+  claim is_closer(bracket.stages, outcome, goal, path, step.rest)
+  claim step.rest.first.size == 1 and step.rest.second.size == 1
+  claim may_meet(bracket.stages, step.rest.first[0], step.rest.second[0], goal)
+
+  tracing.step_makes_progress(bracket, path, step)
+  tracing.step_keeps_teams(bracket, outcome, path, step)
+  tracing.step_allows_outcome(bracket, outcome, path, step)
+  met_goal_is_in_reach(bracket, outcome, step.rest.first[0], step.rest.second[0], goal)
+}
+
+proof fn no_visit_leads_to_goal(
+  stages: [Stage],
+  outcome: [[Int]],
+  goal: Goal,
+  visits: [Visit],
+  seen: Set<Trace>,
+  path: Trace,
+) {
+  require every each in seen { is_visited(visits, each) }
+  require every visit in visits { is_explored(stages, goal, visit.left_to_trace(), seen) }
+  require is_visited(visits, path)
+  decreases tracing.work_left(path)
+
+  claim not leads_to(stages, outcome, path, goal)
+
+  prove every next: Trace {
+    if seen.has(next) and tracing.work_left(next) < tracing.work_left(path) {
+      not leads_to(stages, outcome, next, goal)
+    }
+  } by {
+    no_visit_leads_to_goal(stages, outcome, goal, visits, seen, next)
+  }
+}
+
+proof fn nothing_is_missed(
+  bracket: Bracket,
+  first: [Slot],
+  second: [Slot],
+  goal: Goal,
+  visits: [Visit],
+  seen: Set<Trace>,
+) {
+  require has_starts(bracket.stages, first, second, goal, visits)
+  require every each in seen { is_visited(visits, each) }
+  require every visit in visits {
+    is_explored(bracket.stages, goal, visit.left_to_trace(), seen)
+  }
+
+  claim not can_meet(bracket.stages, first, second, goal)
+
+  stages = bracket.stages
+  prove every outcome: [[Int]] {
+    if is_outcome(stages, outcome) { not meets(stages, outcome, first, second, goal) }
+  } by {
+    prove every visit in visits { not leads_to(stages, outcome, visit.left_to_trace(), goal) } by {
+      no_visit_leads_to_goal(stages, outcome, goal, visits, seen, visit.left_to_trace())
+    }
+
+    prove every here in first {
+      every there in second { not meets(stages, outcome, [here], [there], goal) }
+    } by {
+      if meets(stages, outcome, [here], [there], goal) {
+        met_goal_is_in_reach(bracket, outcome, here, there, goal)
+      }
+    }
+  }
+}
+
+proof fn sound_scenario_can_happen(
+  bracket: Bracket,
+  first: [Slot],
+  second: [Slot],
+  goal: Goal,
+  found: Scenario,
+) {
+  require is_sound(bracket.stages, first, second, found)
+    and is_met_by(goal, found.first, found.second)
+
+  claim can_meet(bracket.stages, first, second, goal)
+
+  results.consistent_results_can_happen(bracket, found.results)
+  prove every outcome: [[Int]] {
+    if results.happen_in(found.results, outcome) {
+      plays_in(bracket.stages, outcome, first, found.first)
+        and plays_in(bracket.stages, outcome, second, found.second)
+    }
+  } by {
+    prove every slot: Slot {
+      every team: Team {
+        if is_put_in(found.results, slot, team) { fills(bracket.stages, outcome, slot, team) }
+      }
+    } by {
+      results.consistent_results_decide(bracket, found.results, outcome, slot, team)
+    }
+  }
+}
