@@ -128,19 +128,28 @@ pub proof fn every_listed_team_can_reach(bracket: Bracket, slot: Slot, team: Tea
   path_is_followed(bracket, slot, team)
 }
 
-// If a stage starts with different teams, no team finishes in two of its places. So the winner of a
-// game is never its loser.
-pub proof fn places_differ(bracket: Bracket, outcome: [[Int]], a: Place, b: Place, team: Team) {
-  require is_outcome(bracket.stages, outcome)
-  require a.stage == b.stage < bracket.stages.size and a.rank != b.rank
-  require every i, one in bracket.stages[a.stage].entrants {
-    every j, other in bracket.stages[a.stage].entrants {
-      if fills(bracket.stages, outcome, one, team) and fills(bracket.stages, outcome, other, team) {
-        i == j
+// No outcome has a team in two of these slots.
+pub spec fn always_differ(stages: [Stage], slots: [Slot]) -> Bool {
+  every outcome: [[Int]] {
+    every team: Team {
+      every later, slot in slots {
+        not (is_outcome(stages, outcome)
+          and plays_in(stages, outcome, slots[..later], team)
+          and fills(stages, outcome, slot, team))
       }
     }
   }
+}
 
+// No outcome has a team play itself, or enter one pool twice.
+pub spec fn entrants_differ(stages: [Stage]) -> Bool {
+  every stage in stages { always_differ(stages, stage.entrants) }
+}
+
+// If each stage starts with different teams, no team finishes in two places of one.
+pub proof fn places_differ(bracket: Bracket, outcome: [[Int]], a: Place, b: Place, team: Team) {
+  require entrants_differ(bracket.stages) and is_outcome(bracket.stages, outcome)
+  require a.stage == b.stage and a.rank != b.rank
   require fills(bracket.stages, outcome, :place(a), team)
 
   claim not fills(bracket.stages, outcome, :place(b), team)

@@ -1,11 +1,14 @@
 // A whole schedule, with its names looked up and its bracket checked.
 import bitset { BitSet }
 import time { Date }
-import ./bracket { Slot }
+import ./bracket {
+  Bracket, Place, Slot, Stage, Team, always_differ, entrants_differ, fills, is_outcome, loser,
+  plays_in, winner,
+}
 import ./draft { Draft, Mistake }
 import ./draw { Draw }
 import ./names { Names }
-import ./scenario
+import ./scenario { Scenario }
 import ./timing { Minutes, Period }
 import ./venue { Field, Venue }
 import ./wording
@@ -21,11 +24,36 @@ pub data Game {
 
 pub data Coach { name: Text, teams: BitSet }
 
-pub data Schedule {
-  venue: Venue,
-  draw: Draw,
-  coaches: List<Coach>,
-  games: List<Game>,  // These are in order of kickoff, and then as they were written.
+pub type Schedule {
+  pub readonly venue: Venue,
+  pub readonly draw: Draw,
+  pub readonly coaches: List<Coach>,
+  pub readonly games: List<Game>,  // These are in order of kickoff, and then as they were written.
+}
+  claim entrants_differ(@draw.bracket.stages)
+  claim is_by_kickoff(@games)
+
+spec fn is_by_kickoff(games: [Game]) -> Bool {
+  every later, game in games {
+    every earlier in 0..later { games[earlier].period.kickoff <= game.period.kickoff }
+  }
+}
+
+// In a schedule that was accepted, no outcome makes one team both the winner and the loser of a
+// game.
+pub proof fn winner_is_not_loser(plan: Schedule, outcome: [[Int]], stage: Size, team: Team) {
+  require is_outcome(plan.draw.bracket.stages, outcome)
+  require fills(plan.draw.bracket.stages, outcome, :place(Place { stage, rank: winner }), team)
+
+  claim not fills(plan.draw.bracket.stages, outcome, :place(Place { stage, rank: loser }), team)
+
+  bracket.places_differ(
+    plan.draw.bracket,
+    outcome,
+    Place { stage, rank: winner },
+    Place { stage, rank: loser },
+    team,
+  )
 }
 
 pub fn parse(input: [u8]) -> Schedule {
@@ -46,21 +74,45 @@ pub fn Schedule.teams_reaching(self, game: Game) -> read BitSet {
 
 // Fails if any outcome has a team play itself, or enter one pool twice.
 fn check_entrants_differ(cup: Draw) {
-  for index, stage in cup.bracket.stages {
-    any_team = scenario.Goal.same_team(stage.teams)
-    for count, slot in stage.entrants {
-      twice = scenario.find(cup.bracket, stage.entrants[..count], [slot], any_team) else continue
+  claim succeeds == entrants_differ(cup.bracket.stages)
 
-      details = cup.details[index]
-      team = cup.teams.name_of(twice.first)
-      condition = wording.condition(cup, twice.results)
-      message = "{team} would be in {details.kind.name} {details.name.text} twice, {condition}"
-      fail Mistake { line: details.name.line, message }
+  for index in 0..cup.bracket.stages.size {
+    invariant every done in 0..index {
+      always_differ(cup.bracket.stages, cup.bracket.stages[done].entrants)
     }
+
+    twice = team_entered_twice(cup.bracket, index) else continue
+
+    details = cup.details[index]
+    team = cup.teams.name_of(twice.first)
+    condition = wording.condition(cup, twice.results)
+    message = "{team} would be in {details.kind.name} {details.name.text} twice, {condition}"
+    fail Mistake { line: details.name.line, message }
   }
 }
 
+fn team_entered_twice(played: Bracket, index: Size) -> Scenario? {
+  claim (result is none) == always_differ(played.stages, played.stages[index].entrants)
+
+  stage = played.stages[index]
+  any_team = scenario.Goal.same_team(stage.teams)
+  for count, slot in stage.entrants {
+    invariant every done in 0..count {
+      not scenario.can_meet(played.stages, stage.entrants[..done], [stage.entrants[done]], any_team)
+    }
+
+    if scenario.find(played, stage.entrants[..count], [slot], any_team) is some(twice) {
+      return twice
+    }
+  }
+
+  proof bracket.players_are_listed(played, index)
+  none
+}
+
 fn games_by_kickoff(written: Draft, grounds: Venue, cup: Draw) -> List<Game> {
+  claim if succeeds { is_by_kickoff(result) }
+
   var games = List<Game>()
   for index, game in written.games {
     games.push(Game {

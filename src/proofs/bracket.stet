@@ -89,3 +89,26 @@ proof fn path_is_followed(bracket: Bracket, slot: Slot, team: Team) {
   after = with_result(before, place, entrant)
   later_stages_change_nothing(stages, before, after, entrants[entrant], team)
 }
+
+// Any team that an outcome puts in the stage is one of the stage's `teams`.
+pub proof fn players_are_listed(bracket: Bracket, index: Size) {
+  require index < bracket.stages.size
+
+  claim every outcome: [[Int]] {
+    every team: Team {
+      if plays_in(bracket.stages, outcome, bracket.stages[index].entrants, team) {
+        bracket.stages[index].teams.has(team)
+      }
+    }
+  }
+
+  prove every outcome: [[Int]] {
+    every slot: Slot {
+      every team: Team {
+        if fills(bracket.stages, outcome, slot, team) { may_fill(bracket.stages, slot, team) }
+      }
+    }
+  } by {
+    no_team_is_overlooked(bracket, outcome, slot, team)
+  }
+}
