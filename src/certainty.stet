@@ -3,27 +3,64 @@
 // All the sides of both games are traced together, since a clash can be certain although no one
 // pair of sides is sure to cause it.
 import bitset { BitSet }
-import ./bracket { Bracket, Slot, Team }
-import ./tracing { Trace }
+import ./bracket {
+  Bracket, Place, Slot, Stage, Team, are_defined, fills, is_defined, is_outcome, may_fill, plays_in,
+  slot_is_filled,
+}
+import ./tracing { Step, Trace }
+
+part proofs/certainty
+
+pub spec fn share_group(groups: [BitSet], a: Team, b: Team) -> Bool {
+  any group in groups { group.has(a) and group.has(b) }
+}
+
+// The outcome gives one of the groups a team in both games.
+pub spec fn joins(
+  stages: [Stage],
+  outcome: [[Int]],
+  first: [Slot],
+  second: [Slot],
+  groups: [BitSet],
+) -> Bool {
+  any a: Team {
+    any b: Team {
+      plays_in(stages, outcome, first, a)
+        and plays_in(stages, outcome, second, b)
+        and share_group(groups, a, b)
+    }
+  }
+}
+
+pub spec fn always_joins(stages: [Stage], first: [Slot], second: [Slot], groups: [BitSet]) -> Bool {
+  every outcome: [[Int]] {
+    if is_outcome(stages, outcome) { joins(stages, outcome, first, second, groups) }
+  }
+}
 
 // Says whether every outcome gives one of the groups a team in both games. A group is the teams of
 // one coach, or a team by itself.
 pub fn is_certain(bracket: Bracket, first: [Slot], second: [Slot], groups: [BitSet]) -> Bool {
+  proved require are_defined(bracket.stages, first) and are_defined(bracket.stages, second)
+  claim if result { always_joins(bracket.stages, first, second, groups) }
+
   links = Links(groups)
   var pending: List<Trace> = [Trace(first, second)], seen = Set<Trace>()
+  spec start = pending[0]
   while pending.pop() is some(next) {
-    current = next.narrowed((here, there) => links.may_join(bracket, here, there))
+    invariant misses_nothing(bracket.stages, links, start, pending, seen)
+
+    spec was_pending = pending + [next]
+    spec was_seen = seen
+    current = links.narrowed(bracket, next)
     if current.first.is_empty() { return false }
-    if not seen.add(current) { continue }
-
-    has_no_way_out = current.first.any(here => {
-      current.second.any(there => links.must_join(bracket, here, there))
-    })
-
-    if has_no_way_out { continue }
-    for step in current.steps(bracket, _ => true) { pending.push(step.rest) }
+    if seen.add(current) { pending.append(links.ways_out(bracket, current)) }
+    proof search_goes_on(
+      bracket.stages, links, start, was_pending, was_seen, current, pending, seen,
+    )
   }
 
+  proof nothing_escapes(bracket.stages, groups, links, start, seen)
   true
 }
 
@@ -31,26 +68,68 @@ pub fn is_certain(bracket: Bracket, first: [Slot], second: [Slot], groups: [BitS
 type Links { partners: Map<Team, BitSet> }
 
 fn Links.new(groups: [BitSet]) -> Links {
+  claim stands_for(result, groups)
+
   var partners = Map<Team, BitSet>()
-  for group in groups {
-    for team in group.iter() { partners.get_or_insert(team, BitSet.new()).add_all(group) }
+  for index, group in groups {
+    invariant stands_for(Links { partners }, groups[..index])
+
+    members = group.list()
+    for count, team in members {
+      invariant every a: Team {
+        every b: Team {
+          are_linked(Links { partners }, a, b)
+            == (share_group(groups[..index], a, b) or (members[..count].has(a) and group.has(b)))
+        }
+      }
+
+      partners.get_or_insert(team, BitSet.new()).add_all(group)
+    }
   }
 
   Links { partners }
 }
 
+// Stops following the slots that can't cause the clash.
+fn Links.narrowed(self, bracket: Bracket, path: Trace) -> Trace {
+  claim is_narrowed(bracket.stages, self, path, result)
+
+  path.narrowed((here, there) => @may_join(bracket, here, there))
+}
+
+// Returns what's left to trace after each next result, or nothing if the clash can't be avoided.
+fn Links.ways_out(self, bracket: Bracket, path: Trace) -> List<Trace> {
+  claim are_ways_out(bracket.stages, self, path, result)
+
+  has_no_way_out =
+    path.first.any(here => path.second.any(there => @must_join(bracket, here, there)))
+  if has_no_way_out {
+    proof no_outcome_escapes(bracket, self, path)
+    return []
+  }
+
+  steps = path.steps(bracket, _ => true)
+  proof some_step_escapes(bracket, self, path, steps)
+  steps.map(step => step.rest)
+}
+
 // If this is false, no outcome fills the slots with linked teams.
 fn Links.may_join(self, bracket: Bracket, here: Slot, there: Slot) -> Bool {
+  claim result == may_link(bracket.stages, self, here, there)
+
   teams = bracket.teams_in(here)
   others = bracket.teams_in(there)
-  teams.iter().any(team => @partners.get(team) is some(linked) and linked.has_any(others))
+  teams.list().any(team => @partners.get(team) is some(linked) and linked.has_any(others))
 }
 
 // If this is true, every outcome fills the slots with linked teams.
 fn Links.must_join(self, bracket: Bracket, here: Slot, there: Slot) -> Bool {
+  claim result == must_link(bracket.stages, self, here, there)
+
   teams = bracket.teams_in(here)
   others = bracket.teams_in(there)
-  teams.iter().all(team => {
-    @partners.get(team) is some(linked) and (here == there or linked.has_all(others))
+  teams.list().all(team => {
+    @partners.get(team) is some(linked)
+      and (if here == there { linked.has(team) } else { linked.has_all(others) })
   })
 }

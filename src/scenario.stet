@@ -174,40 +174,12 @@ fn starts(bracket: Bracket, first: [Slot], second: [Slot], goal: Goal) -> List<V
 }
 
 fn promising_steps(bracket: Bracket, path: Trace, goal: Goal) -> List<Step> {
-  claim every outcome: [[Int]] {
-    if leads_to(bracket.stages, outcome, path, goal) and not tracing.has_only_teams(path) {
-      any step in result { is_closer(bracket.stages, outcome, goal, path, step.rest) }
-    }
-  }
+  claim come_closer(bracket.stages, goal, path, result)
 
   var steps = path.steps(bracket, source => not goal.excludes(source))
   spec wanted = steps
   steps.retain(step => goal.is_in_reach(bracket, step.rest.first[0], step.rest.second[0]))
-  prove every outcome: [[Int]] {
-    if leads_to(bracket.stages, outcome, path, goal) and not tracing.has_only_teams(path) {
-      any step in steps { is_closer(bracket.stages, outcome, goal, path, step.rest) }
-    }
-  } by {
-    prove every place: Place {
-      if tracing.is_latest(path, place) {
-        is_worth_trying(bracket.stages, outcome, goal, place)
-          and not tracing.is_placed(path, place.stage, tracing.entrant_in(outcome, place))
-      }
-    } by {
-      entrant_is_wanted(bracket, outcome, goal, path, place)
-    }
-
-    prove any step in wanted { step.entrant == tracing.entrant_in(outcome, step.place) }
-    prove every step in wanted {
-      if step.entrant == tracing.entrant_in(outcome, step.place) {
-        is_closer(bracket.stages, outcome, goal, path, step.rest)
-          and may_meet(bracket.stages, step.rest.first[0], step.rest.second[0], goal)
-      }
-    } by {
-      step_comes_closer(bracket, outcome, goal, path, step)
-    }
-  }
-
+  proof some_step_comes_closer(bracket, goal, path, wanted, steps)
   steps
 }
 

@@ -30,14 +30,7 @@ pub fn Trace.new(take first: List<Slot>, take second: List<Slot>) -> Trace {
 // Returns every way to fill the latest place with an entrant that's wanted. There are none if only
 // teams are left.
 pub fn Trace.steps(self, bracket: Bracket, is_wanted: fn(Slot) -> Bool) -> List<Step> {
-  claim every step in result { is_step(bracket.stages, self, step) }
-  claim has_only_teams(self) or any place: Place {
-    is_latest(self, place) and every index, source in bracket.stages[place.stage].entrants {
-      if is_wanted(source) and not is_placed(self, place.stage, index) {
-        any step in result { step.place == place and step.entrant == index }
-      }
-    }
-  }
+  claim are_all_steps(bracket.stages, self, result, is_wanted)
 
   place = @places().max_by(each => each.stage) else return []
   prove is_latest(self, place)
@@ -71,6 +64,15 @@ pub fn Trace.steps(self, bracket: Bracket, is_wanted: fn(Slot) -> Bool) -> List<
 
 // Stops following each slot that doesn't matter to any slot of the other game.
 pub fn Trace.narrowed(self, matters: fn(Slot, Slot) -> Bool) -> Trace {
+  claim is_part_of(self, result)
+  claim every here: Slot {
+    result.first.has(here) == (@first.has(here) and any there in @second { matters(here, there) })
+  }
+
+  claim every there: Slot {
+    result.second.has(there) == (@second.has(there) and any here in @first { matters(here, there) })
+  }
+
   var rest = Trace {
     first: @first.filter(here => @second.any(there => matters(here, there))),
     second: @second.filter(there => @first.any(here => matters(here, there))),

@@ -112,3 +112,25 @@ pub proof fn players_are_listed(bracket: Bracket, index: Size) {
     no_team_is_overlooked(bracket, outcome, slot, team)
   }
 }
+
+// An outcome puts some team in every slot.
+pub proof fn slot_is_filled(bracket: Bracket, outcome: [[Int]], slot: Slot) {
+  require is_outcome(bracket.stages, outcome)
+    and is_defined(bracket.stages, slot, bracket.stages.size)
+  decreases depth(slot)
+
+  claim any team: Team {
+    fills(bracket.stages, outcome, slot, team) and may_fill(bracket.stages, slot, team)
+  }
+
+  :place(place) = slot else {
+    prove if slot is :team(team) { fills(bracket.stages, outcome, slot, team) }
+    return
+  }
+
+  source = bracket.stages[place.stage].entrants[outcome[place.stage][place.rank]]
+  slot_is_filled(bracket, outcome, source)
+  prove every team: Team {
+    if fills(bracket.stages, outcome, source, team) { fills(bracket.stages, outcome, slot, team) }
+  }
+}

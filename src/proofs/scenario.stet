@@ -26,6 +26,15 @@ spec fn is_closer(stages: [Stage], outcome: [[Int]], goal: Goal, path: Trace, ne
   leads_to(stages, outcome, next, goal) and tracing.work_left(next) < tracing.work_left(path)
 }
 
+// In each outcome in which the trace leads to the goal, one of the steps comes closer to it.
+spec fn come_closer(stages: [Stage], goal: Goal, path: Trace, steps: [Step]) -> Bool {
+  every outcome: [[Int]] {
+    if leads_to(stages, outcome, path, goal) and not tracing.has_only_teams(path) {
+      any step in steps { is_closer(stages, outcome, goal, path, step.rest) }
+    }
+  }
+}
+
 spec fn is_explored(stages: [Stage], goal: Goal, path: Trace, seen: Set<Trace>) -> Bool {
   every outcome: [[Int]] {
     if leads_to(stages, outcome, path, goal) {
@@ -115,6 +124,50 @@ proof fn step_comes_closer(
   tracing.step_keeps_teams(bracket, outcome, path, step)
   tracing.step_allows_outcome(bracket, outcome, path, step)
   met_goal_is_in_reach(bracket, outcome, step.rest.first[0], step.rest.second[0], goal)
+}
+
+proof fn some_step_comes_closer(
+  bracket: Bracket,
+  goal: Goal,
+  path: Trace,
+  wanted: [Step],
+  kept: [Step],
+) {
+  require tracing.are_all_steps(bracket.stages, path, wanted, source => not goal.excludes(source))
+  require every step in wanted {
+    if step.rest.first is [here]
+        and step.rest.second is [there]
+        and may_meet(bracket.stages, here, there, goal) {
+      kept.has(step)
+    }
+  }
+
+  claim come_closer(bracket.stages, goal, path, kept)
+
+  stages = bracket.stages
+  prove every outcome: [[Int]] {
+    if leads_to(stages, outcome, path, goal) and not tracing.has_only_teams(path) {
+      any step in kept { is_closer(stages, outcome, goal, path, step.rest) }
+    }
+  } by {
+    prove every place: Place {
+      if tracing.is_latest(path, place) {
+        is_worth_trying(stages, outcome, goal, place)
+          and not tracing.is_placed(path, place.stage, tracing.entrant_in(outcome, place))
+      }
+    } by {
+      entrant_is_wanted(bracket, outcome, goal, path, place)
+    }
+
+    prove any step in wanted { step.entrant == tracing.entrant_in(outcome, step.place) }
+    prove every step in wanted {
+      if step.entrant == tracing.entrant_in(outcome, step.place) {
+        is_closer(stages, outcome, goal, path, step.rest) and kept.has(step)
+      }
+    } by {
+      step_comes_closer(bracket, outcome, goal, path, step)
+    }
+  }
 }
 
 proof fn no_visit_leads_to_goal(

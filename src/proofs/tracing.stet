@@ -52,6 +52,25 @@ pub spec fn is_step(stages: [Stage], path: Trace, step: Step) -> Bool {
     }
 }
 
+// There's a step for each wanted entrant that could take one of the latest places.
+pub spec fn are_all_steps(
+  stages: [Stage],
+  path: Trace,
+  steps: [Step],
+  is_wanted: fn(Slot) -> Bool,
+) -> Bool {
+  (every step in steps { is_step(stages, path, step) })
+    and (has_only_teams(path) or any place: Place {
+      is_latest(path, place)
+        and place.stage < stages.size
+        and every index, source in stages[place.stage].entrants {
+          if is_wanted(source) and not is_placed(path, place.stage, index) {
+            any step in steps { step.place == place and step.entrant == index }
+          }
+        }
+    })
+}
+
 // The trace's slots exist, and none of them is later than the stage that's being decided.
 pub spec fn is_valid(stages: [Stage], path: Trace) -> Bool {
   are_defined(stages, path.first)
@@ -145,4 +164,20 @@ pub proof fn step_allows_outcome(bracket: Bracket, outcome: [[Int]], path: Trace
   require allows(path, outcome)
 
   claim allows(step.rest, outcome)
+}
+
+// `rest` follows some of the trace's slots, and remembers the choices that those depend on.
+pub spec fn is_part_of(path: Trace, rest: Trace) -> Bool {
+  (every slot in rest.first { path.first.has(slot) })
+    and (every slot in rest.second { path.second.has(slot) })
+    and work_left(rest) <= work_left(path)
+    and every entrant: Entrant {
+      rest.placed.has(entrant) == (path.placed.has(entrant) and is_deciding(rest, entrant.stage))
+    }
+}
+
+pub proof fn part_allows_outcome(stages: [Stage], outcome: [[Int]], path: Trace, rest: Trace) {
+  require is_part_of(path, rest) and is_valid(stages, path) and allows(path, outcome)
+
+  claim is_valid(stages, rest) and allows(rest, outcome)
 }
