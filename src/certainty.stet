@@ -5,7 +5,7 @@
 import bitset { BitSet }
 import ./bracket {
   Bracket, Place, Slot, Stage, Team, are_defined, fills, is_defined, is_outcome, may_fill, plays_in,
-  slot_is_filled,
+  slot_is_filled, as_entered, no_team_is_overlooked, with_result,
 }
 import ./tracing { Step, Trace }
 
@@ -42,18 +42,26 @@ pub spec fn always_joins(stages: [Stage], first: [Slot], second: [Slot], groups:
 // one coach, or a team by itself.
 pub fn is_certain(bracket: Bracket, first: [Slot], second: [Slot], groups: [BitSet]) -> Bool {
   proved require are_defined(bracket.stages, first) and are_defined(bracket.stages, second)
-  claim if result { always_joins(bracket.stages, first, second, groups) }
+  claim result == always_joins(bracket.stages, first, second, groups)
 
   links = Links(groups)
   var pending: List<Trace> = [Trace(first, second)], seen = Set<Trace>()
   spec start = pending[0]
+  proof start_is_reachable(bracket, links, start)
   while pending.pop() is some(next) {
+    invariant every path in pending { is_reachable(bracket.stages, links, start, path) }
     invariant misses_nothing(bracket.stages, links, start, pending, seen)
 
     spec was_pending = pending + [next]
     spec was_seen = seen
     current = links.narrowed(bracket, next)
-    if current.first.is_empty() { return false }
+    proof narrowed_is_reachable(bracket, links, start, next, current)
+    if current.first.is_empty() {
+      proof some_outcome_avoids(bracket.stages, groups, links, start, current)
+      return false
+    }
+
+    proof steps_are_reachable(bracket, links, start, current)
     if seen.add(current) { pending.append(links.ways_out(bracket, current)) }
     proof search_goes_on(
       bracket.stages, links, start, was_pending, was_seen, current, pending, seen,
@@ -100,6 +108,7 @@ fn Links.narrowed(self, bracket: Bracket, path: Trace) -> Trace {
 // Returns what's left to trace after each next result, or nothing if the clash can't be avoided.
 fn Links.ways_out(self, bracket: Bracket, path: Trace) -> List<Trace> {
   claim are_ways_out(bracket.stages, self, path, result)
+  claim every next in result { is_next(bracket.stages, path, next) }
 
   has_no_way_out =
     path.first.any(here => path.second.any(there => @must_join(bracket, here, there)))

@@ -4,7 +4,8 @@
 // same time, and its choices can be forgotten once they've left it. That keeps the number of
 // different traces polynomial, although the number of outcomes is exponential.
 import ./bracket {
-  Bracket, Place, Slot, Stage, Team, are_defined, depth, fills, is_outcome, plays_in,
+  Bracket, Place, Slot, Stage, Team, are_defined, depth, fills, is_defined, is_outcome, plays_in,
+  result_keeps_outcome, with_result,
 }
 
 part proofs/tracing

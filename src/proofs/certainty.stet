@@ -1,5 +1,6 @@
 // Why the search is right about a clash being certain. If an outcome avoids the clash, the search
-// always has a trace that it avoids, with less and less left to trace, so it can't run out.
+// always has a trace that it avoids, with less and less left to trace, so it can't run out. And the
+// results that it chooses on the way to any trace can all happen, so a way out is a real one.
 part of certainty
 
 spec fn are_linked(links: Links, a: Team, b: Team) -> Bool {
@@ -290,5 +291,164 @@ proof fn nothing_escapes(
     }
 
     prove not escapes(stages, outcome, links, start)
+  }
+}
+
+spec fn is_next(stages: [Stage], path: Trace, next: Trace) -> Bool {
+  any step: Step { tracing.is_step(stages, path, step) and step.rest == next }
+}
+
+// Given the results in `choices` that led to the trace, a clash can only come from its slots.
+spec fn is_reached_by(
+  stages: [Stage],
+  links: Links,
+  start: Trace,
+  path: Trace,
+  choices: [[Int]],
+) -> Bool {
+  is_outcome(stages, choices)
+    and tracing.is_valid(stages, path)
+    and tracing.allows(path, choices)
+    and every outcome: [[Int]] {
+      if tracing.keeps_choices(path, choices, outcome)
+          and has_clash(stages, outcome, links, start) {
+        has_clash(stages, outcome, links, path)
+      }
+    }
+}
+
+spec fn is_reachable(stages: [Stage], links: Links, start: Trace, path: Trace) -> Bool {
+  opaque
+  any choices: [[Int]] { is_reached_by(stages, links, start, path, choices) }
+}
+
+proof fn start_is_reachable(bracket: Bracket, links: Links, start: Trace) {
+  require tracing.is_start(start, start.first, start.second)
+  require are_defined(bracket.stages, start.first) and are_defined(bracket.stages, start.second)
+
+  claim is_reachable(bracket.stages, links, start, start)
+
+  prove is_reached_by(bracket.stages, links, start, start, as_entered(bracket.stages))
+}
+
+proof fn narrowing_keeps_clash(
+  bracket: Bracket,
+  outcome: [[Int]],
+  links: Links,
+  path: Trace,
+  rest: Trace,
+) {
+  require is_narrowed(bracket.stages, links, path, rest)
+    and has_clash(bracket.stages, outcome, links, path)
+
+  claim has_clash(bracket.stages, outcome, links, rest)
+
+  prove every slot: Slot {
+    every team: Team {
+      if fills(bracket.stages, outcome, slot, team) { may_fill(bracket.stages, slot, team) }
+    }
+  } by {
+    no_team_is_overlooked(bracket, outcome, slot, team)
+  }
+}
+
+proof fn narrowed_is_reachable(
+  bracket: Bracket,
+  links: Links,
+  start: Trace,
+  path: Trace,
+  rest: Trace,
+) {
+  require is_reachable(bracket.stages, links, start, path)
+    and is_narrowed(bracket.stages, links, path, rest)
+
+  claim is_reachable(bracket.stages, links, start, rest)
+
+  stages = bracket.stages
+  prove every choices: [[Int]] {
+    if is_reached_by(stages, links, start, path, choices) {
+      is_reached_by(stages, links, start, rest, choices)
+    }
+  } by {
+    tracing.part_allows_outcome(stages, choices, path, rest)
+    prove every outcome: [[Int]] {
+      if tracing.keeps_choices(rest, choices, outcome)
+          and has_clash(stages, outcome, links, start) {
+        has_clash(stages, outcome, links, rest)
+      }
+    } by {
+      tracing.part_keeps_choices(stages, choices, outcome, path, rest)
+      narrowing_keeps_clash(bracket, outcome, links, path, rest)
+    }
+  }
+}
+
+proof fn step_is_reachable(
+  bracket: Bracket,
+  links: Links,
+  start: Trace,
+  path: Trace,
+  choices: [[Int]],
+  step: Step,
+) {
+  require is_reached_by(bracket.stages, links, start, path, choices)
+    and tracing.is_step(bracket.stages, path, step)
+
+  claim is_reachable(bracket.stages, links, start, step.rest)
+
+  stages = bracket.stages
+  after = with_result(choices, step.place, step.entrant)
+  tracing.step_makes_progress(bracket, path, step)
+  tracing.step_can_be_chosen(bracket, choices, path, step)
+  prove every outcome: [[Int]] {
+    if tracing.keeps_choices(step.rest, after, outcome)
+        and has_clash(stages, outcome, links, start) {
+      has_clash(stages, outcome, links, step.rest)
+    }
+  } by {
+    tracing.step_keeps_teams(bracket, outcome, path, step)
+  }
+
+  prove is_reached_by(stages, links, start, step.rest, after)
+}
+
+proof fn steps_are_reachable(bracket: Bracket, links: Links, start: Trace, path: Trace) {
+  require is_reachable(bracket.stages, links, start, path)
+
+  claim every next: Trace {
+    if is_next(bracket.stages, path, next) { is_reachable(bracket.stages, links, start, next) }
+  }
+
+  prove every choices: [[Int]] {
+    every step: Step {
+      if is_reached_by(bracket.stages, links, start, path, choices)
+          and tracing.is_step(bracket.stages, path, step) {
+        is_reachable(bracket.stages, links, start, step.rest)
+      }
+    }
+  } by {
+    step_is_reachable(bracket, links, start, path, choices, step)
+  }
+}
+
+proof fn some_outcome_avoids(
+  stages: [Stage],
+  groups: [BitSet],
+  links: Links,
+  start: Trace,
+  path: Trace,
+) {
+  require stands_for(links, groups)
+    and is_reachable(stages, links, start, path)
+    and path.first.is_empty()
+
+  claim not always_joins(stages, start.first, start.second, groups)
+
+  prove every choices: [[Int]] {
+    if is_reached_by(stages, links, start, path, choices) {
+      not joins(stages, choices, start.first, start.second, groups)
+    }
+  } by {
+    prove tracing.keeps_choices(path, choices, choices)
   }
 }

@@ -181,3 +181,72 @@ pub proof fn part_allows_outcome(stages: [Stage], outcome: [[Int]], path: Trace,
 
   claim is_valid(stages, rest) and allows(rest, outcome)
 }
+
+// The trace has finished with the stage, or has given the entrant a place in it.
+spec fn is_decided(path: Trace, stage: Int, index: Int) -> Bool {
+  is_placed(path, stage, index) or every slot: Slot {
+    if follows(path, slot) { depth(slot) <= stage }
+  }
+}
+
+// `choices` is an outcome with all the results that were chosen on the way to the trace. This says
+// that `outcome` has them too, whatever it does with the rest.
+pub spec fn keeps_choices(path: Trace, choices: [[Int]], outcome: [[Int]]) -> Bool {
+  every place: Place {
+    if entrant_in(choices, place) >= 0
+        and is_decided(path, place.stage, entrant_in(choices, place)) {
+      entrant_in(outcome, place) == entrant_in(choices, place)
+    }
+  }
+}
+
+pub proof fn part_keeps_choices(
+  stages: [Stage],
+  choices: [[Int]],
+  outcome: [[Int]],
+  path: Trace,
+  rest: Trace,
+) {
+  require is_part_of(path, rest)
+    and is_valid(stages, path)
+    and keeps_choices(rest, choices, outcome)
+
+  claim keeps_choices(path, choices, outcome)
+
+  prove every place: Place {
+    if is_decided(path, place.stage, entrant_in(choices, place)) {
+      is_decided(rest, place.stage, entrant_in(choices, place))
+    }
+  }
+}
+
+// Any step can be added to the results that were chosen before it, without undoing one.
+pub proof fn step_can_be_chosen(bracket: Bracket, choices: [[Int]], path: Trace, step: Step) {
+  require is_outcome(bracket.stages, choices) and allows(path, choices)
+  require is_valid(bracket.stages, path) and is_step(bracket.stages, path, step)
+
+  spec after = with_result(choices, step.place, step.entrant)
+  claim is_outcome(bracket.stages, after) and allows(step.rest, after)
+  claim every outcome: [[Int]] {
+    if keeps_choices(step.rest, after, outcome) {
+      keeps_choices(path, choices, outcome) and entrant_in(outcome, step.place) == step.entrant
+    }
+  }
+
+  result_keeps_outcome(bracket.stages, choices, step.place, step.entrant)
+  prove allows(path, after)
+  step_allows_outcome(bracket, after, path, step)
+  step_makes_progress(bracket, path, step)
+  prove is_decided(step.rest, step.place.stage, step.entrant)
+  prove every place: Place {
+    if is_decided(path, place.stage, entrant_in(choices, place)) {
+      entrant_in(after, place) == entrant_in(choices, place)
+    }
+  }
+
+  prove every place: Place {
+    if is_decided(path, place.stage, entrant_in(choices, place)) {
+      is_decided(step.rest, place.stage, entrant_in(choices, place))
+    }
+  }
+}
