@@ -1,9 +1,13 @@
 // Finds every clash that some outcome of a schedule would produce.
 import bitset { BitSet }
+import ./bracket { Slot, Team, is_outcome, plays_in }
 import ./certainty
 import ./scenario { Goal, Scenario }
-import ./schedule { Game, Schedule }
+import ./schedule { Coach, Game, Schedule }
 import ./timing { Minutes, is_too_tight }
+import ./venue { walking_time }
+
+part clash_rules, proofs/clashes
 
 pub type Kind =
   | order  // A game may kick off before a result that it needs is in.
@@ -25,32 +29,77 @@ pub data Clash {
 
 // Returns the clashes in order of their games' kickoffs.
 pub fn find_all(plan: Schedule) -> List<Clash> {
+  claim leaves_none_out(plan, result)
+  claim every clash in result { is_right(plan, clash) }
+
   coaches_at = plan.games.map(game => coaches_reaching(plan, game))
   var found = List<Clash>()
-  for first, early in plan.games {
-    for second, late in plan.games {
-      overlaps = is_too_tight(early.period, late.period, 0)
-      if overlaps and plan.draw.details[late.stage].awaited.has(early.stage) {
-        found.push(Clash { kind: :order, first, second, needed: 0 })
-      }
+  for first in 0..plan.games.size {
+    invariant every clash in found { is_right(plan, clash) }
+    invariant covers_up_to(plan, found, first, 0)
 
-      // Only an order clash can have its games the wrong way around.
-      if second <= first { continue }
-      if overlaps and early.field == late.field {
-        found.push(Clash { kind: :field, first, second, needed: 0 })
-      }
+    for second in 0..plan.games.size {
+      invariant every clash in found { is_right(plan, clash) }
+      invariant covers_up_to(plan, found, first, second)
 
-      if rest_clash(plan, first, second) is some(clash) { found.push(clash) }
-      if coach_clash(plan, first, second, coaches_at) is some(clash) { found.push(clash) }
+      spec before = found
+      between = clashes_between(plan, first, second, coaches_at)
+      spec added = between
+      found.append(between)
+      proof pair_is_covered(plan, before, added, first, second)
     }
   }
 
   found
 }
 
+fn clashes_between(plan: Schedule, first: Size, second: Size, coaches_at: [BitSet]) -> List<Clash> {
+  proved require lists_coaches(plan, coaches_at)
+  claim covers_pair(plan, result, first, second)
+  claim every clash in result { is_right(plan, clash) }
+
+  var found = List<Clash>()
+  if order_clash(plan, first, second) is some(clash) { found.push(clash) }
+
+  // Only an order clash can have its games the wrong way around.
+  if second <= first { return found }
+  if field_clash(plan, first, second) is some(clash) { found.push(clash) }
+  if rest_clash(plan, first, second) is some(clash) { found.push(clash) }
+  if coach_clash(plan, first, second, coaches_at) is some(clash) { found.push(clash) }
+  found
+}
+
+fn order_clash(plan: Schedule, first: Size, second: Size) -> Clash? {
+  claim is_verdict(plan, :order, first, second, result)
+
+  early = plan.games[first]
+  late = plan.games[second]
+  prove is_outcome(plan.draw.bracket.stages, bracket.as_entered(plan.draw.bracket.stages))
+  if not is_too_tight(early.period, late.period, 0) { return none }
+  if not plan.draw.details[late.stage].awaited.has(early.stage) { return none }
+  Clash { kind: :order, first, second, needed: 0 }
+}
+
+fn field_clash(plan: Schedule, first: Size, second: Size) -> Clash? {
+  proved require first < second
+  claim is_verdict(plan, :field, first, second, result)
+
+  early = plan.games[first]
+  late = plan.games[second]
+  prove is_outcome(plan.draw.bracket.stages, bracket.as_entered(plan.draw.bracket.stages))
+  if early.field != late.field or not is_too_tight(early.period, late.period, 0) { return none }
+  Clash { kind: :field, first, second, needed: 0 }
+}
+
 fn coaches_reaching(plan: Schedule, game: Game) -> BitSet {
+  claim has_coaches(plan, game, result)
+
   var reaching = BitSet.new()
   for index, coach in plan.coaches {
+    invariant every done in 0..index {
+      if may_attend(plan, game, plan.coaches[done]) { reaching.has(done) }
+    }
+
     if coach.teams.has_any(plan.teams_reaching(game)) { reaching.add(index) }
   }
 
@@ -61,6 +110,9 @@ fn coaches_reaching(plan: Schedule, game: Game) -> BitSet {
 data Candidate { who: Text, goal: Goal }
 
 fn rest_clash(plan: Schedule, first: Size, second: Size) -> Clash? {
+  proved require first < second
+  claim is_verdict(plan, :rest, first, second, result)
+
   early = plan.games[first]
   late = plan.games[second]
   needed = max(early.rest, plan.venue.walk(early.field, late.field))
@@ -68,6 +120,8 @@ fn rest_clash(plan: Schedule, first: Size, second: Size) -> Clash? {
 
   // A final and a third-place game are open to the same teams, but never have one in common. One
   // search shows that much faster than a search for each team.
+  proof players_are_listed(plan, early)
+  proof players_are_listed(plan, late)
   any_team = Goal.same_team(plan.teams_reaching(early))
   _ = try scenario.find(plan.draw.bracket, plan.sides(early), plan.sides(late), any_team)
 
@@ -80,8 +134,16 @@ fn rest_clash(plan: Schedule, first: Size, second: Size) -> Clash? {
 }
 
 fn coach_clash(plan: Schedule, first: Size, second: Size, coaches_at: [BitSet]) -> Clash? {
+  proved require first < second and lists_coaches(plan, coaches_at)
+  claim is_verdict(plan, :coach, first, second, result)
+
   early = plan.games[first]
   late = plan.games[second]
+  proof players_are_listed(plan, early)
+  proof players_are_listed(plan, late)
+
+  // Most pairs of games have no coach in common, and that's quicker to see than their walk.
+  if not coaches_at[first].has_any(coaches_at[second]) { return none }
   needed = plan.venue.walk(early.field, late.field)
   if not is_too_tight(early.period, late.period, needed) { return none }
 
@@ -89,17 +151,35 @@ fn coach_clash(plan: Schedule, first: Size, second: Size, coaches_at: [BitSet]) 
     Candidate { who: plan.coaches[index].name, goal: :two_teams(plan.coaches[index].teams) }
   })
 
+  proof coaches_are_candidates(plan, early, late, candidates)
   confirm(plan, Clash { kind: :coach, first, second, needed }, candidates)
 }
 
-fn in_both(one: BitSet, other: BitSet) -> List<Size> { one.iter().filter(item => other.has(item)) }
+fn in_both(one: BitSet, other: BitSet) -> List<Size> {
+  claim every item: Size { result.has(item) == (one.has(item) and other.has(item)) }
+
+  one.list().into_filtered(item => other.has(item))
+}
 
 // Fills in a suspected clash's cases and certainty, or returns none if no outcome produces it.
 fn confirm(plan: Schedule, take suspected: Clash, candidates: [Candidate]) -> Clash? {
+  claim (result is not none) == any candidate in candidates {
+    can_affect(plan, old suspected.first, old suspected.second, candidate)
+  }
+
+  claim if result is some(clash) {
+    is_about(clash, old suspected.kind, old suspected.first, old suspected.second)
+      and clash.needed == old suspected.needed
+  }
+
   first = plan.sides(plan.games[suspected.first])
   second = plan.sides(plan.games[suspected.second])
   var cases = List<Case>(), groups = List<BitSet>()
-  for candidate in candidates {
+  for at, candidate in candidates {
+    invariant cases.is_empty() == every done in candidates[..at] {
+      not can_affect(plan, suspected.first, suspected.second, done)
+    }
+
     found = scenario.find(plan.draw.bracket, first, second, candidate.goal) else continue
     cases.push(Case { who: candidate.who, scenario: found })
     groups.push(candidate.goal.teams())

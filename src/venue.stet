@@ -51,7 +51,16 @@ fn Venue.given_walk(self, from: Field, to: Field) -> Minutes? {
   @walks.get(route(from, to)) else @walks.get(:any_other)
 }
 
+// The walk between two fields, in either direction, is their own if they have one.
+pub spec fn walking_time(venue: Venue, one: Field, other: Field) -> Int {
+  if one == other { return 0 }
+  key: Route = if one < other { :between(one, other) } else { :between(other, one) }
+  venue.walks.get(key) else venue.walks.get(:any_other) else 0
+}
+
 pub fn Venue.walk(self, from: Field, to: Field) -> Minutes {
+  claim result == walking_time(self, from, to)
+
   if from == to { return 0 }
   @given_walk(from, to) else panic("a venue has a walk between every two fields")
 }

@@ -1,0 +1,98 @@
+// What a clash is, in terms of playing the tournament out. The claims in clashes.stet are about
+// these definitions, which share no code with the search.
+part of clashes
+
+spec fn sides_of(plan: Schedule, game: Game) -> [Slot] {
+  stage = plan.draw.bracket.stages.get(game.stage) else return []
+  stage.entrants
+}
+
+spec fn is_playing(plan: Schedule, outcome: [[Int]], game: Game, team: Team) -> Bool {
+  plays_in(plan.draw.bracket.stages, outcome, sides_of(plan, game), team)
+}
+
+spec fn awaits(plan: Schedule, late: Game, early: Game) -> Bool {
+  plan.draw.details.get(late.stage) is some(details) and details.awaited.has(early.stage)
+}
+
+spec fn share_team(plan: Schedule, outcome: [[Int]], early: Game, late: Game) -> Bool {
+  any team: Team {
+    is_playing(plan, outcome, early, team) and is_playing(plan, outcome, late, team)
+  }
+}
+
+// The coach has a different team in each game.
+spec fn is_torn(plan: Schedule, outcome: [[Int]], early: Game, late: Game, coach: Coach) -> Bool {
+  any a: Team {
+    any b: Team {
+      a != b
+        and coach.teams.has(a)
+        and coach.teams.has(b)
+        and is_playing(plan, outcome, early, a)
+        and is_playing(plan, outcome, late, b)
+    }
+  }
+}
+
+spec fn can_be_torn(plan: Schedule, early: Game, late: Game, coach: Coach) -> Bool {
+  any outcome: [[Int]] {
+    is_outcome(plan.draw.bracket.stages, outcome) and is_torn(plan, outcome, early, late, coach)
+  }
+}
+
+spec fn finish_time(game: Game) -> Int {
+  game.period.kickoff + game.period.length + game.period.extra
+}
+
+spec fn time_needed(plan: Schedule, kind: Kind, early: Game, late: Game) -> Int {
+  match kind {
+    :order | :field => 0
+    :rest => max(early.rest, walking_time(plan.venue, early.field, late.field))
+    :coach => walking_time(plan.venue, early.field, late.field)
+  }
+}
+
+// The outcome has this kind of clash between the games with these indexes.
+spec fn happens(plan: Schedule, outcome: [[Int]], kind: Kind, first: Int, second: Int) -> Bool {
+  early = plan.games.get(first) else return false
+  late = plan.games.get(second) else return false
+  late.period.kickoff < finish_time(early) + time_needed(plan, kind, early, late) and match kind {
+    :order => awaits(plan, late, early)
+    :field => first < second and early.field == late.field
+    :rest => first < second and share_team(plan, outcome, early, late)
+    :coach => first < second
+      and any coach in plan.coaches { is_torn(plan, outcome, early, late, coach) }
+  }
+}
+
+spec fn can_happen(plan: Schedule, kind: Kind, first: Int, second: Int) -> Bool {
+  any outcome: [[Int]] {
+    is_outcome(plan.draw.bracket.stages, outcome) and happens(plan, outcome, kind, first, second)
+  }
+}
+
+spec fn is_about(clash: Clash, kind: Kind, first: Int, second: Int) -> Bool {
+  clash.kind == kind and clash.first == first and clash.second == second
+}
+
+pub spec fn leaves_none_out(plan: Schedule, found: [Clash]) -> Bool {
+  every first in 0..plan.games.size {
+    every second in 0..plan.games.size { covers_pair(plan, found, first, second) }
+  }
+}
+
+spec fn covers_pair(plan: Schedule, found: [Clash], first: Int, second: Int) -> Bool {
+  every kind: Kind {
+    if can_happen(plan, kind, first, second) {
+      any clash in found { is_about(clash, kind, first, second) }
+    }
+  }
+}
+
+// The clash can happen, and all that it says is true.
+pub spec fn is_right(plan: Schedule, clash: Clash) -> Bool {
+  early = plan.games.get(clash.first) else return false
+  late = plan.games.get(clash.second) else return false
+  can_happen(plan, clash.kind, clash.first, clash.second)
+    and clash.needed == time_needed(plan, clash.kind, early, late)
+}
