@@ -89,10 +89,92 @@ spec fn covers_pair(plan: Schedule, found: [Clash], first: Int, second: Int) -> 
   }
 }
 
+// A coach who can be torn is due at both games, though it may be with one team in this outcome.
+spec fn needs_coach(
+  plan: Schedule,
+  outcome: [[Int]],
+  early: Game,
+  late: Game,
+  coach: Coach,
+) -> Bool {
+  can_be_torn(plan, early, late, coach)
+    and (any team: Team {
+      coach.teams.has(team) and is_playing(plan, outcome, early, team)
+    })
+    and (any team: Team {
+      coach.teams.has(team) and is_playing(plan, outcome, late, team)
+    })
+}
+
+// No outcome avoids the clash, though it may not always fall on the same team or coach.
+spec fn is_unavoidable(plan: Schedule, kind: Kind, early: Game, late: Game) -> Bool {
+  every outcome: [[Int]] {
+    if is_outcome(plan.draw.bracket.stages, outcome) {
+      match kind {
+        :order | :field => true
+        :rest => share_team(plan, outcome, early, late)
+        :coach => any coach in plan.coaches { needs_coach(plan, outcome, early, late, coach) }
+      }
+    }
+  }
+}
+
+spec fn is_team_name(plan: Schedule, team: Team, who: Str) -> Bool {
+  plan.draw.teams.list.get(team) is some(name) and name.text == who
+}
+
+// The case's results bring the team that it names, or two teams of its coach, to the games.
+spec fn is_right_case(plan: Schedule, kind: Kind, early: Game, late: Game, case: Case) -> Bool {
+  a = case.scenario.first
+  b = case.scenario.second
+  scenario.is_sound(
+    plan.draw.bracket.stages,
+    sides_of(plan, early),
+    sides_of(plan, late),
+    case.scenario,
+  )
+    and match kind {
+      :order | :field => false
+      :rest => a == b and is_team_name(plan, a, case.who)
+      :coach => a != b and any coach in plan.coaches {
+        coach.name == case.who and coach.teams.has(a) and coach.teams.has(b)
+      }
+    }
+}
+
+spec fn can_play_both(plan: Schedule, early: Game, late: Game, team: Team) -> Bool {
+  any outcome: [[Int]] {
+    is_outcome(plan.draw.bracket.stages, outcome)
+      and is_playing(plan, outcome, early, team)
+      and is_playing(plan, outcome, late, team)
+  }
+}
+
+// There's a case for each team or coach that the clash could affect.
+spec fn names_everyone(plan: Schedule, kind: Kind, early: Game, late: Game, cases: [Case]) -> Bool {
+  match kind {
+    :order | :field => true
+    :rest => every team: Team {
+      if can_play_both(plan, early, late, team) {
+        any case in cases { is_team_name(plan, team, case.who) }
+      }
+    }
+    :coach => every coach in plan.coaches {
+      if can_be_torn(plan, early, late, coach) {
+        any case in cases { case.who == coach.name }
+      }
+    }
+  }
+}
+
 // The clash can happen, and all that it says is true.
 pub spec fn is_right(plan: Schedule, clash: Clash) -> Bool {
+  opaque
   early = plan.games.get(clash.first) else return false
   late = plan.games.get(clash.second) else return false
   can_happen(plan, clash.kind, clash.first, clash.second)
     and clash.needed == time_needed(plan, clash.kind, early, late)
+    and clash.is_certain == is_unavoidable(plan, clash.kind, early, late)
+    and (every case in clash.cases { is_right_case(plan, clash.kind, early, late, case) })
+    and names_everyone(plan, clash.kind, early, late, clash.cases)
 }

@@ -130,7 +130,9 @@ fn rest_clash(plan: Schedule, first: Size, second: Size) -> Clash? {
     Candidate { who: plan.draw.teams.name_of(team), goal: :same_team(BitSet.of([team])) }
   })
 
-  confirm(plan, Clash { kind: :rest, first, second, needed }, candidates)
+  clash = confirm(plan, Clash { kind: :rest, first, second, needed }, candidates)
+  proof team_cases_are_right(plan, early, late, candidates, cases_in(clash))
+  clash
 }
 
 fn coach_clash(plan: Schedule, first: Size, second: Size, coaches_at: [BitSet]) -> Clash? {
@@ -151,8 +153,9 @@ fn coach_clash(plan: Schedule, first: Size, second: Size, coaches_at: [BitSet]) 
     Candidate { who: plan.coaches[index].name, goal: :two_teams(plan.coaches[index].teams) }
   })
 
-  proof coaches_are_candidates(plan, early, late, candidates)
-  confirm(plan, Clash { kind: :coach, first, second, needed }, candidates)
+  clash = confirm(plan, Clash { kind: :coach, first, second, needed }, candidates)
+  proof coach_cases_are_right(plan, early, late, candidates, cases_in(clash))
+  clash
 }
 
 fn in_both(one: BitSet, other: BitSet) -> List<Size> {
@@ -163,30 +166,31 @@ fn in_both(one: BitSet, other: BitSet) -> List<Size> {
 
 // Fills in a suspected clash's cases and certainty, or returns none if no outcome produces it.
 fn confirm(plan: Schedule, take suspected: Clash, candidates: [Candidate]) -> Clash? {
-  claim (result is not none) == any candidate in candidates {
-    can_affect(plan, old suspected.first, old suspected.second, candidate)
-  }
+  claim is_confirmed(plan, old suspected, candidates, result)
 
-  claim if result is some(clash) {
-    is_about(clash, old suspected.kind, old suspected.first, old suspected.second)
-      and clash.needed == old suspected.needed
-  }
-
-  first = plan.sides(plan.games[suspected.first])
-  second = plan.sides(plan.games[suspected.second])
+  early = plan.games[suspected.first]
+  late = plan.games[suspected.second]
+  first = plan.sides(early)
+  second = plan.sides(late)
   var cases = List<Case>(), groups = List<BitSet>()
   for at, candidate in candidates {
-    invariant cases.is_empty() == every done in candidates[..at] {
-      not can_affect(plan, suspected.first, suspected.second, done)
+    invariant are_cases_for(plan, early, late, candidates[..at], cases)
+    invariant every a: Team {
+      every b: Team {
+        certainty.share_group(groups, a, b) == has_both(plan, early, late, candidates[..at], a, b)
+      }
     }
 
     found = scenario.find(plan.draw.bracket, first, second, candidate.goal) else continue
     cases.push(Case { who: candidate.who, scenario: found })
     groups.push(candidate.goal.teams())
+    prove can_affect(plan, early, late, candidate)
+    prove is_case_for(plan, early, late, candidate, cases[cases.size - 1])
   }
 
   if cases.is_empty() { return none }
   cases.sort_by(case => case.scenario.results.size)
   is_certain = certainty.is_certain(plan.draw.bracket, first, second, groups)
+  prove is_certain == always_affects_one(plan, early, late, candidates)
   Clash { ..suspected, is_certain, cases }
 }
