@@ -89,6 +89,12 @@ spec fn covers_pair(plan: Schedule, found: [Clash], first: Int, second: Int) -> 
   }
 }
 
+spec fn is_due_at(plan: Schedule, outcome: [[Int]], game: Game, coach: Coach) -> Bool {
+  any team: Team {
+    coach.teams.has(team) and is_playing(plan, outcome, game, team)
+  }
+}
+
 // A coach who can be torn is due at both games, though it may be with one team in this outcome.
 spec fn needs_coach(
   plan: Schedule,
@@ -177,4 +183,39 @@ pub spec fn is_right(plan: Schedule, clash: Clash) -> Bool {
     and clash.is_certain == is_unavoidable(plan, clash.kind, early, late)
     and (every case in clash.cases { is_right_case(plan, clash.kind, early, late, case) })
     and names_everyone(plan, clash.kind, early, late, clash.cases)
+}
+
+// The results of each case can all happen, and then so does the clash, whatever else does.
+pub proof fn case_leads_to_clash(plan: Schedule, clash: Clash, case: Case) {
+  require is_right(plan, clash) and clash.cases.has(case)
+
+  claim any outcome: [[Int]] {
+    is_outcome(plan.draw.bracket.stages, outcome) and happen_in(case.scenario.results, outcome)
+  }
+
+  claim every outcome: [[Int]] {
+    if happen_in(case.scenario.results, outcome) {
+      happens(plan, outcome, clash.kind, clash.first, clash.second)
+    }
+  }
+
+  results.consistent_results_can_happen(plan.draw.bracket, case.scenario.results)
+  prove every outcome: [[Int]] {
+    every slot: Slot {
+      every team: Team {
+        if happen_in(case.scenario.results, outcome)
+            and results.is_put_in(case.scenario.results, slot, team) {
+          bracket.fills(plan.draw.bracket.stages, outcome, slot, team)
+        }
+      }
+    }
+  } by {
+    results.consistent_results_decide(plan.draw.bracket, case.scenario.results, outcome, slot, team)
+  }
+}
+
+pub proof fn possible_clash_has_case(plan: Schedule, clash: Clash) {
+  require is_right(plan, clash) and not clash.is_certain
+
+  claim clash.cases.size > 0
 }

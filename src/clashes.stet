@@ -2,12 +2,13 @@
 import bitset { BitSet }
 import ./bracket { Slot, Team, is_outcome, plays_in }
 import ./certainty
+import ./results { happen_in }
 import ./scenario { Goal, Scenario }
 import ./schedule { Coach, Game, Schedule }
 import ./timing { Minutes, is_too_tight }
 import ./venue { walking_time }
 
-part clash_rules, proofs/clashes
+part clash_rules, all_clear, proofs/clashes
 
 pub type Kind =
   | order  // A game may kick off before a result that it needs is in.
@@ -25,6 +26,18 @@ pub data Clash {
   needed: Minutes,  // The time that there should be between the games.
   is_certain: Bool = true,
   cases: List<Case> = [],  // Shortest first. An order or a field clash has none.
+}
+
+// Returns how much later the second game would have to kick off.
+pub fn Clash.minutes_short(self, plan: Schedule) -> Int {
+  claim if is_right(plan, self) {
+    early = plan.games[@first]
+    late = plan.games[@second]
+    result >= 1
+      and late.period.kickoff + result == finish_time(early) + time_needed(plan, @kind, early, late)
+  }
+
+  @needed - timing.gap(plan.games[@first].period, plan.games[@second].period)
 }
 
 // Returns the clashes in order of their games' kickoffs.

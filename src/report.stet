@@ -9,15 +9,27 @@ const usual_case_count = 3
 const weekdays = ["Mon", "Tue", "Wed", "Thu", "Fri", "Sat", "Sun"]
 
 pub fn of_clashes(plan: Schedule, found: [Clash], lists_all_cases: Bool) -> Text {
-  games = plan.games.size.with_noun("game")
-  if found.is_empty() { return "No clashes in {games}, whatever the results.\n" }
+  proved require clashes.leaves_none_out(plan, found)
+  proved require every clash in found { clashes.is_right(plan, clash) }
 
+  if found.is_empty() {
+    proof clashes.no_clash_means_no_harm(plan)
+    return all_clear(plan)
+  }
+
+  games = plan.games.size.with_noun("game")
   certain = found.filter(clash => clash.is_certain)
   possible = found.filter(clash => not clash.is_certain)
   section(plan, "CERTAIN CLASHES (in every outcome)", certain, lists_all_cases)
     + section(plan, "POSSIBLE CLASHES (in some outcomes)", possible, lists_all_cases)
     + "Clashes in {games}: {certain.size.with_commas()} certain, "
     + "{possible.size.with_commas()} possible.\n"
+}
+
+fn all_clear(plan: Schedule) -> Text {
+  proved require clashes.is_playable(plan)
+
+  "No clashes in {plan.games.size.with_noun("game")}, whatever the results.\n"
 }
 
 fn section(plan: Schedule, heading: Str, found: [Clash], lists_all_cases: Bool) -> Text {
@@ -37,7 +49,7 @@ table title(kind: clashes.Kind) -> Str {
 fn entry(plan: Schedule, clash: Clash, lists_all_cases: Bool) -> Text {
   first = plan.games[clash.first]
   second = plan.games[clash.second]
-  shortfall = (clash.needed - timing.gap(first.period, second.period)).with_noun("minute")
+  shortfall = clash.minutes_short(plan).with_noun("minute")
   var text = "{title(clash.kind)}: {first.name} and {second.name}, {shortfall} short\n"
   rows = unicode.format_table([game_row(plan, first), game_row(plan, second)], [])
   for row in rows.lines() { text.add("  {row}\n") }
