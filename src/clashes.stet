@@ -48,18 +48,12 @@ pub fn find_all(plan: Schedule) -> List<Clash> {
   coaches_at = plan.games.map(game => coaches_reaching(plan, game))
   var found = List<Clash>()
   for first in 0..plan.games.size {
-    invariant every clash in found { is_right(plan, clash) }
-    invariant covers_up_to(plan, found, first, 0)
-
     for second in 0..plan.games.size {
       invariant every clash in found { is_right(plan, clash) }
       invariant covers_up_to(plan, found, first, second)
 
-      spec before = found
       between = clashes_between(plan, first, second, coaches_at)
-      spec added = between
       found.append(between)
-      proof pair_is_covered(plan, before, added, first, second)
     }
   }
 
@@ -87,6 +81,8 @@ fn order_clash(plan: Schedule, first: Size, second: Size) -> Clash? {
 
   early = plan.games[first]
   late = plan.games[second]
+
+  // This clash is in every outcome or none, and a bracket has at least one outcome.
   prove is_outcome(plan.draw.bracket.stages, bracket.as_entered(plan.draw.bracket.stages))
   if not is_too_tight(early.period, late.period, 0) { return none }
   if not plan.draw.details[late.stage].awaited.has(early.stage) { return none }
@@ -99,6 +95,8 @@ fn field_clash(plan: Schedule, first: Size, second: Size) -> Clash? {
 
   early = plan.games[first]
   late = plan.games[second]
+
+  // This clash is in every outcome or none, and a bracket has at least one outcome.
   prove is_outcome(plan.draw.bracket.stages, bracket.as_entered(plan.draw.bracket.stages))
   if early.field != late.field or not is_too_tight(early.period, late.period, 0) { return none }
   Clash { kind: :field, first, second, needed: 0 }
@@ -109,10 +107,6 @@ fn coaches_reaching(plan: Schedule, game: Game) -> BitSet {
 
   var reaching = BitSet.new()
   for index, coach in plan.coaches {
-    invariant every done in 0..index {
-      if may_attend(plan, game, plan.coaches[done]) { reaching.has(done) }
-    }
-
     if coach.teams.has_any(plan.teams_reaching(game)) { reaching.add(index) }
   }
 

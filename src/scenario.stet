@@ -120,10 +120,9 @@ fn search(bracket: Bracket, first: [Slot], second: [Slot], goal: Goal) -> Scenar
   claim if result is none { not can_meet(bracket.stages, first, second, goal) }
 
   var visits = starts(bracket, first, second, goal), seen = Set<Trace>()
-  spec started = visits
   var at: Size = 0
   while at < visits.size {
-    invariant at <= visits.size and started.is_prefix_of(visits)
+    // It's safe to skip a trace that was seen before, since it already has a visit.
     invariant every path in seen { is_visited(visits, path) }
     invariant every done in 0..at {
       is_explored(bracket.stages, goal, visits[done].left_to_trace(), seen)
@@ -136,9 +135,7 @@ fn search(bracket: Bracket, first: [Slot], second: [Slot], goal: Goal) -> Scenar
 
     steps = promising_steps(bracket, current, goal)
     spec seen_before = seen
-    spec visited_before = visits
     for count, step in steps {
-      invariant visited_before.is_prefix_of(visits)
       invariant every path in seen { is_visited(visits, path) }
       invariant every path in seen_before { seen.has(path) }
       invariant every earlier in steps[..count] { seen.has(earlier.rest) }
@@ -147,7 +144,6 @@ fn search(bracket: Bracket, first: [Slot], second: [Slot], goal: Goal) -> Scenar
     }
 
     prove if tracing.has_only_teams(current) { current.first.size != 1 or current.second.size != 1 }
-    prove is_explored(bracket.stages, goal, current, seen)
     at += 1
   }
 

@@ -46,14 +46,6 @@ pub proof fn winner_is_not_loser(plan: Schedule, outcome: [[Int]], stage: Size, 
   require fills(plan.draw.bracket.stages, outcome, :place(Place { stage, rank: winner }), team)
 
   claim not fills(plan.draw.bracket.stages, outcome, :place(Place { stage, rank: loser }), team)
-
-  bracket.places_differ(
-    plan.draw.bracket,
-    outcome,
-    Place { stage, rank: winner },
-    Place { stage, rank: loser },
-    team,
-  )
 }
 
 pub fn parse(input: [u8]) -> Schedule {
@@ -77,10 +69,6 @@ fn check_entrants_differ(cup: Draw) {
   claim succeeds == entrants_differ(cup.bracket.stages)
 
   for index in 0..cup.bracket.stages.size {
-    invariant every done in 0..index {
-      always_differ(cup.bracket.stages, cup.bracket.stages[done].entrants)
-    }
-
     twice = team_entered_twice(cup.bracket, index) else continue
 
     details = cup.details[index]
@@ -97,10 +85,6 @@ fn team_entered_twice(played: Bracket, index: Size) -> Scenario? {
   stage = played.stages[index]
   any_team = scenario.Goal.same_team(stage.teams)
   for count, slot in stage.entrants {
-    invariant every done in 0..count {
-      not scenario.can_meet(played.stages, stage.entrants[..done], [stage.entrants[done]], any_team)
-    }
-
     if scenario.find(played, stage.entrants[..count], [slot], any_team) is some(twice) {
       return twice
     }

@@ -5,7 +5,7 @@
 // different traces polynomial, although the number of outcomes is exponential.
 import ./bracket {
   Bracket, Place, Slot, Stage, Team, are_defined, depth, fills, is_defined, is_outcome, plays_in,
-  result_keeps_outcome, with_result,
+  with_result,
 }
 
 part proofs/tracing

@@ -28,14 +28,6 @@ spec fn swapped(value: Int, a: Int, b: Int) -> Int {
   if value == a { b } else if value == b { a } else { value }
 }
 
-pub proof fn result_keeps_outcome(stages: [Stage], outcome: [[Int]], place: Place, entrant: Int) {
-  require is_outcome(stages, outcome) and is_defined(stages, :place(place), stages.size)
-  require 0 <= entrant < stages[place.stage].entrants.size
-
-  claim is_outcome(stages, with_result(outcome, place, entrant))
-  claim with_result(outcome, place, entrant)[place.stage][place.rank] == entrant
-}
-
 // The number of stages up to and including the one that decides the slot.
 pub spec fn depth(slot: Slot) -> Int {
   if slot is :place(place) { place.stage + 1 } else { 0 }
@@ -85,7 +77,6 @@ proof fn path_is_followed(bracket: Bracket, slot: Slot, team: Team) {
   entrant = entrants.find_where(each => may_fill(stages, each, team)) else return
   path_is_followed(bracket, entrants[entrant], team)
   before = outcome_with_path(stages, entrants[entrant], team)
-  result_keeps_outcome(stages, before, place, entrant)
   after = with_result(before, place, entrant)
   later_stages_change_nothing(stages, before, after, entrants[entrant], team)
 }
@@ -130,7 +121,4 @@ pub proof fn slot_is_filled(bracket: Bracket, outcome: [[Int]], slot: Slot) {
 
   source = bracket.stages[place.stage].entrants[outcome[place.stage][place.rank]]
   slot_is_filled(bracket, outcome, source)
-  prove every team: Team {
-    if fills(bracket.stages, outcome, source, team) { fills(bracket.stages, outcome, slot, team) }
-  }
 }

@@ -146,7 +146,6 @@ proof fn some_step_escapes(bracket: Bracket, links: Links, path: Trace, steps: [
 
   stages = bracket.stages
   if not is_at_risk(stages, links, path) { return }
-  prove not tracing.has_only_teams(path)
   prove every outcome: [[Int]] {
     if escapes(stages, outcome, links, path) {
       any step in steps {
@@ -163,7 +162,6 @@ proof fn some_step_escapes(bracket: Bracket, links: Links, path: Trace, steps: [
       }
     }
 
-    prove any step in steps { step.entrant == tracing.entrant_in(outcome, step.place) }
     prove every step in steps {
       if step.entrant == tracing.entrant_in(outcome, step.place) {
         escapes(stages, outcome, links, step.rest)
@@ -289,8 +287,6 @@ proof fn nothing_escapes(
     prove every path in seen { not escapes(stages, outcome, links, path) } by {
       pursuit_ends(stages, outcome, links, start, seen, path)
     }
-
-    prove not escapes(stages, outcome, links, start)
   }
 }
 
@@ -405,8 +401,6 @@ proof fn step_is_reachable(
         and has_clash(stages, outcome, links, start) {
       has_clash(stages, outcome, links, step.rest)
     }
-  } by {
-    tracing.step_keeps_teams(bracket, outcome, path, step)
   }
 
   prove is_reached_by(stages, links, start, step.rest, after)
@@ -443,12 +437,4 @@ proof fn some_outcome_avoids(
     and path.first.is_empty()
 
   claim not always_joins(stages, start.first, start.second, groups)
-
-  prove every choices: [[Int]] {
-    if is_reached_by(stages, links, start, path, choices) {
-      not joins(stages, choices, start.first, start.second, groups)
-    }
-  } by {
-    prove tracing.keeps_choices(path, choices, choices)
-  }
 }

@@ -16,12 +16,6 @@ spec fn covers_up_to(plan: Schedule, found: [Clash], first: Int, second: Int) ->
   }
 }
 
-proof fn pair_is_covered(plan: Schedule, before: [Clash], added: [Clash], first: Int, second: Int) {
-  require covers_up_to(plan, before, first, second) and covers_pair(plan, added, first, second)
-
-  claim covers_up_to(plan, before + added, first, second + 1)
-}
-
 spec fn may_play(plan: Schedule, game: Game, team: Team) -> Bool {
   plan.draw.bracket.stages.get(game.stage) is some(stage) and stage.teams.has(team)
 }
@@ -198,7 +192,6 @@ proof fn team_cases_are_right(
     == is_unavoidable(plan, :rest, early, late)
 
   players_are_listed(plan, early)
-  players_are_listed(plan, late)
   prove every candidate in candidates {
     every team: Team {
       if is_for_team(plan, candidate, team) {
@@ -210,13 +203,6 @@ proof fn team_cases_are_right(
   prove every team: Team {
     if can_play_both(plan, early, late, team) {
       any candidate in candidates { is_for_team(plan, candidate, team) }
-    }
-  }
-
-  prove every a: Team {
-    every b: Team {
-      has_both(plan, early, late, candidates, a, b)
-        == (a == b and can_play_both(plan, early, late, a))
     }
   }
 
@@ -268,12 +254,6 @@ proof fn coach_cases_are_right(
       if is_for_coach(candidate, coach) {
         can_affect(plan, early, late, candidate) == can_be_torn(plan, early, late, coach)
       }
-    }
-  }
-
-  prove every coach in plan.coaches {
-    if can_be_torn(plan, early, late, coach) {
-      any candidate in candidates { is_for_coach(candidate, coach) }
     }
   }
 

@@ -120,8 +120,9 @@ proof fn step_comes_closer(
   claim step.rest.first.size == 1 and step.rest.second.size == 1
   claim may_meet(bracket.stages, step.rest.first[0], step.rest.second[0], goal)
 
-  tracing.step_makes_progress(bracket, path, step)
+  // The goal is still met, since the step brings the same teams to both games.
   tracing.step_keeps_teams(bracket, outcome, path, step)
+  tracing.step_makes_progress(bracket, path, step)
   tracing.step_allows_outcome(bracket, outcome, path, step)
   met_goal_is_in_reach(bracket, outcome, step.rest.first[0], step.rest.second[0], goal)
 }
@@ -159,7 +160,6 @@ proof fn some_step_comes_closer(
       entrant_is_wanted(bracket, outcome, goal, path, place)
     }
 
-    prove any step in wanted { step.entrant == tracing.entrant_in(outcome, step.place) }
     prove every step in wanted {
       if step.entrant == tracing.entrant_in(outcome, step.place) {
         is_closer(stages, outcome, goal, path, step.rest) and kept.has(step)

@@ -130,32 +130,10 @@ pub proof fn step_makes_progress(bracket: Bracket, path: Trace, step: Step) {
   replacing_leaves_less(path.second, step.place, source, step.rest.second)
 }
 
-proof fn replacing_keeps_teams(
-  stages: [Stage],
-  outcome: [[Int]],
-  before: [Slot],
-  place: Place,
-  source: Slot,
-  after: [Slot],
-) {
-  require is_replaced(before, place, source, after)
-  require every team: Team {
-    fills(stages, outcome, :place(place), team) == fills(stages, outcome, source, team)
-  }
-
-  claim every team: Team {
-    plays_in(stages, outcome, before, team) == plays_in(stages, outcome, after, team)
-  }
-}
-
 pub proof fn step_keeps_teams(bracket: Bracket, outcome: [[Int]], path: Trace, step: Step) {
   require is_step(bracket.stages, path, step) and entrant_in(outcome, step.place) == step.entrant
 
   claim have_same_teams(bracket.stages, outcome, path, step.rest)
-
-  source = bracket.stages[step.place.stage].entrants[step.entrant]
-  replacing_keeps_teams(bracket.stages, outcome, path.first, step.place, source, step.rest.first)
-  replacing_keeps_teams(bracket.stages, outcome, path.second, step.place, source, step.rest.second)
 }
 
 pub proof fn step_allows_outcome(bracket: Bracket, outcome: [[Int]], path: Trace, step: Step) {
@@ -212,12 +190,6 @@ pub proof fn part_keeps_choices(
     and keeps_choices(rest, choices, outcome)
 
   claim keeps_choices(path, choices, outcome)
-
-  prove every place: Place {
-    if is_decided(path, place.stage, entrant_in(choices, place)) {
-      is_decided(rest, place.stage, entrant_in(choices, place))
-    }
-  }
 }
 
 // Any step can be added to the results that were chosen before it, without undoing one.
@@ -233,16 +205,9 @@ pub proof fn step_can_be_chosen(bracket: Bracket, choices: [[Int]], path: Trace,
     }
   }
 
-  result_keeps_outcome(bracket.stages, choices, step.place, step.entrant)
-  prove allows(path, after)
   step_allows_outcome(bracket, after, path, step)
   step_makes_progress(bracket, path, step)
   prove is_decided(step.rest, step.place.stage, step.entrant)
-  prove every place: Place {
-    if is_decided(path, place.stage, entrant_in(choices, place)) {
-      entrant_in(after, place) == entrant_in(choices, place)
-    }
-  }
 
   prove every place: Place {
     if is_decided(path, place.stage, entrant_in(choices, place)) {
