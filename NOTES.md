@@ -23,6 +23,9 @@ SPEC.md is silent on these. Each has the answer that the program uses today.
 ## Other rules
 - A clash is one kind of trouble between two games, and two games can have several kinds. Clashes
   are listed by kickoff, and games that kick off together go in the order that they were written.
+- A game only has an order clash with the games that it waits for directly. For a winner or a loser
+  that's the one game, and not the rounds before it. For a standing it's the pool's games, and those
+  that the pool's own sides wait for.
 - Exactly enough time is no clash, so games on one field may be back to back.
 - "Minutes short" is how much later the second game would have to kick off.
 - A team that's due in two places is a rest clash. A coach is only listed if two different teams of

@@ -68,6 +68,13 @@ test "a game can't be played before the game that feeds it" {
   expect clashes_with(["game G0: 06:00, North, winner of G1 vs Owls"]) == ["certain order G1 G0"]
 }
 
+test "a game that's two rounds too early has an order clash with the round before it" {
+  expect clashes_with([
+    "game G2: 12:00, North, winner of G1 vs Owls",
+    "game G3: 06:00, North, winner of G2 vs Bears",
+  ]) == ["certain order G2 G3"]
+}
+
 test "a standing isn't known until the pool's last game is over" {
   expect clashes_with([
     "pool A: Hawks, Owls, Bears",
