@@ -56,22 +56,41 @@ A side is a team, `winner of GAME`, `loser of GAME`, or a standing such as `2nd 
 best runner-up, write `pool Wild: 2nd in A, 2nd in B, 2nd in C`, and then use `1st in Wild`.
 
 ## How sure it is
-**Proved**
-- The time between two games is counted in whole minutes from the first one's latest finish. It's
-  judged too short exactly when it's less than what's needed, and games that pass never overlap.
-- Results that pass the consistency check can all happen in one outcome of the bracket, and put
-  each team where they say it goes, whatever else happens.
-- In any outcome, a game between different teams has a winner that isn't its loser.
-- No outcome of the bracket puts a team in a game that it's listed as unable to reach.
+The proofs start from the schedule once it has been read, with its names looked up, and end at the
+list of clashes that the report is written from. They cover schedules of any size, and every run
+that finishes. [src/clash_rules.stet](src/clash_rules.stet) and
+[src/all_clear.stet](src/all_clear.stet) have the definitions that they use.
 
-**Checked on every run:** the results for each clash go through that consistency check, and have to
-bring the clash's teams to both games. If they don't, the program stops with a panic.
+**Proved**
+- If no clash is found, then in every outcome each game kicks off with its field free, its teams
+  rested, time for its teams and coaches to have walked there, and the games that it waits for over.
+  That's what "No clashes, whatever the results" means.
+- No clash that some outcome would produce is left out, and nor is a team or a coach that it could
+  affect.
+- A clash is called certain exactly when no outcome avoids it.
+- Time is counted in whole minutes from the latest finish. The minutes short are at least 1, and are
+  exactly how much later the second game would have to kick off for that rest, walk, field or
+  result.
+- In a schedule that's accepted, no outcome has a team play itself or enter one pool twice, and the
+  winner of a game is never its loser.
+- The teams that can reach a game are exactly those that some outcome puts in it.
+- Results that pass the check below can all happen in one outcome, and then the clash happens to the
+  team or coach that's named, whatever else does. Every possible clash has such results.
+
+**Checked on every run:** the results for each rest or coach clash have to be consistent with the
+bracket, and bring one team to both games, or two different teams of the coach. If they don't, the
+program stops with a panic. So no clash is ever invented, and the proofs above rely on that, but
+it's only tested that the panic never comes.
 
 **Only tested**
-- That no clash is missed or invented, that each gets the right rest and walk, that certain is told
-  from possible, and that a bracket in which a team could play itself is refused. These are
-  compared with playing out every outcome of small random schedules.
-- Reading the schedule, choosing the fewest results, and wording the report.
-- Speed. 3,500 games in pools and finals, or a knockout of 1,024 teams, take about a second or less.
-  It's slowest when many games at once are open to the same teams: one table of 32 teams that then
-  play off for every place takes about 7 seconds, and one of 64 takes far longer.
+- Reading the schedule into its bracket, times, walks and coaches, which includes working out the
+  games that each one waits for, and refusing its other mistakes.
+- That the results given are the fewest, and that clashes are listed once each and in order.
+- The wording of the report and of `--reach`, and the exit code.
+- For those three, the whole command is compared with playing out every outcome of small random
+  schedules. They have pools, crossovers, wild cards, pools fed by results and a second day, and the
+  printed results are read back and tried. Other mistakes in a schedule are tested by examples.
+- That it finishes, and how fast. 3,500 games in pools and finals, or a knockout of 1,024 teams,
+  take about a second or less. It's slowest when many games at once are open to the same teams: one
+  table of 32 teams that then play off for every place takes about 7 seconds, and one of 64 takes
+  far longer.
