@@ -67,7 +67,8 @@ that finishes. [src/clash_rules.stet](src/clash_rules.stet) and
   That's what "No clashes, whatever the results" means.
 - No clash that some outcome would produce is left out, and nor is a team or a coach that it could
   affect.
-- A clash is called certain exactly when no outcome avoids it.
+- A clash is called certain exactly when no outcome avoids it. For a coach clash, that's when one of
+  its listed coaches is always due at both games, even if sometimes with the same team.
 - Time is counted in whole minutes from the latest finish. The minutes short are at least 1, and are
   exactly how much later the second game would have to kick off for that rest, walk, field or
   result.
