@@ -39,3 +39,14 @@ test "coaches and fields are checked" {
     == `8: line 7 already has a coach named "Ann"`
   expect refusal("game G2: 12:00, Nort, Bears vs Lions") == `7: there's no field named "Nort"`
 }
+
+test "one coach can't have two lines, with the name typed in two ways" {
+  (one, other) = each(
+    ("Ann Lee", "Ann Lee\u{200b}"),
+    ("Pat O'Brien", "Pat O\u{2019}Brien"),
+    ("J. R. Diaz", "J.R. Diaz"),
+  )
+
+  expect refusal("coach {one}: Lions\ncoach {other}: Bears")
+    == "8: line 7 already has a coach named \"{other}\""
+}
