@@ -1,3 +1,6 @@
+import random
+import unicode
+
 const opening = """
   fields: North
   teams: Lions, Tigers, Bears
@@ -49,4 +52,63 @@ test "one coach can't have two lines, with the name typed in two ways" {
 
   expect refusal("coach {one}: Lions\ncoach {other}: Bears")
     == "8: line 7 already has a coach named \"{other}\""
+}
+
+const invisibles: List<Text> = [
+  "\u{ad}",
+  "\u{200b}",
+  "\u{200d}",
+  "\u{2060}",
+  "\u{fe0f}",
+  "\u{feff}",
+]
+
+// Returns what another keyboard, or a paste, might make of the name.
+fn retyped(edit rng: random.Rng, name: Str) -> Text {
+  var text = ""
+  for c in name.chars {
+    ways: List<Text> = match c {
+      ' ' => ["", " ", "  ", "\u{a0}"]
+      '\'' => ["'", "`", "\u{b4}", "\u{2bc}", "\u{2018}", "\u{2019}"]
+      '"' => ["\"", "\u{201c}", "\u{201d}", "\u{201e}"]
+      '-' => ["-", " - ", "\u{2010}", "\u{2011}", "\u{2013}", "\u{2014}"]
+      else => ["{c}", unicode.upper("{c}"), unicode.lower("{c}"), unicode.nfd("{c}")]
+    }
+
+    text.add(ways[rng.below(ways.size)])
+    if rng.chance(0.1) { text.add(invisibles[rng.below(invisibles.size)]) }
+  }
+
+  text
+}
+
+// Lines that give the name to each kind of thing.
+fn lines_naming(name: Str) -> List<Text> {
+  [
+    "fields: {name}",
+    "teams: {name}",
+    "coach {name}: Lions",
+    "pool {name}: winner of G1",
+    "game {name}: 12:00, North, Lions vs Bears",
+  ]
+}
+
+test "a name is the same name however it's typed" (seed: u64) {
+  var rng = random.new(seed)
+  name = each("Zoë D'Arcy-Weiß", "J. R. \"Coach\" Díaz", "U10 Red 2")
+  lines = "walk: 5\n{lines_naming(name).join("\n")}\n"
+  other = retyped(edit rng, name)
+  for line in lines_naming(other) { expect refusal(lines + line).contains(" already has a ") }
+
+  uses = "game X: 14:00, {other}, {other} vs 1st in {other}\n"
+    + "game Y: 16:00, North, Tigers vs {other}\n"
+    + "game Z: 18:00, North, {other} vs loser of {other}"
+  expect refusal(lines + uses) == "accepted"
+}
+
+test "names that read differently are different names" {
+  (one, other) =
+    each(("U1 12", "U11 2"), ("1 1", "11"), ("A+", "A-"), ("1-1", "11"), ("Pena", "Peña"))
+  lines = lines_naming(one) + lines_naming(other)
+  expect refusal("walk: 5\n{lines.join("\n")}") == "accepted"
 }
