@@ -34,8 +34,10 @@ SPEC.md is silent on these. Each has the answer that the program uses today.
 - Times are all on one clock, with no time zones or changes for daylight saving.
 - A kickoff such as `1:30` is refused as ambiguous. It needs two digits for the hour, or am or pm.
 - A duration is at most 525,600 minutes, which is a year, and a game's length is at least 1.
-- Names match whatever their case and spacing, and have no commas or colons. Two teams, fields,
-  coaches, pools or games can't share one, and a team's can't read as a result or contain "vs".
+- Names match whatever their case, spacing, invisible characters, and style of quote or dash. A
+  space only counts between two digits, so `U1 12` isn't `U11 2`.
+- Names have no commas or colons. Two teams, fields, coaches, pools or games can't share one, and a
+  team's can't read as a result or contain "vs".
 - A schedule is refused if it has no games, a setting with no game below it, a game that depends on
   itself, or an outcome in which a team plays itself or is in one pool twice. One mistake is
   reported at a time.

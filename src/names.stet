@@ -1,4 +1,4 @@
-// Numbers the names of one kind of thing, and looks them up whatever their case.
+// Numbers the names of one kind of thing, and looks them up however they're typed.
 import unicode
 import ./draft { Mistake, Name }
 
@@ -8,7 +8,7 @@ pub type Names { kind: Text, pub readonly list: List<Name>, numbers: Map<Text, S
 pub fn Names.new(kind: Str, take list: List<Name>) -> Names {
   var numbers = Map<Text, Size>()
   for number, name in list {
-    key = unicode.name_key(name.text)
+    key = key_of(name.text)
     if numbers.get(key) is some(earlier) {
       message = "line {list[earlier].line} already has a {kind} named \"{name.text}\""
       fail Mistake { line: name.line, message }
@@ -22,11 +22,38 @@ pub fn Names.new(kind: Str, take list: List<Name>) -> Names {
 
 // `line` is the line that uses the name.
 pub fn Names.number_of(self, text: Str, line: Int) -> Size {
-  if @numbers.get(unicode.name_key(text)) is some(number) { return number }
+  if @numbers.get(key_of(text)) is some(number) { return number }
   fail Mistake { line, message: "there's no {@kind} named \"{text}\"" }
 }
 
 pub fn Names.name_of(self, number: Size) -> Str { @list[number].text }
+
+// Leaves out what depends on how a name was typed, since taking one coach or field for two would
+// hide their clashes. A space only counts between digits, where it tells "U1 12" from "U11 2".
+fn key_of(name: Str) -> Text {
+  var visible = ""
+  for c in name.chars {
+    if not unicode.is_default_ignorable(c) { visible.push_char(plain_form(c)) }
+  }
+
+  var key = ""
+  for word in unicode.words(visible) {
+    if key.bytes.last() is some('0'..='9') and word.get(0) is some('0'..='9') { key.add(" ") }
+    key.add(word)
+  }
+
+  unicode.name_key(key)
+}
+
+// Phones and word processors replace quotes and hyphens as they're typed.
+fn plain_form(c: Char) -> Char {
+  match c {
+    '`' | '\u{b4}' | '\u{2bc}' | '\u{2018}'..='\u{201b}' => '\''
+    '\u{201c}'..='\u{201f}' => '"'
+    '\u{2010}'..='\u{2015}' => '-'
+    else => c
+  }
+}
 
 test "a name is found whatever its case, and keeps its spelling" {
   teams = Names("team", [Name { line: 1, text: "Lions" }, Name { line: 1, text: "Águilas" }])
