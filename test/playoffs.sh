@@ -1,10 +1,11 @@
 #!/bin/sh
-# Runs the built program on playoffs in which every game is open to every team.
+# Runs the built program on playoffs in which many games are open to the same teams. There the lists
+# of who can reach each game don't narrow a search, so one that tries every route takes minutes.
 set -eu
 
-# Prints a schedule for 64 teams, who are ranked in one table and then play off for every place.
+# Prints a schedule for 64 teams, given its seeding, its playoff, the rest and how many coaches.
 schedule() {
-  awk '
+  awk -v seeding="$1" -v playoff="$2" -v rest="$3" -v coaches="$4" '
     function ordinal(n) {
       if (int(n / 10) == 1 || n % 10 == 0 || n % 10 > 3) return n "th"
       return n substr("stndrd", 2 * (n % 10) - 1, 2)
@@ -31,6 +32,17 @@ schedule() {
       play_for_places(round + 1, from + count / 2, count / 2)
     }
 
+    # Neighbors meet, and then each winner moves up a field and each loser moves down one.
+    function play_ladder(rounds,    round, i, name) {
+      for (round = 1; round <= rounds; round++) {
+        for (i = 0; i < 32; i++) name[i] = game(round, seed[2 * i] " vs " seed[2 * i + 1])
+        for (i = 0; i < 32; i++) {
+          seed[i == 0 ? 0 : 2 * i - 1] = "winner of " name[i]
+          seed[i == 31 ? 63 : 2 * i + 2] = "loser of " name[i]
+        }
+      }
+    }
+
     # Ranks these seeds against each other.
     function rank(name, from, count,    i, members) {
       for (i = 0; i < count; i++) {
@@ -42,19 +54,47 @@ schedule() {
     }
 
     BEGIN {
-      print "walk: 5\nlength: 40\nextra: 10\nrest: 10"
+      print "walk: 5\nlength: 40\nextra: 10\nrest: " rest
       for (t = 0; t < 64; t++) print "teams: " (seed[t] = "T" t)
       for (t = 0; t < 64; t += 2) print "fields: F" (t / 2 + 1)
-      for (t = 0; t < 64; t += 2) game(0, "T" t " vs T" (t + 1) ", pool P0")
-      rank("P0", 0, 64)
-      play_for_places(1, 0, 64)
+      for (c = 0; c < coaches; c++) print "coach C" c ": T" (3 * c) ", T" (63 - c)
+
+      size = seeding == "table" ? 64 : 4
+      for (t = 0; t < 64; t += 2) game(0, "T" t " vs T" (t + 1) ", pool P" int(t / size))
+      for (t = 0; t < 64; t += size) rank("P" (t / size), t, size)
+
+      # After pools of four, the winners are the first 16 seeds, the runners-up the next, and so on.
+      # The lower tiers, or all of them, are then ranked as wild cards, or else all 64 are together.
+      if (size == 4) for (t = 0; t < 64; t++) seed[t] = ordinal(int(t / 16) + 1) " in P" (t % 16)
+      if (seeding == "lower") for (t = 32; t < 64; t += 16) rank("W" t, t, 16)
+      if (seeding == "tiers") for (t = 0; t < 64; t += 16) rank("W" t, t, 16)
+      if (seeding == "overall") rank("W", 0, 64)
+
+      if (playoff == "places") play_for_places(1, 0, 64)
+      if (playoff == "ladder") play_ladder(6)
     }'
 }
 
-# It takes about a second at most, so this limit on CPU time leaves room for a slow machine.
-schedule > cup
-summary=$(ulimit -t 15; "$PROGRAM" cup | tail -n 1)
-if [ "$summary" != 'No clashes in 224 games, whatever the results.' ]; then
-  echo "a table of 64 ran out of time or gave the wrong summary: '$summary'"
-  exit 1
-fi
+# Each takes two seconds at most, so the limit on CPU time leaves room for a slow machine.
+expect_summary() {
+  schedule "$1" "$2" "$3" "$4" > cup
+  summary=$(ulimit -t 15; "$PROGRAM" cup | tail -n 1)
+  if [ "$summary" != "$5" ]; then
+    echo "$1 $2 $3 $4: expected '$5' in time, but got '$summary'"
+    exit 1
+  fi
+}
+
+for seeding in table overall tiers lower; do
+  for playoff in places ladder; do
+    expect_summary $seeding $playoff 10 0 'No clashes in 224 games, whatever the results.'
+
+    # Now every team is a minute short of rest, and 16 coaches have two teams each. That's certain
+    # to hurt 5 * 64 times between rounds of the playoff, and each coach in the opening round. It
+    # may hurt between any opening game and any of the next round (32 * 32), and between any two
+    # games of a round (6 * 496). But a ladder keeps the pools' own seeds out of some games.
+    possible=4,000
+    if [ "$seeding $playoff" = 'lower ladder' ]; then possible=3,378; fi
+    expect_summary $seeding $playoff 11 16 "Clashes in 224 games: 336 certain, $possible possible."
+  done
+done
