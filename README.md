@@ -91,7 +91,6 @@ it's only tested that the panic never comes.
 - For those three, the whole command is compared with playing out every outcome of small random
   schedules. They have pools, crossovers, wild cards, pools fed by results and a second day, and the
   printed results are read back and tried. Other mistakes in a schedule are tested by examples.
-- That it finishes, and how fast. 3,500 games in pools and finals, or a knockout of 1,024 teams,
-  take about a second or less. It's slowest when many games at once are open to the same teams: one
-  table of 32 teams that then play off for every place takes about 7 seconds, and one of 64 takes
-  far longer.
+- That it finishes, and how fast. 3,500 games in pools and finals, a knockout of 1,024 teams, or 64
+  seeded teams that play off for every place take two seconds or less. It's slowest when one coach
+  has nearly every team of a division that's sorted through many pools, which can take 15 seconds.

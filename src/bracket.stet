@@ -19,7 +19,13 @@ pub type Slot = team(Team) | place(Place)
 
 pub data Stage {
   entrants: List<Slot>,
-  teams: BitSet,  // The teams that can reach this stage.
+  teams: BitSet,                   // The teams that can reach this stage.
+  results_needed: Map<Team, Int>,  // The fewest results that bring each of them here.
+  has_distinct_entrants: Bool,     // No team can enter it twice.
+
+  // Earlier places that are open to some of its teams, but whose own team never comes here. For a
+  // final, those are the losers of the semifinals and of all the games before them.
+  ruled_out: Set<Place>,
 }
 
 // Each stage comes after the stages that feed it.
@@ -32,9 +38,11 @@ pub type Bracket { pub readonly stages: List<Stage> = [] }
       stage.teams.has(team) == any slot in stage.entrants { may_fill(@stages, slot, team) }
     }
   }
+  claim every stage in @stages { is_rightly_noted(@stages, stage) }
 
 pub fn Bracket.new() -> Bracket { Bracket {} }
 
+// allow(slow-guard): adding a stage goes through its entrants anyway.
 pub fn Bracket.add_stage(edit self, take entrants: List<Slot>) {
   require every slot in entrants {
     if slot is :place(place) {
@@ -42,9 +50,93 @@ pub fn Bracket.add_stage(edit self, take entrants: List<Slot>) {
     }
   }
 
+  teams = @teams_among(entrants)
+  stage = Stage {
+    results_needed: @results_needed_for(entrants),
+    has_distinct_entrants: @are_all_apart(entrants),
+    ruled_out: @places_apart_from(entrants, teams),
+    entrants,
+    teams,
+  }
+
+  proof notes_stay_right(self, stage)
+  @stages.push(stage)
+}
+
+fn Bracket.teams_among(self, entrants: [Slot]) -> BitSet {
+  claim every team: Team {
+    result.has(team) == any slot in entrants { may_fill(@stages, slot, team) }
+  }
+
   var teams = BitSet.new()
   for slot in entrants { teams.add_all(@teams_in(slot)) }
-  @stages.push(Stage { entrants, teams })
+  teams
+}
+
+fn Bracket.results_needed_for(self, entrants: [Slot]) -> Map<Team, Int> {
+  var needed = Map<Team, Int>()
+  for slot in entrants {
+    for team in @teams_in(slot).list() {
+      count = @results_to_fill(slot, team)
+      needed[team] = min(count, needed.get(team) else count)
+    }
+  }
+
+  needed
+}
+
+// Returns the fewest results that put a team in a slot that it can reach.
+pub fn Bracket.results_to_fill(self, slot: Slot, team: Team) -> Int {
+  if slot is :place(place) { @stages[place.stage].results_needed[team] + 1 } else { 0 }
+}
+
+fn Bracket.are_all_apart(self, slots: [Slot]) -> Bool {
+  claim if result { are_never_repeated(@stages, slots) }
+
+  for count, slot in slots {
+    if not slots[..count].all(earlier => @are_apart(earlier, slot)) { return false }
+  }
+
+  true
+}
+
+fn Bracket.places_apart_from(self, entrants: [Slot], teams: BitSet) -> Set<Place> {
+  claim every place in result { is_ruled_out(@stages, entrants, place) }
+
+  var places = Set<Place>()
+  for index, stage in @stages {
+    if not stage.teams.has_any(teams) { continue }
+    for rank in 0..stage.entrants.size {
+      place = Place { stage: index, rank }
+      if entrants.all(slot => @are_apart(slot, :place(place))) { places.add(place) }
+    }
+  }
+
+  places
+}
+
+// Says whether the slots have different teams in every outcome. It takes no search, since each
+// stage has the answers for itself and the stages before it.
+pub fn Bracket.are_apart(self, one: Slot, other: Slot) -> Bool {
+  claim if result { are_never_same(@stages, one, other) }
+
+  proof other_teams_stay_apart(self, one, other)
+  match (one, other) {
+    (:team(a), :team(b)) => a != b
+    (:team(team), :place(place)) | (:place(place), :team(team)) => {
+      not @stages[place.stage].teams.has(team)
+    }
+    (:place(a), :place(b)) if a.stage == b.stage => {
+      proof distinct_entrants_stay_apart(self, a, b)
+      a.rank != b.rank and @stages[a.stage].has_distinct_entrants
+    }
+    (:place(a), :place(b)) => {
+      (early, late) = if a.stage < b.stage { (a, b) } else { (b, a) }
+      stage = @stages[late.stage]
+      proof ruled_out_stays_apart(self, early, late)
+      stage.ruled_out.has(early) or not stage.teams.has_any(@stages[early.stage].teams)
+    }
+  }
 }
 
 // Returns the teams that fill the slot in some outcome.
@@ -126,6 +218,18 @@ pub proof fn every_listed_team_can_reach(bracket: Bracket, slot: Slot, team: Tea
   }
 
   path_is_followed(bracket, slot, team)
+}
+
+// No outcome has one team in both slots.
+pub spec fn are_never_same(stages: [Stage], one: Slot, other: Slot) -> Bool {
+  opaque
+  every outcome: [[Int]] {
+    every team: Team {
+      not (is_outcome(stages, outcome)
+        and fills(stages, outcome, one, team)
+        and fills(stages, outcome, other, team))
+    }
+  }
 }
 
 // No outcome has a team in two of these slots.

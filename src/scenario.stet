@@ -1,7 +1,8 @@
 // Finds the fewest results that bring certain teams to two games together.
 import bitset { BitSet }
 import ./bracket {
-  Bracket, Place, Slot, Stage, Team, fills, is_outcome, may_fill, no_team_is_overlooked, plays_in,
+  Bracket, Place, Slot, Stage, Team, are_never_same, fills, is_outcome, may_fill,
+  no_team_is_overlooked, plays_in, slot_has_one_team,
 }
 import ./results { Finish, are_consistent, fit_bracket, is_put_in, puts_in }
 import ./tracing { Step, Trace }
@@ -85,17 +86,24 @@ fn Goal.accepts(self, a: Team, b: Team) -> Bool {
 
 fn Goal.excludes(self, slot: Slot) -> Bool { slot is :team(team) and not @teams().has(team) }
 
-// Says whether the slots might meet the goal, going only by the teams that can reach each. The
-// answer is exact when both are teams.
+// The goal's teams that can reach the slot.
+fn Goal.teams_for(self, bracket: Bracket, slot: Slot) -> BitSet {
+  var teams = bracket.teams_in(slot)
+  teams.retain_all(@teams())
+  teams
+}
+
+// Says whether the slots might meet the goal, without searching. The answer is exact when both are
+// teams.
 fn Goal.is_in_reach(self, bracket: Bracket, first: Slot, second: Slot) -> Bool {
   claim if may_meet(bracket.stages, first, second, self) { result }
 
-  var here = bracket.teams_in(first), there = bracket.teams_in(second)
-  here.retain_all(@teams())
-  there.retain_all(@teams())
+  here = @teams_for(bracket, first)
+  there = @teams_for(bracket, second)
   match self {
-    :same_team(_) => here.has_any(there)
+    :same_team(_) => here.has_any(there) and not bracket.are_apart(first, second)
     :two_teams(_) => {
+      if first == second { return false }
       one = here.first_from(0) else return false
       other = there.first_from(0) else return false
       one != other
@@ -103,6 +111,21 @@ fn Goal.is_in_reach(self, bracket: Bracket, first: Slot, second: Slot) -> Bool {
         or there.first_from(other + 1) is not none
     }
   }
+}
+
+// Returns a number of results that a trace in reach needs at least, to meet the goal. A step never
+// lowers it by more than 1.
+fn Goal.results_left(self, bracket: Bracket, path: Trace) -> Int {
+  here = @results_to_fill(bracket, path.first[0])
+  there = @results_to_fill(bracket, path.second[0])
+
+  // One team's results may count toward both games.
+  if self is :same_team(_) { max(here, there) } else { here + there }
+}
+
+fn Goal.results_to_fill(self, bracket: Bracket, slot: Slot) -> Int {
+  counts = @teams_for(bracket, slot).list().map(team => bracket.results_to_fill(slot, team))
+  counts.min() else panic("a slot that's in reach is open to one of the goal's teams")
 }
 
 // A trace that the search has reached, and the index of the visit that it came from.
@@ -115,39 +138,60 @@ fn Visit.left_to_trace(self) -> Trace {
   }
 }
 
-// Searches breadth first. Each step is one result, so the first scenario found is a shortest one.
+// A visit that's yet to be explored, with the results that led to it and the fewest that a scenario
+// through it could have.
+data Lead { visit: Size, results_so_far: Int, least_total: Int }
+
+fn lead_to(bracket: Bracket, goal: Goal, path: Trace, visit: Size, results_so_far: Int) -> Lead {
+  Lead { visit, results_so_far, least_total: results_so_far + goal.results_left(bracket, path) }
+}
+
+// A bracket has many equally short scenarios, so among equals it pays to finish one.
+fn is_better(a: Lead, b: Lead) -> Bool {
+  (a.least_total, b.results_so_far, a.visit) < (b.least_total, a.results_so_far, b.visit)
+}
+
+// This is an A* search: it always takes the lead that could be shortest, so the first scenario
+// found is a shortest one.
 fn search(bracket: Bracket, first: [Slot], second: [Slot], goal: Goal) -> Scenario? {
   claim if result is none { not can_meet(bracket.stages, first, second, goal) }
 
-  var visits = starts(bracket, first, second, goal), seen = Set<Trace>()
-  var at: Size = 0
-  while at < visits.size {
-    // It's safe to skip a trace that was seen before, since it already has a visit.
-    invariant every path in seen { is_visited(visits, path) }
-    invariant every done in 0..at {
-      is_explored(bracket.stages, goal, visits[done].left_to_trace(), seen)
-    }
+  var visits = starts(bracket, first, second, goal), leads = Heap<Lead>(), seen = Set<Trace>()
+  for at, visit in visits {
+    invariant every earlier in 0..at { has_lead(leads.items(), earlier) }
 
-    current = visits[at].left_to_trace()
+    leads.push(lead_to(bracket, goal, visit.left_to_trace(), at, 0), is_better)
+  }
+
+  while leads.pop(is_better) is some(lead) {
+    // It's safe to skip a trace that was seen before, since its steps already have visits.
+    invariant has_starts(bracket.stages, first, second, goal, visits)
+    invariant every path in seen { is_explored(bracket.stages, goal, path, visits) }
+    invariant is_pending_or_seen(visits, leads.items(), seen)
+
+    current = visits[lead.visit].left_to_trace()
     if current.first is [:team(one)] and current.second is [:team(other)] {
-      return Scenario { first: one, second: other, results: results_for(bracket, visits, at) }
+      results = results_for(bracket, visits, lead.visit)
+      return Scenario { first: one, second: other, results }
     }
 
+    if not seen.add(current) { continue }
     steps = promising_steps(bracket, current, goal)
-    spec seen_before = seen
+    spec visits_before = visits
     for count, step in steps {
-      invariant every path in seen { is_visited(visits, path) }
-      invariant every path in seen_before { seen.has(path) }
-      invariant every earlier in steps[..count] { seen.has(earlier.rest) }
+      invariant visits_before.is_prefix_of(visits)
+      invariant is_pending_or_seen(visits, leads.items(), seen)
+      invariant every earlier in steps[..count] { is_visited(visits, earlier.rest) }
 
-      if seen.add(step.rest) { visits.push(:after(at, step)) }
+      leads.push(lead_to(bracket, goal, step.rest, visits.size, lead.results_so_far + 1), is_better)
+      visits.push(:after(lead.visit, step))
     }
 
     prove if tracing.has_only_teams(current) { current.first.size != 1 or current.second.size != 1 }
-    at += 1
+    prove is_explored(bracket.stages, goal, current, visits)
   }
 
-  proof nothing_is_missed(bracket, first, second, goal, visits, seen)
+  proof nothing_is_missed(bracket, first, second, goal, visits)
   none
 }
 

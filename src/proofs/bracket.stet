@@ -122,3 +122,146 @@ pub proof fn slot_is_filled(bracket: Bracket, outcome: [[Int]], slot: Slot) {
   source = bracket.stages[place.stage].entrants[outcome[place.stage][place.rank]]
   slot_is_filled(bracket, outcome, source)
 }
+
+pub proof fn slot_has_one_team(stages: [Stage], outcome: [[Int]], slot: Slot, a: Team, b: Team) {
+  require fills(stages, outcome, slot, a) and fills(stages, outcome, slot, b)
+  decreases depth(slot)
+
+  claim a == b
+
+  :place(place) = slot else return
+  source = stages[place.stage].entrants[outcome[place.stage][place.rank]]
+  slot_has_one_team(stages, outcome, source, a, b)
+}
+
+spec fn are_never_repeated(stages: [Stage], slots: [Slot]) -> Bool {
+  every later, slot in slots {
+    every earlier in 0..later { are_never_same(stages, slots[earlier], slot) }
+  }
+}
+
+spec fn is_ruled_out(stages: [Stage], entrants: [Slot], place: Place) -> Bool {
+  place.stage < stages.size
+    and every slot in entrants { are_never_same(stages, slot, :place(place)) }
+}
+
+// What the stage says about which slots have different teams is true in every outcome.
+spec fn is_rightly_noted(stages: [Stage], stage: Stage) -> Bool {
+  opaque
+  (not stage.has_distinct_entrants or are_never_repeated(stages, stage.entrants))
+    and every place in stage.ruled_out { is_ruled_out(stages, stage.entrants, place) }
+}
+
+proof fn added_stage_changes_nothing(
+  stages: [Stage],
+  added: Stage,
+  outcome: [[Int]],
+  slot: Slot,
+  team: Team,
+) {
+  require depth(slot) <= stages.size <= outcome.size
+  require fills(stages + [added], outcome, slot, team)
+  decreases depth(slot)
+
+  claim fills(stages, outcome[..stages.size], slot, team)
+
+  :place(place) = slot else return
+  source = stages[place.stage].entrants[outcome[place.stage][place.rank]]
+  added_stage_changes_nothing(stages, added, outcome, source, team)
+}
+
+proof fn slots_stay_apart(stages: [Stage], added: Stage, one: Slot, other: Slot) {
+  require depth(one) <= stages.size and depth(other) <= stages.size
+  require are_never_same(stages, one, other)
+
+  claim are_never_same(stages + [added], one, other)
+
+  prove every outcome: [[Int]] {
+    every team: Team {
+      not (is_outcome(stages + [added], outcome)
+        and fills(stages + [added], outcome, one, team)
+        and fills(stages + [added], outcome, other, team))
+    }
+  } by {
+    if is_outcome(stages + [added], outcome)
+        and fills(stages + [added], outcome, one, team)
+        and fills(stages + [added], outcome, other, team) {
+      prove is_outcome(stages, outcome[..stages.size])
+      added_stage_changes_nothing(stages, added, outcome, one, team)
+      added_stage_changes_nothing(stages, added, outcome, other, team)
+    }
+  }
+}
+
+proof fn note_stays_right(stages: [Stage], added: Stage, stage: Stage) {
+  require every slot in stage.entrants { depth(slot) <= stages.size }
+  require is_rightly_noted(stages, stage)
+
+  claim is_rightly_noted(stages + [added], stage)
+
+  prove every one: Slot {
+    every other: Slot {
+      if depth(one) <= stages.size
+          and depth(other) <= stages.size
+          and are_never_same(stages, one, other) {
+        are_never_same(stages + [added], one, other)
+      }
+    }
+  } by {
+    slots_stay_apart(stages, added, one, other)
+  }
+}
+
+proof fn notes_stay_right(bracket: Bracket, added: Stage) {
+  require are_defined(bracket.stages, added.entrants) and is_rightly_noted(bracket.stages, added)
+
+  claim every stage in bracket.stages + [added] {
+    is_rightly_noted(bracket.stages + [added], stage)
+  } by {
+    note_stays_right(bracket.stages, added, stage)
+  }
+}
+
+// Two places of a stage go to two of its entrants.
+proof fn distinct_entrants_stay_apart(bracket: Bracket, a: Place, b: Place) {
+  claim if a.stage == b.stage < bracket.stages.size
+      and a.rank != b.rank
+      and bracket.stages[a.stage].has_distinct_entrants {
+    are_never_same(bracket.stages, :place(a), :place(b))
+  }
+
+  if a.stage >= bracket.stages.size or not bracket.stages[a.stage].has_distinct_entrants { return }
+  prove is_rightly_noted(bracket.stages, bracket.stages[a.stage])
+  prove are_never_repeated(bracket.stages, bracket.stages[a.stage].entrants)
+}
+
+// A place goes to one of its stage's entrants.
+proof fn ruled_out_stays_apart(bracket: Bracket, early: Place, late: Place) {
+  claim if late.stage < bracket.stages.size and bracket.stages[late.stage].ruled_out.has(early) {
+    are_never_same(bracket.stages, :place(early), :place(late))
+      and are_never_same(bracket.stages, :place(late), :place(early))
+  }
+
+  if late.stage >= bracket.stages.size or not bracket.stages[late.stage].ruled_out.has(early) {
+    return
+  }
+
+  prove is_rightly_noted(bracket.stages, bracket.stages[late.stage])
+  prove is_ruled_out(bracket.stages, bracket.stages[late.stage].entrants, early)
+}
+
+proof fn other_teams_stay_apart(bracket: Bracket, one: Slot, other: Slot) {
+  claim are_never_same(bracket.stages, one, other) or any team: Team {
+    may_fill(bracket.stages, one, team) and may_fill(bracket.stages, other, team)
+  }
+
+  prove every outcome: [[Int]] {
+    every slot: Slot {
+      every team: Team {
+        if fills(bracket.stages, outcome, slot, team) { may_fill(bracket.stages, slot, team) }
+      }
+    }
+  } by {
+    no_team_is_overlooked(bracket, outcome, slot, team)
+  }
+}

@@ -2,13 +2,15 @@
 // goal, the search goes on to one that has less left to trace, and that can't go on forever.
 part of scenario
 
-// The goal is met by teams that are listed as able to reach the slots.
+// The goal is met by teams that are listed as able to reach the slots, and the slots can have the
+// same team, or different ones, as it asks.
 spec fn may_meet(stages: [Stage], here: Slot, there: Slot, goal: Goal) -> Bool {
-  any a: Team {
-    any b: Team {
-      may_fill(stages, here, a) and may_fill(stages, there, b) and is_met_by(goal, a, b)
+  (if goal is :same_team(_) { not are_never_same(stages, here, there) } else { here != there })
+    and any a: Team {
+      any b: Team {
+        may_fill(stages, here, a) and may_fill(stages, there, b) and is_met_by(goal, a, b)
+      }
     }
-  }
 }
 
 // The trace follows one slot of each game, and in this outcome their teams meet the goal.
@@ -35,11 +37,11 @@ spec fn come_closer(stages: [Stage], goal: Goal, path: Trace, steps: [Step]) -> 
   }
 }
 
-spec fn is_explored(stages: [Stage], goal: Goal, path: Trace, seen: Set<Trace>) -> Bool {
+spec fn is_explored(stages: [Stage], goal: Goal, path: Trace, visits: [Visit]) -> Bool {
   every outcome: [[Int]] {
     if leads_to(stages, outcome, path, goal) {
-      any next: Trace {
-        seen.has(next) and is_closer(stages, outcome, goal, path, next)
+      any visit in visits {
+        is_closer(stages, outcome, goal, path, visit.left_to_trace())
       }
     }
   }
@@ -47,6 +49,14 @@ spec fn is_explored(stages: [Stage], goal: Goal, path: Trace, seen: Set<Trace>) 
 
 spec fn is_visited(visits: [Visit], path: Trace) -> Bool {
   any visit in visits { visit.left_to_trace() == path }
+}
+
+spec fn has_lead(leads: [Lead], visit: Int) -> Bool {
+  any lead in leads { lead.visit == visit }
+}
+
+spec fn is_pending_or_seen(visits: [Visit], leads: [Lead], seen: Set<Trace>) -> Bool {
+  every at, visit in visits { has_lead(leads, at) or seen.has(visit.left_to_trace()) }
 }
 
 spec fn has_starts(
@@ -92,7 +102,8 @@ proof fn met_goal_is_in_reach(
   there: Slot,
   goal: Goal,
 ) {
-  require meets(bracket.stages, outcome, [here], [there], goal)
+  require is_outcome(bracket.stages, outcome)
+    and meets(bracket.stages, outcome, [here], [there], goal)
 
   claim may_meet(bracket.stages, here, there, goal)
 
@@ -102,6 +113,16 @@ proof fn met_goal_is_in_reach(
     }
   } by {
     no_team_is_overlooked(bracket, outcome, slot, team)
+  }
+
+  prove every a: Team {
+    every b: Team {
+      if fills(bracket.stages, outcome, here, a) and fills(bracket.stages, outcome, here, b) {
+        a == b
+      }
+    }
+  } by {
+    slot_has_one_team(bracket.stages, outcome, here, a, b)
   }
 }
 
@@ -175,22 +196,20 @@ proof fn no_visit_leads_to_goal(
   outcome: [[Int]],
   goal: Goal,
   visits: [Visit],
-  seen: Set<Trace>,
   path: Trace,
 ) {
-  require every each in seen { is_visited(visits, each) }
-  require every visit in visits { is_explored(stages, goal, visit.left_to_trace(), seen) }
+  require every visit in visits { is_explored(stages, goal, visit.left_to_trace(), visits) }
   require is_visited(visits, path)
   decreases tracing.work_left(path)
 
   claim not leads_to(stages, outcome, path, goal)
 
   prove every next: Trace {
-    if seen.has(next) and tracing.work_left(next) < tracing.work_left(path) {
+    if is_visited(visits, next) and tracing.work_left(next) < tracing.work_left(path) {
       not leads_to(stages, outcome, next, goal)
     }
   } by {
-    no_visit_leads_to_goal(stages, outcome, goal, visits, seen, next)
+    no_visit_leads_to_goal(stages, outcome, goal, visits, next)
   }
 }
 
@@ -200,12 +219,10 @@ proof fn nothing_is_missed(
   second: [Slot],
   goal: Goal,
   visits: [Visit],
-  seen: Set<Trace>,
 ) {
   require has_starts(bracket.stages, first, second, goal, visits)
-  require every each in seen { is_visited(visits, each) }
   require every visit in visits {
-    is_explored(bracket.stages, goal, visit.left_to_trace(), seen)
+    is_explored(bracket.stages, goal, visit.left_to_trace(), visits)
   }
 
   claim not can_meet(bracket.stages, first, second, goal)
@@ -215,7 +232,7 @@ proof fn nothing_is_missed(
     if is_outcome(stages, outcome) { not meets(stages, outcome, first, second, goal) }
   } by {
     prove every visit in visits { not leads_to(stages, outcome, visit.left_to_trace(), goal) } by {
-      no_visit_leads_to_goal(stages, outcome, goal, visits, seen, visit.left_to_trace())
+      no_visit_leads_to_goal(stages, outcome, goal, visits, visit.left_to_trace())
     }
 
     prove every here in first {
