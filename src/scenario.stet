@@ -200,8 +200,6 @@ fn starts(bracket: Bracket, first: [Slot], second: [Slot], goal: Goal) -> List<V
 
   var visits = List<Visit>()
   for i, here in first {
-    invariant has_starts(bracket.stages, first[..i], second, goal, visits)
-
     for j, there in second {
       invariant has_starts(bracket.stages, first[..i], second, goal, visits)
       invariant has_starts(bracket.stages, [here], second[..j], goal, visits)

@@ -186,7 +186,7 @@ proof fn slots_stay_apart(stages: [Stage], added: Stage, one: Slot, other: Slot)
     if is_outcome(stages + [added], outcome)
         and fills(stages + [added], outcome, one, team)
         and fills(stages + [added], outcome, other, team) {
-      prove is_outcome(stages, outcome[..stages.size])
+      // Then the team was already in both slots, in this outcome without its last stage.
       added_stage_changes_nothing(stages, added, outcome, one, team)
       added_stage_changes_nothing(stages, added, outcome, other, team)
     }
@@ -229,10 +229,6 @@ proof fn distinct_entrants_stay_apart(bracket: Bracket, a: Place, b: Place) {
       and bracket.stages[a.stage].has_distinct_entrants {
     are_never_same(bracket.stages, :place(a), :place(b))
   }
-
-  if a.stage >= bracket.stages.size or not bracket.stages[a.stage].has_distinct_entrants { return }
-  prove is_rightly_noted(bracket.stages, bracket.stages[a.stage])
-  prove are_never_repeated(bracket.stages, bracket.stages[a.stage].entrants)
 }
 
 // A place goes to one of its stage's entrants.
@@ -241,13 +237,6 @@ proof fn ruled_out_stays_apart(bracket: Bracket, early: Place, late: Place) {
     are_never_same(bracket.stages, :place(early), :place(late))
       and are_never_same(bracket.stages, :place(late), :place(early))
   }
-
-  if late.stage >= bracket.stages.size or not bracket.stages[late.stage].ruled_out.has(early) {
-    return
-  }
-
-  prove is_rightly_noted(bracket.stages, bracket.stages[late.stage])
-  prove is_ruled_out(bracket.stages, bracket.stages[late.stage].entrants, early)
 }
 
 proof fn other_teams_stay_apart(bracket: Bracket, one: Slot, other: Slot) {

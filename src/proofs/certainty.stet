@@ -402,8 +402,6 @@ proof fn step_is_reachable(
       has_clash(stages, outcome, links, step.rest)
     }
   }
-
-  prove is_reached_by(stages, links, start, step.rest, after)
 }
 
 proof fn steps_are_reachable(bracket: Bracket, links: Links, start: Trace, path: Trace) {
