@@ -65,3 +65,17 @@ test "a scenario is found exactly when some outcome meets the goal" (seed: u64, 
     }
   }
 }
+
+// An estimate that's too high would let the search settle for more results than it needs.
+test "the estimate of the results left is never too high" (seed: u64, is_same: Bool) {
+  var rng = random.new(seed)
+  (cup, slots) = random_bracket(edit rng)
+  teams = BitSet.of(rng.sample(everyone().list(), rng.between(1, team_count)))
+  goal: Goal = if is_same { :same_team(teams) } else { :two_teams(teams) }
+  for here in slots {
+    for there in slots {
+      found = find(cup, [here], [there], goal) else continue
+      expect goal.results_left(cup, Trace([here], [there])) <= found.results.size
+    }
+  }
+}
