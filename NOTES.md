@@ -10,7 +10,18 @@ SPEC.md is silent on these. Each has the answer that the program uses today.
 - **Can an assistant cover for a coach?** No. Every listed coach is needed at every game of their
   teams, from kickoff to the latest finish.
 - **Is a clash certain if it always happens, but not always to the same team or coach?** Yes, since
-  one of the two games has to move either way.
+  one of the two games has to move either way. But if each outcome brings either a rest clash or a
+  coach clash, and neither is sure, both are listed as possible.
+- **Is a game that isn't marked with a pool ever a mistake?** Only if a team that the pool names has
+  no marked game at all. Otherwise it's taken not to count, as an extra game or a friendly wouldn't.
+  So if a mark is forgotten, or a crossover names just one of its pools, a final that's played
+  before that game gets no order clash. The alternative is to refuse such games, unless they say
+  that they don't count.
+- **Is `01:30` in the night?** Yes, though it may be a slip for 1:30pm that hides a clash. The
+  alternative is to require am or pm on kickoffs before, say, 07:00.
+- **Are likely slips refused, if they can be read as written?** No. That goes for a team twice on
+  one coach's line, a pool twice on one game's line, and one winner in two later games. And coaches
+  whose names differ in a letter, an accent or a period are two people, as are `Işık` and `IŞIK`.
 
 ## Rules that must always hold
 1. Every possible clash comes with results that can all happen in the bracket, and that lead to it.

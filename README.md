@@ -18,7 +18,8 @@ This is one of the possible clashes in [that report](examples/spring-cup.out):
       For example:
       - Bob Ruiz with Owls and Wolves, if Wolves lose SF2
 
-It exits with 0 for no clashes, 1 for any clash, 2 for bad input and 3 if the report was lost.
+It exits with 0 for no clashes, 1 for any clash, 2 for bad input and 3 if the report was lost. A
+closed pipe, as with `| head`, ends it with 141.
 
 ## What clashes
 A game's *latest finish* is its kickoff, plus its length, plus all its extra time.
@@ -28,7 +29,7 @@ A game's *latest finish* is its kickoff, plus its length, plus all its extra tim
 | Field | A game kicks off before the latest finish of an earlier one on its field. |
 | Rest | From one game's latest finish to another's kickoff, a team has less than its rest, or less than the walk. |
 | Coach | Between the games of two of their teams, a coach has less than the walk. |
-| Order | A game kicks off before the latest finish of a game that decides who plays in it. |
+| Order | A game kicks off before the latest finish of a game whose result it needs directly, or that counts toward a standing that it needs. |
 
 ## Writing a schedule
 Start from [examples/spring-cup.txt](examples/spring-cup.txt). Durations are whole minutes.
@@ -48,6 +49,8 @@ Start from [examples/spring-cup.txt](examples/spring-cup.txt). Durations are who
 | `rest: 45` | The rest that a team needs after the games below. |
 | `game F: 1:30pm, North, 1st in A vs 2nd in A` | A game's name, kickoff (`13:30` works too), field and sides. |
 | `game A1: 09:00, North, Lions vs Bears, pool A` | A game that counts toward a pool. A crossover names both pools. |
+
+Mark every pool game with its pool, since a standing doesn't wait for a pool game that isn't marked.
 
 `length`, `extra` and `rest` have to be set above the first game. They and `day` last until they're
 set again. The other lines can be in any order.
@@ -86,7 +89,8 @@ it's only tested that the panic never comes.
 **Only tested**
 - Reading the schedule into its bracket, times, walks and coaches, which includes working out the
   games that each one waits for, and refusing its other mistakes.
-- That the results given are the fewest, and that clashes are listed once each and in order.
+- That the results given are the fewest that show each team's way to the games, and that clashes
+  are listed once each and in order.
 - The wording of the report and of `--reach`, and the exit code.
 - For those three, the whole command is compared with playing out every outcome of small random
   schedules. They have pools, crossovers, wild cards, pools fed by results and a second day, and the
