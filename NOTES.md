@@ -20,7 +20,7 @@ SPEC.md is silent on these. Each has the answer that the program uses today.
 - **Is `01:30` in the night?** Yes, though it may be a slip for 1:30pm that hides a clash. The
   alternative is to require am or pm on kickoffs before, say, 07:00.
 - **Are likely slips refused, if they can be read as written?** No. That goes for a team twice on
-  one coach's line, a pool twice on one game's line, and one winner in two later games. And coaches
+  one coach's line, and one winner in two later games. And coaches
   whose names differ in a letter, an accent or a period are two people, as are `Işık` and `IŞIK`.
 
 ## Rules that must always hold
@@ -43,6 +43,9 @@ SPEC.md is silent on these. Each has the answer that the program uses today.
   theirs can be in the games, and the clash is then certain if a listed coach is always due at both.
 - Every listed game is played, including a replay that's only "if necessary".
 - Times are all on one clock, with no time zones or changes for daylight saving.
+- A game's marks may come in any order. One of either form is refused if there's no such pool, if
+  neither side is on the pool's line, or if the game has already named that pool.
+- A game that's marked `not pool A` isn't the pool game that each of A's teams needs.
 - A kickoff such as `1:30` is refused as ambiguous. It needs two digits for the hour, or am or pm.
 - A duration is at most 525,600 minutes, which is a year, and a game's length is at least 1.
 - Names match whatever their case, spacing, invisible characters, and style of quote or dash. A

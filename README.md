@@ -49,6 +49,7 @@ Start from [examples/spring-cup.txt](examples/spring-cup.txt). Durations are who
 | `rest: 45` | The rest that a team needs after the games below. |
 | `game F: 1:30pm, North, 1st in A vs 2nd in A` | A game's name, kickoff (`13:30` works too), field and sides. |
 | `game A1: 09:00, North, Lions vs Bears, pool A` | A game that counts toward a pool. A crossover names both pools. |
+| `game X: 16:00, North, Lions vs Bears, not pool A` | A game of a pool's side that doesn't count toward it, such as a friendly. |
 
 Mark every pool game with its pool, since a standing doesn't wait for a pool game that isn't marked.
 

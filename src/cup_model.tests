@@ -51,6 +51,13 @@ pub fn clock(minutes: Int) -> Text {
   "{(minutes / 60 % 24).zero_pad(2)}:{(minutes % 60).zero_pad(2)}"
 }
 
+// A game says whether it counts toward each pool that has one of its sides. The order varies.
+fn Cup.marks(self, game: Game) -> List<Text> {
+  own = @pools.filter(pool => game.sides.any(side => pool.members.has(side)))
+  marks = own.map(pool => "{if game.pools.has(pool.name) { "" } else { "not " }}pool {pool.name}")
+  if game.kickoff % 2 == 0 { marks } else { marks.reversed() }
+}
+
 pub fn Cup.text(self) -> Text {
   var text = "fields: 0, 1, 2\nwalk 0, 1: {@walks[0]}\nwalk 2, 0: {@walks[1]}\nwalk: {@walks[2]}\n"
   text.add("teams: {teams.join(", ")}\n")
@@ -59,7 +66,7 @@ pub fn Cup.text(self) -> Text {
     if @days.get(game.kickoff / minutes_in_day) is some(day) { text.add("day: {day}\n") }
     text.add("length: {game.length}\nextra: {game.extra}\nrest: {game.rest}\n")
     text.add("game {game.name}: {clock(game.kickoff)}, {game.field}, {game.sides.join(" vs ")}")
-    text.add("{game.pools.map(pool => ", pool {pool}").join("")}\n")
+    text.add("{@marks(game).map(mark => ", {mark}").join("")}\n")
   }
 
   for pool in reverse @pools { text.add("pool {pool.name}: {pool.members.join(", ")}\n") }
@@ -189,6 +196,11 @@ test "the random schedules often have each shape that a tournament can have" {
       ("no pool", cup.pools.is_empty()),
       ("two pools", cup.pools.any(pool => pool.name == "West")),
       ("crossover", cup.games.any(game => game.pools.size == 2)),
+      ("both forms of mark", cup.games.any(game => 0 < game.pools.size < cup.marks(game).size)),
+      (
+        "friendly of a pool's side",
+        cup.games.any(game => game.pools.is_empty() and not cup.marks(game).is_empty()),
+      ),
       ("wild card", cup.games.any(game => game.sides.any(side => side.ends_with(" in Wild")))),
       (
         "pool fed by results",

@@ -13,6 +13,9 @@ pub data Walk { line: Int, ends: (Text, Text)?, minutes: Minutes }
 pub data Coach { name: Name, teams: List<Text> }
 pub data Pool { name: Name, members: List<Side> }
 
+// Says whether a game counts toward a pool's standings: "pool A" if it does, or else "not pool A".
+pub data Mark { pool: Text, counts: Bool }
+
 pub data Game {
   name: Name,
   day: Date?,
@@ -20,7 +23,7 @@ pub data Game {
   rest: Minutes,
   field: Text,
   sides: List<Side>,
-  pools: List<Text>,  // The pools whose standings it counts toward.
+  marks: List<Mark>,
 }
 
 pub data Draft {
@@ -139,14 +142,16 @@ fn Reader.add_game(edit self, name: Str, value: Str) {
     rest,
     field,
     sides: phrases.matchup(matchup),
-    pools: parts[3..].map(text => pool_name(text)),
+    marks: parts[3..].map(text => mark(text)),
   })
 
   @unused_setting_line = none
 }
 
-fn pool_name(text: Str) -> Text {
-  phrases.after_keyword(text, "pool") else fail expected("pool NAME", text)
+fn mark(text: Str) -> Mark {
+  if phrases.after_keyword(text, "pool") is some(pool) { return Mark { pool, counts: true } }
+  if phrases.after_keyword(text, "not pool") is some(pool) { return Mark { pool, counts: false } }
+  fail expected("pool NAME or not pool NAME", text)
 }
 
 fn unset(keyword: Str) -> BadPhrase {

@@ -20,7 +20,7 @@ test "each kind of line is read" {
       teams: Lions,  Red   Tigers
       coach Ann Lee: Lions, Red Tigers
       pool A: Lions, winner of G0
-      game G1: 9:30am, Field #2, Lions vs winner of G0, pool A, pool B
+      game G1: 9:30am, Field #2, Lions vs winner of G0, pool A, not pool B
       """
   )
 
@@ -32,7 +32,17 @@ test "each kind of line is read" {
   expect parsed.coaches[0].teams == ["Lions", "Red Tigers"]
   expect parsed.pools[0].members == [:team("Lions"), :winner_of("G0")]
   expect parsed.games[0].period == Period { kickoff: 570, length: 50, extra: 10 }
-  expect parsed.games[0].field == "Field #2" and parsed.games[0].pools == ["A", "B"]
+  expect parsed.games[0].field == "Field #2"
+  expect parsed.games[0].marks
+    == [Mark { pool: "A", counts: true }, Mark { pool: "B", counts: false }]
+}
+
+test "a mark is read whatever its case and spacing" {
+  text = each("NOT POOL A", "Not  Pool\tA ", "not\u{a0}pool A")
+  expect parse("{settings}{opener.trim()},{text}").games[0].marks
+    == [Mark { pool: "A", counts: false }]
+  expect mark("Pool not pool A") == Mark { pool: "not pool A", counts: true }
+  expect mark(each("not A", "not pool", "not not pool A", "")) fails BadPhrase { .. }
 }
 
 test "a setting applies until it's set again" {
@@ -66,7 +76,8 @@ test "a line that can't be read is refused" {
   expect refusal("walk North: 5").starts_with("1: expected two fields")
   expect refusal("teams: Lions,") == "1: a name is missing"
   expect refusal("game G1: 09:00, Lions vs Tigers").starts_with("1: expected KICKOFF, FIELD")
-  expect refusal("{settings}{opener.trim()}, A") == `4: expected pool NAME, but found "A"`
+  expect refusal("{settings}{opener.trim()}, A")
+    == `4: expected pool NAME or not pool NAME, but found "A"`
   expect refusal("teams: \u{1b}[2J") == "1: this line has a hidden control character"
   expect refusal("# Note\r{opener}") == "1: this line has a hidden control character"
   expect refusal(['\n', 0xff]) == "2: this line isn't UTF-8 text"

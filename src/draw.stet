@@ -2,7 +2,7 @@
 import bitset { BitSet }
 import graph { Graph }
 import ./bracket { Bracket, Place, Slot, loser, winner }
-import ./draft { Draft, Mistake, Name }
+import ./draft { Draft, Game, Mistake, Name }
 import ./names { Names }
 import ./phrases { Side }
 
@@ -87,7 +87,7 @@ fn Lookup.new(written: Draft) -> Lookup {
     games: Names("game", written.games.map(game => game.name)),
     pools: Names("pool", written.pools.map(pool => pool.name)),
     pool_sizes: written.pools.map(pool => pool.members.size),
-    is_pool_game: written.games.map(game => not game.pools.is_empty()),
+    is_pool_game: written.games.map(game => game.marks.any(mark => mark.counts)),
   }
 }
 
@@ -95,19 +95,34 @@ fn Lookup.nodes(self, written: Draft) -> List<Node> {
   games = written.games.map(game => @node(:game, game.name, game.sides))
   var pools = written.pools.map(pool => @node(:pool, pool.name, pool.members))
   for index, game in written.games {
-    line = game.name.line
-    for name in game.pools {
-      edit pool = pools[@pools.number_of(name, line)]
-      if not games[index].entrants.any(slot => pool.entrants.has(slot)) {
-        fail Mistake { line, message: "neither side of this game is in pool {pool.name.text}" }
-      }
-
-      pool.pool_games.push(index)
+    for number, counts in @marked_pools(game, games[index].entrants, pools) {
+      if counts { pools[number].pool_games.push(index) }
     }
   }
 
   for pool in pools { @check_teams_play(pool, games) }
   games + pools
+}
+
+// Returns the number of each pool that the game names, and whether the game counts toward it.
+fn Lookup.marked_pools(self, game: Game, sides: [Slot], pools: [Node]) -> Map<Size, Bool> {
+  line = game.name.line
+  var marked = Map<Size, Bool>()
+  for mark in game.marks {
+    number = @pools.number_of(mark.pool, line)
+    pool = pools[number]
+    if not sides.any(slot => pool.entrants.has(slot)) {
+      fail Mistake { line, message: "neither side of this game is in pool {pool.name.text}" }
+    }
+
+    if marked.has(number) {
+      fail Mistake { line, message: "this game names pool {pool.name.text} twice" }
+    }
+
+    marked[number] = mark.counts
+  }
+
+  marked
 }
 
 // A pool whose games weren't marked would seem to be settled from the start. Members that come from

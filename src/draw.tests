@@ -63,3 +63,47 @@ test "nothing can depend on the winner or the loser of a pool game" {
   expect refusal(["pool P: A, B", "game G: 09:00, N, A vs B, pool P", next])
     == "7: G is a pool game, so it may have no winner or loser"
 }
+
+test "a game that's marked as not counting isn't waited for, and has a winner and a loser" {
+  cup = draw_of([
+    "pool P: A, B",
+    "game G: 09:00, N, A vs B, pool P",
+    "game Friendly: 10:00, N, A vs C, not pool P",
+    "game Final: 12:00, N, 1st in P vs D",
+    "game Replay: 12:00, N, winner of Friendly vs loser of Friendly",
+  ])
+
+  expect awaited_by(cup, 2) == ["G"] and awaited_by(cup, 3) == ["Friendly"]
+}
+
+test "a game may count toward one side's pool and not the other's, and is then a pool game" {
+  lines = [
+    "pool P: A",
+    "pool Q: B",
+    "game G: 09:00, N, B vs C, pool Q",
+    "game X: 10:00, N, A vs B, {each("pool P, not pool Q", "not pool Q, pool P")}",
+    "game After P: 12:00, N, 1st in P vs D",
+    "game After Q: 12:00, N, 1st in Q vs C",
+  ].join("\n")
+
+  cup = draw_of([lines])
+  expect awaited_by(cup, 2) == ["X"] and awaited_by(cup, 3) == ["G"]
+  expect refusal([lines, "game H: 14:00, N, winner of X vs D"])
+    == "11: X is a pool game, so it may have no winner or loser"
+}
+
+test "a game that doesn't count isn't the pool game that a team needs" {
+  expect refusal(["pool P: A, B", "game G: 09:00, N, A vs B, not pool P"])
+    == `5: A have no game that ends with ", pool P"`
+}
+
+test "a mark of either form names a pool of one of the sides, and only once" {
+  form = each("pool", "not pool")
+  expect refusal(["game G: 09:00, N, A vs B, {form} P"]) == `5: there's no pool named "P"`
+  expect refusal(["pool P: A, B", "game G: 09:00, N, C vs D, {form} P"])
+    == "6: neither side of this game is in pool P"
+  expect refusal([
+    "pool P: A, B",
+    "game G: 09:00, N, A vs B, {form} P, {each("pool", "not pool")} p",
+  ]) == "6: this game names pool P twice"
+}

@@ -107,6 +107,75 @@ test "--reach lists the teams that can reach each game" with scenarios {
   })
 }
 
+// The final is on line 10, and the next game goes on line 11.
+const pool_of_three = """
+  fields: North, South
+  walk: 10
+  length: 50
+  extra: 0
+  rest: 30
+  teams: Lions, Tigers, Bears
+  pool A: Lions, Tigers, Bears
+  game A1: 09:00, North, Lions vs Tigers, pool A
+  game A2: 10:30, North, Tigers vs Bears, pool A
+  game Final: 12:00, North, 1st in A vs 2nd in A
+
+  """
+
+// A schedule is refused in the same way with --reach as without.
+fn expect_refusal(input: Str, message: Str) {
+  for arguments in ["-", "--reach -"] {
+    expect run_command(arguments, input: input)
+      == CommandResult { exit_code: 2, stderr: "clashes: {message}\n" }
+  }
+}
+
+test "a final only waits for a later game if it counts toward the pool" with scenarios {
+  input = pool_of_three + "game A3: 14:00, North, Bears vs Lions"
+  with_tool(() => {
+    expect run_command("-", input: input + ", pool A").stdout.contains("Order: A3 and Final")
+    expect run_command("-", input: input + ", not pool A")
+      == CommandResult { stdout: "No clashes in 4 games, whatever the results.\n" }
+    expect_refusal(input + ", pool A, not pool A", "line 11: this game names pool A twice")
+  })
+}
+
+test "a friendly between two pools has a winner" with scenarios {
+  input = """
+    fields: North, South
+    walk: 10
+    length: 50
+    extra: 0
+    rest: 30
+    teams: Lions, Tigers, Bears, Wolves, Hawks
+    pool A: Lions, Tigers
+    pool B: Bears, Wolves
+    game A1: 07:00, North, Lions vs Tigers, pool A
+    game B1: 6:30am, South, Bears vs Wolves, pool B
+    game Friendly: 12:00, North, Lions vs Bears, Not Pool B, not pool A
+    game Show: 13:00, North, winner of Friendly vs Hawks
+    """
+
+  printed = """
+    CERTAIN CLASHES (in every outcome)
+
+    Rest: Friendly and Show, 20 minutes short
+      Friendly  12:00-12:50  North  Lions vs Bears
+      Show      13:00-13:50  North  winner of Friendly vs Hawks
+      Show starts 10 minutes after Friendly's latest finish, and rest takes 30 minutes.
+      For example:
+      - Lions, if Lions win Friendly
+      - Bears, if Bears win Friendly
+
+    Clashes in 4 games: 1 certain, 0 possible.
+
+    """
+
+  with_tool(() => {
+    expect run_command("-", input: input) == CommandResult { exit_code: 1, stdout: printed }
+  })
+}
+
 test "what's printed is what playing out every outcome finds" (seed: u64) with scenarios {
   set_time_limit(120s)
   var rng = random.new(seed)
