@@ -140,6 +140,65 @@ test "a final only waits for a later game if it counts toward the pool" with sce
   })
 }
 
+test "a pool game whose mark was forgotten is refused" with scenarios {
+  with_tool(() => {
+    expect_refusal(
+      pool_of_three + "game A3: 14:00, North, Bears vs Lions",
+      `line 11: pool A has Bears, so end this game with ", pool A" if it counts toward that pool, `
+        + `or ", not pool A" if it doesn't`,
+    )
+  })
+}
+
+test "a crossover that names one of its pools is refused" with scenarios {
+  input = """
+    fields: North, South
+    walk: 10
+    length: 50
+    extra: 0
+    rest: 30
+    teams: Lions, Tigers, Bears, Wolves
+    pool A: Lions, Tigers
+    pool B: Bears, Wolves
+    game A1: 09:00, North, Lions vs Tigers, pool A
+    game B1: 09:00, South, Bears vs Wolves, pool B
+    game B Final: 10:30, South, 1st in B vs 2nd in B
+    game X1: 12:00, North, Lions vs Bears, pool A
+    """
+
+  with_tool(() => {
+    expect_refusal(
+      input,
+      `line 12: pool B has Bears, so end this game with ", pool B" if it counts toward that pool, `
+        + `or ", not pool B" if it doesn't`,
+    )
+  })
+}
+
+test "an unmarked game is refused if its pool's sides come from results" with scenarios {
+  input = """
+    fields: North, South
+    walk: 10
+    length: 50
+    extra: 0
+    rest: 30
+    teams: Lions, Tigers, Bears, Wolves, Hawks
+    game S1: 09:00, North, Lions vs Tigers
+    game S2: 09:00, South, Bears vs Wolves
+    pool Gold: winner of S1, winner of S2
+    game F: 11:00, North, 1st in Gold vs Hawks
+    game G1: 14:00, North, winner of S1 vs winner of S2
+    """
+
+  with_tool(() => {
+    expect_refusal(
+      input,
+      `line 11: pool Gold has winner of S1, so end this game with ", pool Gold" if it counts `
+        + `toward that pool, or ", not pool Gold" if it doesn't`,
+    )
+  })
+}
+
 test "a friendly between two pools has a winner" with scenarios {
   input = """
     fields: North, South
