@@ -92,6 +92,17 @@ fn Lookup.new(written: Draft) -> Lookup {
 }
 
 fn Lookup.nodes(self, written: Draft) -> List<Node> {
+  // No game of a pool's side is left out of that pool's games, unless it says so.
+  claim if succeeds {
+    every index, game in written.games {
+      every number, pool in result[written.games.size..] {
+        if share_side(result[index].entrants, pool.entrants) and not pool.pool_games.has(index) {
+          @is_marked(game, number, counts: false)
+        }
+      }
+    }
+  }
+
   games = written.games.map(game => @node(:game, game.name, game.sides))
   var pools = written.pools.map(pool => @node(:pool, pool.name, pool.members))
   for index, game in written.games {
@@ -102,6 +113,14 @@ fn Lookup.nodes(self, written: Draft) -> List<Node> {
 
   for pool in pools { @check_teams_play(pool, games) }
   games + pools
+}
+
+spec fn share_side(one: [Slot], other: [Slot]) -> Bool {
+  any slot in one { other.has(slot) }
+}
+
+spec fn Lookup.is_marked(self, game: Game, pool: Int, counts: Bool) -> Bool {
+  any mark in game.marks { @pools.refers_to(mark.pool, pool) and mark.counts == counts }
 }
 
 // Returns the number of each pool that the game names, and whether the game counts toward it.

@@ -26,6 +26,10 @@ pub fn Names.number_of(self, text: Str, line: Int) -> Size {
   fail Mistake { line, message: "there's no {@kind} named \"{text}\"" }
 }
 
+pub spec fn Names.refers_to(self, text: Str, number: Int) -> Bool {
+  @numbers.get(key_of(text)) is some(found) and found == number
+}
+
 pub fn Names.name_of(self, number: Size) -> Str { @list[number].text }
 
 // Leaves out what depends on how a name was typed, since taking one coach or field for two would

@@ -1,5 +1,6 @@
 import random
 import unicode
+import ./cup_model { random_cup }
 
 const opening = """
   fields: North
@@ -11,8 +12,10 @@ const opening = """
 
   """
 
-fn refusal(more: Str) -> Text {
-  _ = parse(opening + more) catch e { return "{e.line else 0}: {e.message}" }
+fn refusal(more: Str) -> Text { refusal_of(opening + more) }
+
+fn refusal_of(text: Str) -> Text {
+  _ = parse(text) catch e { return "{e.line else 0}: {e.message}" }
   "accepted"
 }
 
@@ -111,4 +114,29 @@ test "names that read differently are different names" {
     each(("U1 12", "U11 2"), ("1 1", "11"), ("A+", "A-"), ("1-1", "11"), ("Pena", "Peña"))
   lines = lines_naming(one) + lines_naming(other)
   expect refusal("walk: 5\n{lines.join("\n")}") == "accepted"
+}
+
+// Returns what's said of the schedule once the line with this index is rewritten.
+fn refusal_with(lines: [Str], at: Size, rewritten: Str) -> Text {
+  refusal_of("{lines[..at].join("\n")}\n{rewritten}\n{lines[at + 1..].join("\n")}")
+}
+
+test "a schedule that lacks any one of its marks is refused, and told how to mend it" (seed: u64) {
+  set_time_limit(120s)
+  var rng = random.new(seed)
+  (cup, _) = random_cup(edit rng)
+  text = cup.text()
+  expect refusal_of(text) == "accepted"
+
+  lines = text.lines()
+  for game in cup.games {
+    at = lines.find_where(line => line.starts_with("game {game.name}:")) else panic("it's written")
+    for pool in cup.pools {
+      side = game.sides.first_where(each => pool.members.has(each)) else continue
+      endings = [", pool {pool.name}", ", not pool {pool.name}"]
+      said = refusal_with(lines, at, lines[at].replace(endings[0], "").replace(endings[1], ""))
+      expect said.starts_with("{at + 1}: pool {pool.name} has {side}, ")
+      expect endings.all(ending => said.contains("\"{ending}\""))
+    }
+  }
 }
