@@ -12,11 +12,6 @@ SPEC.md is silent on these. Each has the answer that the program uses today.
 - **Is a clash certain if it always happens, but not always to the same team or coach?** Yes, since
   one of the two games has to move either way. But if each outcome brings either a rest clash or a
   coach clash, and neither is sure, both are listed as possible.
-- **Is a game that isn't marked with a pool ever a mistake?** Only if a team that the pool names has
-  no marked game at all. Otherwise it's taken not to count, as an extra game or a friendly wouldn't.
-  So if a mark is forgotten, or a crossover names just one of its pools, a final that's played
-  before that game gets no order clash. The alternative is to refuse such games, unless they say
-  that they don't count.
 - **Is `01:30` in the night?** Yes, though it may be a slip for 1:30pm that hides a clash. The
   alternative is to require am or pm on kickoffs before, say, 07:00.
 - **Are likely slips refused, if they can be read as written?** No. That goes for a team twice on
@@ -30,6 +25,9 @@ SPEC.md is silent on these. Each has the answer that the program uses today.
 4. No clash that some outcome would produce is left out.
 5. A clash is called certain exactly when no outcome avoids it.
 6. A schedule with a mistake in it is refused, and never passed as free of clashes.
+7. In a schedule that's accepted, no game of a pool's side is left out of that pool's standings
+   unless the schedule says so.
+8. A `not pool` mark only decides whether a schedule is accepted. It never changes the report.
 
 ## Other rules
 - A clash is one kind of trouble between two games, and two games can have several kinds. Clashes
@@ -43,9 +41,11 @@ SPEC.md is silent on these. Each has the answer that the program uses today.
   theirs can be in the games, and the clash is then certain if a listed coach is always due at both.
 - Every listed game is played, including a replay that's only "if necessary".
 - Times are all on one clock, with no time zones or changes for daylight saving.
-- A game's marks may come in any order. One of either form is refused if there's no such pool, if
-  neither side is on the pool's line, or if the game has already named that pool.
+- A mark of either form is refused if there's no such pool, if neither side is on the pool's line,
+  or if the game has already named that pool.
 - A game that's marked `not pool A` isn't the pool game that each of A's teams needs.
+- A game that lacks marks for several pools is told about one at a time, in the order of the pools'
+  lines. The message names the side, and gives both endings.
 - A kickoff such as `1:30` is refused as ambiguous. It needs two digits for the hour, or am or pm.
 - A duration is at most 525,600 minutes, which is a year, and a game's length is at least 1.
 - Names match whatever their case, spacing, invisible characters, and style of quote or dash. A

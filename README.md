@@ -51,7 +51,11 @@ Start from [examples/spring-cup.txt](examples/spring-cup.txt). Durations are who
 | `game A1: 09:00, North, Lions vs Bears, pool A` | A game that counts toward a pool. A crossover names both pools. |
 | `game X: 16:00, North, Lions vs Bears, not pool A` | A game of a pool's side that doesn't count toward it, such as a friendly. |
 
-Mark every pool game with its pool, since a standing doesn't wait for a pool game that isn't marked.
+If either side of a game is on a pool's line, the game has to say whether it counts toward that
+pool, with `, pool A` or `, not pool A`. It needs one mark for each such pool, in any order. That
+goes for any kind of side, so `winner of S1` needs a mark if a pool's line says `winner of S1`. A
+final between `1st in A` and `2nd in A` needs none for A. A standing only waits for the games that
+count, and only a game that counts toward no pool has a winner and a loser.
 
 `length`, `extra` and `rest` have to be set above the first game. They and `day` last until they're
 set again. The other lines can be in any order.
@@ -60,9 +64,9 @@ A side is a team, `winner of GAME`, `loser of GAME`, or a standing such as `2nd 
 best runner-up, write `pool Wild: 2nd in A, 2nd in B, 2nd in C`, and then use `1st in Wild`.
 
 ## How sure it is
-The proofs start from the schedule once it has been read, with its names looked up, and end at the
-list of clashes that the report is written from. They cover schedules of any size, and every run
-that finishes. [src/clash_rules.stet](src/clash_rules.stet) and
+Apart from the one about pool marks, the proofs start from the schedule once it has been read, with
+its names looked up, and end at the list of clashes that the report is written from. They cover
+schedules of any size, and every run that finishes. [src/clash_rules.stet](src/clash_rules.stet) and
 [src/all_clear.stet](src/all_clear.stet) have the definitions that they use.
 
 **Proved**
@@ -78,6 +82,9 @@ that finishes. [src/clash_rules.stet](src/clash_rules.stet) and
   result.
 - In a schedule that's accepted, no outcome has a team play itself or enter one pool twice, and the
   winner of a game is never its loser.
+- In a schedule that's accepted, a game with a side on a pool's line is among that pool's games,
+  unless it's marked `not pool` for it. Reading the marks and sides, and making the standings wait
+  for the pool's games, is only tested.
 - The teams that can reach a game are exactly those that some outcome puts in it.
 - Results that pass the check below can all happen in one outcome, and then the clash happens to the
   team or coach that's named, whatever else does. Every possible clash has such results.
@@ -95,7 +102,8 @@ it's only tested that the panic never comes.
 - The wording of the report and of `--reach`, and the exit code.
 - For those three, the whole command is compared with playing out every outcome of small random
   schedules. They have pools, crossovers, wild cards, pools fed by results and a second day, and the
-  printed results are read back and tried. Other mistakes in a schedule are tested by examples.
+  printed results are read back and tried. Each mark is also left out in turn, which has to be
+  refused. Other mistakes in a schedule are tested by examples.
 - That it finishes, and how fast. 3,500 games in pools and finals, a knockout of 1,024 teams, or 64
   seeded teams that play off for every place take two seconds or less. It's slowest when one coach
   has nearly every team of a division that's sorted through many pools, which can take 15 seconds.

@@ -106,7 +106,24 @@ fn Lookup.nodes(self, written: Draft) -> List<Node> {
   games = written.games.map(game => @node(:game, game.name, game.sides))
   var pools = written.pools.map(pool => @node(:pool, pool.name, pool.members))
   for index, game in written.games {
-    for number, counts in @marked_pools(game, games[index].entrants, pools) {
+    invariant every earlier in 0..index {
+      every number, pool in pools {
+        if share_side(games[earlier].entrants, pool.entrants) and not pool.pool_games.has(earlier) {
+          @is_marked(written.games[earlier], number, counts: false)
+        }
+      }
+    }
+
+    marked = @marked_pools(game, games[index].entrants, pools)
+    spec before = pools
+    for number, counts in marked {
+      invariant pools.size == before.size
+      invariant every at, pool in pools {
+        pool.entrants == before[at].entrants
+          and (every listed in before[at].pool_games { pool.pool_games.has(listed) })
+          and if marked.get(at) is some(true) and not _rest.has(at) { pool.pool_games.has(index) }
+      }
+
       if counts { pools[number].pool_games.push(index) }
     }
   }
@@ -123,8 +140,20 @@ spec fn Lookup.is_marked(self, game: Game, pool: Int, counts: Bool) -> Bool {
   any mark in game.marks { @pools.refers_to(mark.pool, pool) and mark.counts == counts }
 }
 
-// Returns the number of each pool that the game names, and whether the game counts toward it.
+// Returns the number of each pool that the game names, and whether the game counts toward it. It
+// has to name exactly the pools of its sides, since a standing wouldn't wait for a game that was
+// missed.
 fn Lookup.marked_pools(self, game: Game, sides: [Slot], pools: [Node]) -> Map<Size, Bool> {
+  claim if succeeds {
+    every number, pool in pools {
+      if share_side(sides, pool.entrants) { result.has(number) }
+    }
+  }
+
+  claim if succeeds {
+    every number, counts in result { @is_marked(game, number, counts) }
+  }
+
   line = game.name.line
   var marked = Map<Size, Bool>()
   for mark in game.marks {
@@ -141,10 +170,21 @@ fn Lookup.marked_pools(self, game: Game, sides: [Slot], pools: [Node]) -> Map<Si
     marked[number] = mark.counts
   }
 
+  for number, pool in pools {
+    at = sides.find_where(slot => pool.entrants.has(slot)) else continue
+    if not marked.has(number) { fail missing_mark(game.sides[at], pool.name.text, line) }
+  }
+
   marked
 }
 
-// A pool whose games weren't marked would seem to be settled from the start. Members that come from
+fn missing_mark(side: Side, pool: Str, line: Int) -> Mistake {
+  message = "pool {pool} has {side.text()}, so end this game with \", pool {pool}\" if it counts "
+    + "toward that pool, or \", not pool {pool}\" if it doesn't"
+  Mistake { line, message }
+}
+
+// A pool with no games that count would seem to be settled from the start. Members that come from
 // earlier results needn't play, so that a pool can rank the candidates for a wild card.
 fn Lookup.check_teams_play(self, pool: Node, games: [Node]) {
   for slot in pool.entrants {

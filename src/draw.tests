@@ -50,7 +50,8 @@ test "a game can't depend on itself" {
 }
 
 test "a pool's games have to be marked, and may cross over to another pool" {
-  expect refusal(["pool P: A, B", "game G: 09:00, N, A vs B"])
+  expect refusal(["pool P: A, B", "game G: 09:00, N, A vs B"]).starts_with("6: pool P has A, so ")
+  expect refusal(["pool P: A, B", "game G: 09:00, N, C vs D"])
     == `5: A have no game that ends with ", pool P"`
   expect refusal(["pool P: A, B", "game G: 09:00, N, C vs D, pool P"])
     == "6: neither side of this game is in pool P"
@@ -106,4 +107,13 @@ test "a mark of either form names a pool of one of the sides, and only once" {
     "pool P: A, B",
     "game G: 09:00, N, A vs B, {form} P, {each("pool", "not pool")} p",
   ]) == "6: this game names pool P twice"
+}
+
+test "a side needs a mark for each pool whose line it's on, however it's typed, and for no other" {
+  pools = "pool P: A, B\npool Wild: 2nd in P, C\npool Plate: 2nd in P\n"
+    + "game G1: 09:00, N, A vs B, pool P\ngame G2: 10:00, N, C vs D, pool Wild"
+  game = "game H: 12:00, N, 1st in P vs 2ND IN p"
+  expect refusal([pools, game]).starts_with("10: pool Wild has 2nd in p, so ")
+  expect refusal([pools, "{game}, not pool Wild"]).starts_with("10: pool Plate has 2nd in p, so ")
+  expect refusal([pools, "{game}, pool Plate, not pool Wild"]) == "accepted"
 }

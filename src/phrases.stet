@@ -67,6 +67,16 @@ pub fn side(text: Str) -> Side {
   :team(name(text))
 }
 
+// Words a side as a schedule does, such as "winner of SF1".
+pub fn Side.text(self) -> Text {
+  match self {
+    :team(team) => team
+    :winner_of(game) => "winner of {game}"
+    :loser_of(game) => "loser of {game}"
+    :standing(position, pool) => "{ordinal(position)} in {pool}"
+  }
+}
+
 // Reads "Lions vs winner of SF1".
 pub fn matchup(text: Str) -> List<Side> {
   at = text.lower_ascii().find_bytes(" vs ") else fail expected("SIDE vs SIDE", text)

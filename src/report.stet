@@ -99,7 +99,7 @@ pub fn of_reach(plan: Schedule) -> Text {
     for slot in plan.sides(plan.games[index]) {
       if slot is :team(_) { continue }
       teams = plan.draw.bracket.teams_in(slot).list().map(team => plan.draw.teams.name_of(team))
-      text.add("  {wording.side(plan.draw, slot)}: {teams.join(", ")}\n")
+      text.add("  {wording.side(plan.draw, slot).text()}: {teams.join(", ")}\n")
     }
   }
 
@@ -107,7 +107,7 @@ pub fn of_reach(plan: Schedule) -> Text {
 }
 
 fn game_row(plan: Schedule, game: Game) -> List<Text> {
-  matchup = plan.sides(game).map(slot => wording.side(plan.draw, slot)).join(" vs ")
+  matchup = plan.sides(game).map(slot => wording.side(plan.draw, slot).text()).join(" vs ")
   [game.name, times(game), plan.venue.fields.name_of(game.field), matchup]
 }
 

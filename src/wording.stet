@@ -1,19 +1,19 @@
 // Puts slots and results into the organizer's words.
 import ./bracket { Slot, winner }
 import ./draw { Draw }
-import ./phrases { ordinal }
+import ./phrases { Side, ordinal }
 import ./results { Finish }
 
-// Words a slot as a schedule does, such as "winner of SF1".
-pub fn side(cup: Draw, slot: Slot) -> Text {
+// Returns the side that a schedule would write for the slot.
+pub fn side(cup: Draw, slot: Slot) -> Side {
   match slot {
-    :team(team) => cup.teams.name_of(team)
+    :team(team) => :team(cup.teams.name_of(team))
     :place(place) => {
       stage = cup.details[place.stage]
       match stage.kind {
-        :game if place.rank == winner => "winner of {stage.name.text}"
-        :game => "loser of {stage.name.text}"
-        :pool => "{ordinal(place.rank + 1)} in {stage.name.text}"
+        :game if place.rank == winner => :winner_of(stage.name.text)
+        :game => :loser_of(stage.name.text)
+        :pool => :standing(place.rank + 1, stage.name.text)
       }
     }
   }
