@@ -235,6 +235,27 @@ test "a friendly between two pools has a winner" with scenarios {
   })
 }
 
+test "an afternoon kickoff without its pm is refused" with scenarios {
+  input = """
+    fields: North, South
+    walk: 10
+    length: 50
+    extra: 0
+    rest: 30
+    teams: Lions, Tigers, Bears, Wolves
+    game A: 13:30, North, Bears vs Wolves
+    game B: 01:30, North, Lions vs Tigers
+    """
+
+  with_tool(() => {
+    expect_refusal(input, `line 8: "01:30" could be night or day, so write 01:30am or 01:30pm`)
+    expect run_command("-", input: input.replace("01:30", "01:30pm")).stdout
+      .contains("Field: A and B")
+    expect run_command("--reach -", input: input.replace("01:30", "01:30am")).stdout
+      .starts_with("B  01:30-02:20 ")
+  })
+}
+
 test "what's printed is what playing out every outcome finds" (seed: u64) with scenarios {
   set_time_limit(120s)
   var rng = random.new(seed)
