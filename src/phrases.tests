@@ -9,6 +9,29 @@ test "an ambiguous or impossible time is refused" {
   expect time_of_day(text) fails BadPhrase { .. }
 }
 
+// Returns the minute that's read, or else the reason why not.
+fn reading_of(text: Str) -> Text { "{time_of_day(text) catch e { return e.message }}" }
+
+test "every minute of the day can be written, but from 1:00 to 6:59 only with am or pm" {
+  for hour in 0..24 {
+    for minute in 0..60 {
+      meant = "{hour * 60 + minute}"
+      minutes_text = minute.zero_pad(2)
+      if hour is not 1..=6 {
+        expect reading_of("{hour.zero_pad(2)}:{minutes_text}") == meant
+      }
+
+      on_dial = (hour + 11) % 12 + 1
+      for bare in ["{on_dial.zero_pad(2)}:{minutes_text}", "{on_dial}:{minutes_text}"] {
+        expect reading_of(bare + if hour < 12 { "am" } else { "pm" }) == meant
+        if on_dial <= 6 {
+          expect reading_of(bare).ends_with("write {bare}am or {bare}pm")
+        }
+      }
+    }
+  }
+}
+
 test "minutes are whole and in range" {
   expect minutes("0") == 0 and minutes("525600") == 525_600
   expect minutes(each("-1", "7.5", "", "525601", "99999999999999999999")) fails BadPhrase { .. }
