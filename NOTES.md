@@ -12,8 +12,6 @@ SPEC.md is silent on these. Each has the answer that the program uses today.
 - **Is a clash certain if it always happens, but not always to the same team or coach?** Yes, since
   one of the two games has to move either way. But if each outcome brings either a rest clash or a
   coach clash, and neither is sure, both are listed as possible.
-- **Is `01:30` in the night?** Yes, though it may be a slip for 1:30pm that hides a clash. The
-  alternative is to require am or pm on kickoffs before, say, 07:00.
 - **Are likely slips refused, if they can be read as written?** No. That goes for a team twice on
   one coach's line, and one winner in two later games. And coaches
   whose names differ in a letter, an accent or a period are two people, as are `Işık` and `IŞIK`.
@@ -46,7 +44,9 @@ SPEC.md is silent on these. Each has the answer that the program uses today.
 - A game that's marked `not pool A` isn't the pool game that each of A's teams needs.
 - A game that lacks marks for several pools is told about one at a time, in the order of the pools'
   lines. The message names the side, and gives both endings.
-- A kickoff such as `1:30` is refused as ambiguous. It needs two digits for the hour, or am or pm.
+- A kickoff such as `9:30` is refused as ambiguous. It needs two digits for the hour, or am or pm.
+- A kickoff that's refused for being from 1:00 to 6:59 is shown with am and with pm, whether its
+  hour has one digit or two. The report prints every time on the 24-hour clock.
 - A duration is at most 525,600 minutes, which is a year, and a game's length is at least 1.
 - Names match whatever their case, spacing, invisible characters, and style of quote or dash. A
   space only counts between two digits, so `U1 12` isn't `U11 2`.

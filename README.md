@@ -57,6 +57,8 @@ goes for any kind of side, so `winner of S1` needs a mark if a pool's line says 
 final between `1st in A` and `2nd in A` needs none for A. A standing only waits for the games that
 count, and only a game that counts toward no pool has a winner and a loser.
 
+A kickoff from `01:00` to `06:59` needs am or pm, so that an afternoon game isn't read as the night.
+
 `length`, `extra` and `rest` have to be set above the first game. They and `day` last until they're
 set again. The other lines can be in any order.
 

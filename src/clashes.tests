@@ -65,13 +65,13 @@ test "a team in two places is a rest clash, and not its coach's too" {
 }
 
 test "a game can't be played before the game that feeds it" {
-  expect clashes_with(["game G0: 06:00, North, winner of G1 vs Owls"]) == ["certain order G1 G0"]
+  expect clashes_with(["game G0: 06:00am, North, winner of G1 vs Owls"]) == ["certain order G1 G0"]
 }
 
 test "a game that's two rounds too early has an order clash with the round before it" {
   expect clashes_with([
     "game G2: 12:00, North, winner of G1 vs Owls",
-    "game G3: 06:00, North, winner of G2 vs Bears",
+    "game G3: 06:00am, North, winner of G2 vs Bears",
   ]) == ["certain order G2 G3"]
 }
 
@@ -87,6 +87,6 @@ test "a standing isn't known until the pool's last game is over" {
 test "rest is counted across midnight" {
   days = "day: 2027-12-31\n{opening}game G2: 23:30, North, Hawks vs Owls\nday: 2028-01-01\n"
   expect find_all(schedule.parse("{days}game G3: 00:59, North, Hawks vs Lions")).size == 1
-  expect find_all(schedule.parse("{days}game G3: 01:00, North, Hawks vs Lions")).is_empty()
+  expect find_all(schedule.parse("{days}game G3: 01:00am, North, Hawks vs Lions")).is_empty()
   expect find_all(schedule.parse("{days}game G3: 09:00, North, Hawks vs Lions")).is_empty()
 }

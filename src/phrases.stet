@@ -36,8 +36,16 @@ pub fn minutes(text: Str) -> Minutes {
   fail expected("whole minutes from 0 to {max_minutes}", text)
 }
 
-// A bare "1:30" is refused, because reading it as the middle of the night would hide its clashes.
+// Children don't play in these hours, so "01:30" is likely to be the afternoon, and reading it as
+// the night would hide its clashes.
+fn is_small_hours(minute: MinuteOfDay) -> Bool { 1 * 60 <= minute < 7 * 60 }
+
 pub fn time_of_day(text: Str) -> MinuteOfDay {
+  // Adding "am" only makes a time of text that has no am or pm already.
+  if clock_reading("{text}am") is some(minute) and is_small_hours(minute) {
+    fail BadPhrase { message: "\"{text}\" could be night or day, so write {text}am or {text}pm" }
+  }
+
   clock_reading(text.lower_ascii()) else fail expected("a time such as 09:00 or 1:30pm", text)
 }
 

@@ -5,7 +5,7 @@ test "times are read on either clock" {
 }
 
 test "an ambiguous or impossible time is refused" {
-  text = each("1:30", "24:00", "09:60", "09:5", "13:00pm", "0:30am", "09:00:30", "0900", "")
+  text = each("1:30", "9:30", "24:00", "09:60", "09:5", "13:00pm", "0:30am", "09:00:30", "0900", "")
   expect time_of_day(text) fails BadPhrase { .. }
 }
 

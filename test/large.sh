@@ -21,7 +21,8 @@ awk 'BEGIN {
     print "fields: F" d "\nteams: " teams "\npool P" d ": " teams
     if (d % 2) print "coach C" d ": a" d ", a" (d - 1)
     for (g = 0; g < 6; g++) {
-      printf "game G%d-%d: %02d:00, F%d, ", d, g, 6 + 2 * g + d % 2, d
+      hour = 6 + 2 * g + d % 2
+      printf "game G%d-%d: %02d:00%s, F%d, ", d, g, hour, (hour < 7 ? "am" : ""), d
       print side[2 * g + 1] d " vs " side[2 * g + 2] d ", pool P" d
     }
     print "game Final" d ": 20:00, F" d ", 1st in P" d " vs 2nd in P" d
