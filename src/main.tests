@@ -256,6 +256,26 @@ test "an afternoon kickoff without its pm is refused" with scenarios {
   })
 }
 
+test "a coach's line that names a team twice is refused" with scenarios {
+  input = """
+    fields: North, South
+    walk: 10
+    length: 50
+    extra: 0
+    rest: 30
+    teams: Lions 1, Lions 2, Bears, Wolves
+    coach Ann Lee: Lions 1, lions 1
+    game A: 09:00, North, Lions 1 vs Bears
+    game B: 09:00, South, Lions 2 vs Wolves
+    """
+
+  with_tool(() => {
+    expect_refusal(input, "line 7: coach Ann Lee has Lions 1 twice")
+    mended = input.replace("lions 1", "lions 2")
+    expect run_command("-", input: mended).stdout.contains("Coach: A and B")
+  })
+}
+
 test "what's printed is what playing out every outcome finds" (seed: u64) with scenarios {
   set_time_limit(120s)
   var rng = random.new(seed)
