@@ -140,3 +140,33 @@ test "a schedule that lacks any one of its marks is refused, and told how to men
     }
   }
 }
+
+// A repeat is likely to stand for something that was left out, so no list may drop it silently.
+test "no list may name one thing twice, however it's typed and wherever it comes" (seed: u64) {
+  var rng = random.new(seed)
+  names: List<Text> = ["Zoë D'Arcy-Weiß", "J. R. \"Red\" Díaz", "U10 Red 1", "U10 Red 2"]
+  listed = rng.sample(names, rng.between(1, names.size))
+  teams = "teams: {listed.join(", ")}\n"
+  games = listed.map(name => "game {name}: 12:00, North, {name} vs Bears, pool P\n").join("")
+  pools = listed.map(name => "pool {name}: winner of G1\n").join("")
+
+  // The lines that a list needs, followed by its start, and then the words before each name.
+  (start, prefix) = each(
+    ("walk: 5\nfields: ", ""),
+    ("teams: ", ""),
+    ("{teams}coach Ann: ", ""),
+    ("{teams}{games}pool P: ", ""),
+    ("{pools}game G2: 12:00, North, winner of G1 vs Bears, ", "pool "),
+    ("{pools}game G2: 12:00, North, winner of G1 vs Bears, ", "not pool "),
+  )
+
+  var items = listed.map(name => prefix + name)
+  expect refusal(start + items.join(", ")) == "accepted"
+
+  repeated = listed[rng.below(listed.size)]
+  typed = retyped(edit rng, repeated)
+  items.insert(rng.below(items.size + 1), prefix + typed)
+  said = refusal(start + items.join(", "))
+  expect said.starts_with("{(opening + start).lines().size}: ")
+  expect said.contains("{repeated} ") or said.contains(" already has a ")
+}
