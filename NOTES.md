@@ -12,9 +12,9 @@ SPEC.md is silent on these. Each has the answer that the program uses today.
 - **Is a clash certain if it always happens, but not always to the same team or coach?** Yes, since
   one of the two games has to move either way. But if each outcome brings either a rest clash or a
   coach clash, and neither is sure, both are listed as possible.
-- **Are likely slips refused, if they can be read as written?** No. That goes for a team twice on
-  one coach's line, and one winner in two later games. And coaches
-  whose names differ in a letter, an accent or a period are two people, as are `Işık` and `IŞIK`.
+- **Are likely slips refused, if they can be read as written?** Not all. One winner may be used in
+  two later games. And coaches whose names differ in a letter, an accent or a period are two people,
+  as are `Işık` and `IŞIK`.
 
 ## Rules that must always hold
 1. Every possible clash comes with results that can all happen in the bracket, and that lead to it.

@@ -117,8 +117,21 @@ fn coaches_of(written: Draft, teams: Names) -> List<Coach> {
   // This refuses two lines for one coach, which would hide the clashes between their teams.
   _ = Names("coach", written.coaches.map(coach => coach.name))
 
-  written.coaches.map(coach => Coach {
-    name: coach.name.text,
-    teams: BitSet.of(coach.teams.map(team => teams.number_of(team, coach.name.line))),
-  })
+  written.coaches.map(coach => Coach { name: coach.name.text, teams: teams_of(coach, teams) })
+}
+
+// A team that's named twice probably stands for another, whose clashes would be missed.
+fn teams_of(coach: draft.Coach, teams: Names) -> BitSet {
+  line = coach.name.line
+  var coached = BitSet.new()
+  for name in coach.teams {
+    team = teams.number_of(name, line)
+    if coached.has(team) {
+      fail Mistake { line, message: "coach {coach.name.text} has {teams.name_of(team)} twice" }
+    }
+
+    coached.add(team)
+  }
+
+  coached
 }
