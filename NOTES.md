@@ -1,20 +1,7 @@
 # Notes
 
 ## Open questions
-SPEC.md is silent on these. Each has the answer that the program uses today.
-
-- **Do "brackets" include pool play?** Yes. A pool may finish in any order, since tie-breaks can
-  separate any teams. A pool game may be drawn, so nothing can depend on its winner or loser.
-- **Does walking count as rest?** Yes. A team needs the longer of its rest and its walk, and not
-  their sum.
-- **Can an assistant cover for a coach?** No. Every listed coach is needed at every game of their
-  teams, from kickoff to the latest finish.
-- **Is a clash certain if it always happens, but not always to the same team or coach?** Yes, since
-  one of the two games has to move either way. But if each outcome brings either a rest clash or a
-  coach clash, and neither is sure, both are listed as possible.
-- **Are likely slips refused, if they can be read as written?** Not all. One winner may be used in
-  two later games. And coaches whose names differ in a letter, an accent or a period are two people,
-  as are `Işık` and `IŞIK`.
+None.
 
 ## Rules that must always hold
 1. Every possible clash comes with results that can all happen in the bracket, and that lead to it.
@@ -28,6 +15,16 @@ SPEC.md is silent on these. Each has the answer that the program uses today.
 8. A `not pool` mark only decides whether a schedule is accepted. It never changes the report.
 
 ## Other rules
+- A pool may finish in any order, since tie-breaks can separate any teams. A pool game may be drawn,
+  so nothing can depend on its winner or loser.
+- Walking counts as rest. A team needs the longer of its rest and its walk, and not their sum.
+- Every listed coach is needed at every game of their teams, from kickoff to the latest finish.
+- A clash that always hits someone is certain, even if it isn't always the same team or coach.
+- Each kind of clash is judged by itself. If every outcome brings either a rest clash or a coach
+  clash, and neither is sure, both are listed as possible.
+- One winner may be used in two later games.
+- Coaches whose names differ in a letter, an accent or a period are two people, as are `Işık` and
+  `IŞIK`.
 - A clash is one kind of trouble between two games, and two games can have several kinds. Clashes
   are listed by kickoff, and games that kick off together go in the order that they were written.
 - A game only has an order clash with the games that it waits for directly. For a winner or a loser

@@ -57,6 +57,9 @@ goes for any kind of side, so `winner of S1` needs a mark if a pool's line says 
 final between `1st in A` and `2nd in A` needs none for A. A standing only waits for the games that
 count, and only a game that counts toward no pool has a winner and a loser.
 
+Put all of a coach's teams on one line. A misspelled coach can't be noticed: `Ann Lee` and
+`Anne Lee` are taken for two people, and the clashes between their teams would be missed.
+
 A kickoff from `01:00` to `06:59` needs am or pm, so that an afternoon game isn't read as the night.
 
 `length`, `extra` and `rest` have to be set above the first game. They and `day` last until they're
@@ -105,7 +108,9 @@ it's only tested that the panic never comes.
 - For those three, the whole command is compared with playing out every outcome of small random
   schedules. They have pools, crossovers, wild cards, pools fed by results and a second day, and the
   printed results are read back and tried. Each mark is also left out in turn, which has to be
-  refused. Other mistakes in a schedule are tested by examples.
+  refused.
+- That a kickoff from 01:00 to 06:59 needs am or pm, for every minute of the day, and that no list
+  may name one thing twice, on random lists. Other mistakes in a schedule are tested by examples.
 - That it finishes, and how fast. 3,500 games in pools and finals, a knockout of 1,024 teams, or 64
   seeded teams that play off for every place take two seconds or less. It's slowest when one coach
   has nearly every team of a division that's sorted through many pools, which can take 15 seconds.
