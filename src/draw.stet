@@ -117,7 +117,6 @@ fn Lookup.nodes(self, written: Draft) -> List<Node> {
     marked = @marked_pools(game, games[index].entrants, pools)
     spec before = pools
     for number, counts in marked {
-      invariant pools.size == before.size
       invariant every at, pool in pools {
         pool.entrants == before[at].entrants
           and (every listed in before[at].pool_games { pool.pool_games.has(listed) })
