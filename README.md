@@ -88,8 +88,8 @@ schedules of any size, and every run that finishes. [src/clash_rules.stet](src/c
 - In a schedule that's accepted, no outcome has a team play itself or enter one pool twice, and the
   winner of a game is never its loser.
 - In a schedule that's accepted, a game with a side on a pool's line is among that pool's games,
-  unless it's marked `not pool` for it. Reading the marks and sides, and making the standings wait
-  for the pool's games, is only tested.
+  unless it's marked `not pool` for it. Reading the marks and sides, matching their names, and
+  making the standings wait for the pool's games are only tested.
 - The teams that can reach a game are exactly those that some outcome puts in it.
 - Results that pass the check below can all happen in one outcome, and then the clash happens to the
   team or coach that's named, whatever else does. Every possible clash has such results.
