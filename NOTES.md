@@ -1,24 +1,35 @@
 # Notes
 
 ## Open questions
-None.
+1. Should an example leave out a result that the others imply? "As few as it can" is taken to mean
+   what it did before results could be entered: the fewest that show each team's way to its side.
+   So with two places open, a game of `2nd in A vs 3rd in A` gets "if Tigers finish 2nd in A",
+   although Tigers play in it either way.
+2. How should a finish after midnight be entered? `ended` is on the kickoff's day, so `00:20` is
+   refused for a game at 23:30, which keeps its latest finish.
 
 ## Rules that must always hold
 1. Every possible clash comes with results that can all happen in the bracket, and that lead to it.
 2. The winner and the loser of one game are never treated as the same team.
-3. Rest is counted in whole minutes from the latest possible finish.
-4. No clash that some outcome would produce is left out.
-5. A clash is called certain exactly when no outcome avoids it.
+3. Rest is counted in whole minutes from a game's real finish if it's given, or else from its latest
+   possible finish.
+4. No clash that can still happen is left out, unless it's past.
+5. A clash is called certain exactly when no outcome that agrees with the results avoids it.
 6. A schedule with a mistake in it is refused, and never passed as free of clashes.
 7. In a schedule that's accepted, no game of a pool's side is left out of that pool's standings
    unless the schedule says so.
 8. A `not pool` mark only decides whether a schedule is accepted. It never changes the report.
+9. No example contradicts a result that was entered.
+10. A schedule with no `winner`, `standings`, `ended` or `now` line gets the report that it got
+    before there were such lines.
+11. A schedule that's refused without those lines is refused with them.
 
 ## Other rules
-- A pool may finish in any order, since tie-breaks can separate any teams. A pool game may be drawn,
-  so nothing can depend on its winner or loser.
+- A pool's open places may be taken in any order, since tie-breaks can separate any teams. A pool
+  game may be drawn, so nothing can depend on its winner or loser.
 - Walking counts as rest. A team needs the longer of its rest and its walk, and not their sum.
-- Every listed coach is needed at every game of their teams, from kickoff to the latest finish.
+- Every listed coach is needed at every game of their teams, from kickoff to the real or else the
+  latest finish.
 - A clash that always hits someone is certain, even if it isn't always the same team or coach.
 - Each kind of clash is judged by itself. If every outcome brings either a rest clash or a coach
   clash, and neither is sure, both are listed as possible.
@@ -50,6 +61,16 @@ None.
 - Names have no commas or colons. Two teams, fields, coaches, pools or games can't share one, and a
   team's can't read as a result or contain "vs".
 - A schedule is refused if it has no games, a setting with no game below it, a game that depends on
-  itself, or an outcome in which a team plays itself or is in one pool twice. One mistake is
-  reported at a time.
+  itself, or an outcome in which a team plays itself or is in one pool twice, even one that
+  the results rule out. One mistake is reported at a time.
 - `--reach` looks for no clashes, and exits with 0 for any schedule that isn't refused.
+- A result isn't inferred from a later one. The final's winner is refused until both semifinals
+  have theirs.
+- A `standings` line of nothing but `?` is a result like any other: it's counted, and its pool's
+  sides have to be known. `?` is always an open place, even if a team has that name.
+- The place in a pool of one named team is known from the start, so a game that uses it can have a
+  result. Its row only shows the team if that pool has a `standings` line. Examples leave the place
+  out once any result is entered.
+- "Past clashes" counts the certain and the possible, but none that the results rule out.
+- A game is only over by its time. A result doesn't make its clashes past, and nor does `ended`
+  without `now`.
