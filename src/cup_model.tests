@@ -19,6 +19,7 @@ pub data Game {
   length: Int,
   extra: Int,
   rest: Int,
+  ended: Int? = none,
 }
 
 pub data Pool { name: Text, members: List<Text> }
@@ -98,6 +99,29 @@ pub fn random_cup(edit rng: random.Rng) -> (Cup, List<Text>) {
   }
 
   (cup, invalid)
+}
+
+// Returns the cup partway through, and its schedule with the new lines put anywhere in it.
+pub fn Cup.under_way(self, edit rng: random.Rng) -> (Cup, Text) {
+  var cup = copy self
+  updates = cup.end_games(edit rng)
+  var lines = @text().lines().map(line => "{line}")
+  for update in updates { lines.insert(rng.below(lines.size + 1), update) }
+  (cup, lines.join("\n"))
+}
+
+// Has some games end early or late, though on the day of their kickoff, and returns their lines.
+fn Cup.end_games(edit self, edit rng: random.Rng) -> List<Text> {
+  var lines = List<Text>()
+  share = [0.0, 0.3, 0.8][rng.below(3)]
+  for edit game in @games {
+    finish = game.kickoff + rng.between(1, 8)
+    if not rng.chance(share) or finish / minutes_in_day > game.kickoff / minutes_in_day { continue }
+    game.ended = finish
+    lines.push("ended {game.name}: {clock(finish)}")
+  }
+
+  lines
 }
 
 // Adds up to two pools of named teams, which may have a crossover game.

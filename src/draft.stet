@@ -1,7 +1,7 @@
 // Reads the lines of a schedule. Names aren't looked up yet, so a line may refer to a later one.
 import time { Date }
 import ./phrases { BadPhrase, Side, expected, items, tidy }
-import ./timing { Length, Minutes, Period, minutes_per_day }
+import ./timing { Length, MinuteOfDay, Minutes, Period, minutes_per_day }
 
 // A reason to refuse a schedule. There's no line if it's about the whole file.
 pub data Mistake { line: Int?, message: Text }
@@ -26,6 +26,9 @@ pub data Game {
   marks: List<Mark>,
 }
 
+// When a game really finished, on the day of its kickoff.
+pub data Ending { game: Name, minute: MinuteOfDay }
+
 pub data Draft {
   fields: List<Name> = [],
   walks: List<Walk> = [],
@@ -33,6 +36,7 @@ pub data Draft {
   coaches: List<Coach> = [],
   pools: List<Pool> = [],
   games: List<Game> = [],
+  endings: List<Ending> = [],
 }
 
 // Each of these applies to the games below its line, until it's set again.
@@ -85,6 +89,9 @@ fn Reader.add_line(edit self, bytes: [u8]) {
     ("coach", some(name)) => @draft.coaches.push(Coach { name: @name(name), teams: items(value) })
     ("pool", some(name)) => @add_pool(name, value)
     ("game", some(name)) => @add_game(name, value)
+    ("ended", some(game)) => {
+      @draft.endings.push(Ending { game: @name(game), minute: phrases.time_of_day(value) })
+    }
     else => {
       @settings.set(head.trim(), value)
       @unused_setting_line = @line
@@ -106,7 +113,8 @@ fn Settings.set(edit self, keyword: Str, value: Str) {
   }
 }
 
-const keywords = "fields, walk, teams, coach NAME, pool NAME, game NAME, day, length, extra or rest"
+const keywords = "fields, walk, teams, coach NAME, pool NAME, game NAME, day, length, extra, "
+  + "rest or ended GAME"
 
 fn Reader.add_walk(edit self, between: Str?, value: Str) {
   var walk = Walk { line: @line, ends: none, minutes: phrases.minutes(value) }

@@ -17,6 +17,7 @@ pub data Details {
 
 pub data Draw {
   teams: Names,
+  games: Names,
   bracket: Bracket,
   details: List<Details>,   // These are in the order of the bracket's stages.
   game_stages: List<Size>,  // These are in the order of the draft's games.
@@ -54,7 +55,13 @@ pub fn Draw.new(written: Draft) -> Draw {
     details.push(Details { kind: node.kind, name: node.name, awaited })
   }
 
-  Draw { teams: lookup.teams, bracket: built, details, game_stages: stage_of[..written.games.size] }
+  Draw {
+    teams: lookup.teams,
+    games: lookup.games,
+    bracket: built,
+    details,
+    game_stages: stage_of[..written.games.size],
+  }
 }
 
 // Returns the nodes' numbers, each after those that it depends on.

@@ -276,6 +276,49 @@ test "a coach's line that names a team twice is refused" with scenarios {
   })
 }
 
+test "a real finish replaces the latest one, earlier or later" with scenarios {
+  input = """
+    fields: North, South
+    walk: 10
+    teams: Lions, Tigers, Bears, Wolves, Hawks, Owls
+    length: 50
+    extra: 15
+    rest: 45
+    game SF1: 09:00, North, Lions vs Tigers
+    game SF2: 09:00, South, Bears vs Wolves
+    game Friendly: 10:05, South, Hawks vs Owls
+    game Final: 10:35, North, winner of SF1 vs winner of SF2
+    ended SF1: 09:50
+    ended SF2: 10:12
+    """
+
+  printed = """
+    CERTAIN CLASHES (in every outcome)
+
+    Field: SF2 and Friendly, 7 minutes short
+      SF2       09:00-10:12  South  Bears vs Wolves
+      Friendly  10:05-11:10  South  Hawks vs Owls
+      Friendly starts 7 minutes before SF2's finish, and needs its field.
+
+    Rest: SF2 and Final, 22 minutes short
+      SF2    09:00-10:12  South  Bears vs Wolves
+      Final  10:35-11:40  North  winner of SF1 vs winner of SF2
+      Final starts 23 minutes after SF2's finish, and rest takes 45 minutes.
+      For example:
+      - Bears, if Bears win SF2
+      - Wolves, if Wolves win SF2
+
+    Clashes left in 4 games: 2 certain, 0 possible.
+    Results entered: 0. Past clashes: 0.
+
+    """
+
+  with_tool(() => {
+    expect run_command("-", input: input) == CommandResult { exit_code: 1, stdout: printed }
+    expect_refusal(input + "\nended sf1: 09:55", "line 13: game SF1 already has a finish")
+  })
+}
+
 test "what's printed is what playing out every outcome finds" (seed: u64) with scenarios {
   set_time_limit(120s)
   var rng = random.new(seed)
@@ -289,6 +332,20 @@ test "what's printed is what playing out every outcome finds" (seed: u64) with s
       refusal = run_command("-", input: text)
       expect refusal.exit_code == 2 and refusal.stdout == "" and refusal.stderr.contains(" twice, ")
     }
+  })
+}
+
+test "partway through, what's printed is what the outcomes that are left have" (seed: u64)
+    with scenarios {
+  set_time_limit(120s)
+  var rng = random.new(seed)
+  (planned, _) = random_cup(edit rng)
+  (cup, input) = planned.under_way(edit rng)
+  with_tool(() => {
+    run = run_command("--all -", input: input)
+    count = tournament_model.check_report(cup, run.stdout)
+    expect run.exit_code == if count == 0 { 0 } else { 1 }
+    tournament_model.check_reach(cup, run_command("--reach -", input: input).stdout)
   })
 }
 

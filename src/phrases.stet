@@ -1,13 +1,12 @@
 // Reads the values that a schedule's lines are made of: names, minutes, times and sides.
 import unicode
-import ./timing { Minutes, max_minutes, minutes_per_day }
+import ./timing { MinuteOfDay, Minutes, max_minutes }
 
 pub data BadPhrase { message: Text }
 
 // Who plays, as it's written. A standing has a position, counted from 1, and a pool.
 pub type Side = team(Text) | winner_of(Text) | loser_of(Text) | standing(Position, Text)
 pub type Position = Size where it >= 1
-pub type MinuteOfDay = Int where 0 <= it < minutes_per_day
 
 // Trims the text, and leaves one space between its words. The other functions expect this form.
 pub fn tidy(text: Str) -> Text { unicode.words(text).join(" ") }

@@ -14,22 +14,31 @@ pub fn of_clashes(plan: Schedule, found: [Clash], lists_all_cases: Bool) -> Text
 
   if found.is_empty() {
     proof clashes.no_clash_means_no_harm(plan)
-    return all_clear(plan)
+    return all_clear(plan) + tally_of_updates(plan)
   }
 
-  games = plan.games.size.with_noun("game")
   certain = found.filter(clash => clash.is_certain)
   possible = found.filter(clash => not clash.is_certain)
   section(plan, "CERTAIN CLASHES (in every outcome)", certain, lists_all_cases)
     + section(plan, "POSSIBLE CLASHES (in some outcomes)", possible, lists_all_cases)
-    + "Clashes in {games}: {certain.size.with_commas()} certain, "
+    + "Clashes {scope(plan)}: {certain.size.with_commas()} certain, "
     + "{possible.size.with_commas()} possible.\n"
+    + tally_of_updates(plan)
 }
 
 fn all_clear(plan: Schedule) -> Text {
   proved require clashes.is_playable(plan)
 
-  "No clashes in {plan.games.size.with_noun("game")}, whatever the results.\n"
+  "No clashes {scope(plan)}, whatever the results.\n"
+}
+
+fn scope(plan: Schedule) -> Text {
+  "{if plan.has_updates() { "left in" } else { "in" }} {plan.games.size.with_noun("game")}"
+}
+
+fn tally_of_updates(plan: Schedule) -> Text {
+  if not plan.has_updates() { return "" }
+  "Results entered: 0. Past clashes: 0.\n"
 }
 
 fn section(plan: Schedule, heading: Str, found: [Clash], lists_all_cases: Bool) -> Text {
@@ -79,7 +88,8 @@ fn explanation(clash: Clash, first: Game, second: Game) -> Text {
     :rest | :coach => "the walk takes {needed}"
   }
 
-  "{second.name} starts {when} {first.name}'s latest finish, and {reason}."
+  finish = if first.has_ended { "finish" } else { "latest finish" }
+  "{second.name} starts {when} {first.name}'s {finish}, and {reason}."
 }
 
 fn case_text(plan: Schedule, case: Case) -> Text {
@@ -111,7 +121,7 @@ fn game_row(plan: Schedule, game: Game) -> List<Text> {
   [game.name, times(game), plan.venue.fields.name_of(game.field), matchup]
 }
 
-// Gives the day if there is one, the kickoff and the latest finish.
+// Gives the day if there is one, the kickoff, and the real or else the latest finish.
 fn times(game: Game) -> Text {
   kickoff = game.period.kickoff.floor_mod(minutes_per_day)
   finish = kickoff + (game.period.latest_finish() - game.period.kickoff)

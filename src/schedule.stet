@@ -10,6 +10,7 @@ import ./draw { Draw }
 import ./names { Names }
 import ./scenario { Scenario }
 import ./timing { Minutes, Period }
+import ./updates
 import ./venue { Field, Venue }
 import ./wording
 
@@ -19,7 +20,8 @@ pub data Game {
   field: Field,
   day: Date?,
   period: Period,
-  rest: Minutes,  // What its teams need before they play again.
+  rest: Minutes,    // What its teams need before they play again.
+  has_ended: Bool,  // Its period ends at its real finish.
 }
 
 pub data Coach { name: Text, teams: BitSet }
@@ -64,6 +66,9 @@ pub fn Schedule.teams_reaching(self, game: Game) -> read BitSet {
   @draw.bracket.stages[game.stage].teams
 }
 
+// Says whether the schedule has any line about how the tournament is going.
+pub fn Schedule.has_updates(self) -> Bool { @games.any(game => game.has_ended) }
+
 // Fails if any outcome has a team play itself, or enter one pool twice.
 fn check_entrants_differ(cup: Draw) {
   claim succeeds == entrants_differ(cup.bracket.stages)
@@ -97,6 +102,7 @@ fn team_entered_twice(played: Bracket, index: Size) -> Scenario? {
 fn games_by_kickoff(written: Draft, grounds: Venue, cup: Draw) -> List<Game> {
   claim if succeeds { is_by_kickoff(result) }
 
+  played = updates.real_periods(written, cup)
   var games = List<Game>()
   for index, game in written.games {
     games.push(Game {
@@ -104,8 +110,9 @@ fn games_by_kickoff(written: Draft, grounds: Venue, cup: Draw) -> List<Game> {
       stage: cup.game_stages[index],
       field: grounds.fields.number_of(game.field, game.name.line),
       day: game.day,
-      period: game.period,
+      period: played.get(index) else game.period,
       rest: game.rest,
+      has_ended: played.has(index),
     })
   }
 

@@ -5,6 +5,7 @@ pub const max_minutes = 365 * minutes_per_day
 
 pub type Minutes = Int where 0 <= it <= max_minutes
 pub type Length = Int where 1 <= it <= max_minutes
+pub type MinuteOfDay = Int where 0 <= it < minutes_per_day
 
 // A reading of the tournament's clock, in minutes from the start of 1970. The range covers every
 // date with a four-digit year.
@@ -17,6 +18,19 @@ pub data Period {
 }
 
 pub fn Period.latest_finish(self) -> Int { @kickoff + @length + @extra }
+
+// Returns the period of a game that really finished this many minutes into its kickoff's day, or
+// none if that isn't after the kickoff.
+pub fn Period.ended_at(self, minute: MinuteOfDay) -> Period? {
+  spec finish = @kickoff.floor_div(minutes_per_day) * minutes_per_day + minute
+  claim (result is not none) == (finish > @kickoff)
+  claim if result is some(played) {
+    played.kickoff == @kickoff and played.kickoff + played.length + played.extra == finish
+  }
+
+  length = try Length.of(minute - @kickoff.floor_mod(minutes_per_day))
+  Period { kickoff: @kickoff, length }
+}
 
 // Returns the minutes from the latest finish of `first` to the kickoff of `second`, which are
 // negative if `first` may not be over by then.

@@ -15,7 +15,7 @@ data Clash {
   affected: List<Party> = [],
 }
 
-fn latest_finish(game: Game) -> Int { game.kickoff + game.length + game.extra }
+fn latest_finish(game: Game) -> Int { game.ended else (game.kickoff + game.length + game.extra) }
 
 fn Cup.games_by_kickoff(self) -> List<Game> { @games.sorted_by(game => game.kickoff) }
 
@@ -117,11 +117,12 @@ fn Cup.entry(self, clash: Clash) -> List<Text> {
   spare = clash.second.kickoff - latest_finish(clash.first)
   side = if spare < 0 { "before" } else { "after" }
   when = if spare == 0 { "at" } else { "{spare.abs().with_noun("minute")} {side}" }
+  finish = if clash.first.ended is none { "latest finish" } else { "finish" }
   [
     "{clash.title}: {first} and {second}, {delay.with_noun("minute")} short",
     @row(clash.first),
     @row(clash.second),
-    "{second} starts {when} {first}'s latest finish, and {clash.reason}.",
+    "{second} starts {when} {first}'s {finish}, and {clash.reason}.",
   ]
 }
 
@@ -132,9 +133,14 @@ fn squeezed_lines(text: Str) -> List<Text> {
 // Checks all that --all prints, and returns the number of clashes.
 pub fn check_report(cup: Cup, printed: Str) -> Int {
   expected = cup.expected_clashes()
-  games = cup.games.size.with_noun("game")
+  var games = "in {cup.games.size.with_noun("game")}", tally = ""
+  if cup.games.any(game => game.ended is not none) {
+    games = "left {games}"
+    tally = "Results entered: 0. Past clashes: 0.\n"
+  }
+
   if expected.is_empty() {
-    expect printed == "No clashes in {games}, whatever the results.\n"
+    expect printed == "No clashes {games}, whatever the results.\n{tally}"
     return 0
   }
 
@@ -149,7 +155,8 @@ pub fn check_report(cup: Cup, printed: Str) -> Int {
     for clash in section { cup.check_entry(clash, paragraphs.remove(0)) }
   }
 
-  expect paragraphs == [["Clashes in {games}: {certain.size} certain, {possible.size} possible."]]
+  summary = "Clashes {games}: {certain.size} certain, {possible.size} possible.\n{tally}"
+  expect paragraphs == [squeezed_lines(summary)]
   expected.size
 }
 
