@@ -32,12 +32,12 @@ spec fn leaves_free(plan: Schedule, outcome: [[Int]], game: Game, other: Game) -
 }
 
 // In every outcome, each game kicks off with its teams known and rested, its coaches there and its
-// field free.
+// field free. Nothing is promised between two games that are both over.
 pub spec fn is_playable(plan: Schedule) -> Bool {
   every outcome: [[Int]] {
     every i, game in plan.games {
       every j, other in plan.games {
-        if is_outcome(plan.draw.bracket.stages, outcome) {
+        if is_outcome(plan.draw.bracket.stages, outcome) and not are_both_over(plan, i, j) {
           (i == j or leaves_free(plan, outcome, game, other))
             and (not awaits(plan, other, game) or finish_time(game) <= other.period.kickoff)
         }
@@ -47,14 +47,14 @@ pub spec fn is_playable(plan: Schedule) -> Bool {
 }
 
 pub proof fn no_clash_means_no_harm(plan: Schedule) {
-  require leaves_none_out(plan, [])
+  require leaves_only_past_out(plan, [])
 
   claim is_playable(plan)
 
   prove every outcome: [[Int]] {
     every i in 0..plan.games.size {
       every j in 0..plan.games.size {
-        if is_outcome(plan.draw.bracket.stages, outcome) {
+        if is_outcome(plan.draw.bracket.stages, outcome) and not are_both_over(plan, i, j) {
           not happens(plan, outcome, :order, i, j)
             and not happens(plan, outcome, :field, i, j)
             and not happens(plan, outcome, :rest, i, j)

@@ -75,9 +75,25 @@ spec fn is_about(clash: Clash, kind: Kind, first: Int, second: Int) -> Bool {
   clash.kind == kind and clash.first == first and clash.second == second
 }
 
-pub spec fn leaves_none_out(plan: Schedule, found: [Clash]) -> Bool {
+spec fn leaves_none_out(plan: Schedule, found: [Clash]) -> Bool {
   every first in 0..plan.games.size {
     every second in 0..plan.games.size { covers_pair(plan, found, first, second) }
+  }
+}
+
+// The games with these indexes finish at or before the time now, so a clash between them is past.
+spec fn are_both_over(plan: Schedule, first: Int, second: Int) -> Bool {
+  now = plan.now else return false
+  early = plan.games.get(first) else return false
+  late = plan.games.get(second) else return false
+  finish_time(early) <= now and finish_time(late) <= now
+}
+
+pub spec fn leaves_only_past_out(plan: Schedule, found: [Clash]) -> Bool {
+  every first in 0..plan.games.size {
+    every second in 0..plan.games.size {
+      are_both_over(plan, first, second) or covers_pair(plan, found, first, second)
+    }
   }
 }
 

@@ -40,8 +40,31 @@ pub fn Clash.minutes_short(self, plan: Schedule) -> Int {
   @needed - timing.gap(plan.games[@first].period, plan.games[@second].period)
 }
 
-// Returns the clashes in order of their games' kickoffs.
-pub fn find_all(plan: Schedule) -> List<Clash> {
+// The clashes that aren't past, in order of their games' kickoffs, and the number that are.
+pub data Findings { left: List<Clash>, past_count: Size }
+
+pub fn find_left(plan: Schedule) -> Findings {
+  claim leaves_only_past_out(plan, result.left)
+  claim every clash in result.left {
+    is_right(plan, clash) and not are_both_over(plan, clash.first, clash.second)
+  }
+
+  var left = find_all(plan)
+  total = left.size
+  left.retain(clash => not clash.is_past(plan))
+  Findings { past_count: total - left.size, left }
+}
+
+fn Clash.is_past(self, plan: Schedule) -> Bool {
+  claim result == are_both_over(plan, @first, @second)
+
+  now = plan.now else return false
+  plan.games[@first].period.latest_finish() <= now
+    and plan.games[@second].period.latest_finish() <= now
+}
+
+// Returns the clashes, past or not, in order of their games' kickoffs.
+fn find_all(plan: Schedule) -> List<Clash> {
   claim leaves_none_out(plan, result)
   claim every clash in result { is_right(plan, clash) }
 

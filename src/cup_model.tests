@@ -38,6 +38,7 @@ pub data Cup {
   games: List<Game> = [],  // These are in the order that they're written.
   origins: Map<Text, Origin> = Map(),
   outcomes: List<Outcome>,
+  now: Int? = none,
 }
 
 pub fn Cup.walk(self, one: Int, other: Int) -> Int {
@@ -104,7 +105,7 @@ pub fn random_cup(edit rng: random.Rng) -> (Cup, List<Text>) {
 // Returns the cup partway through, and its schedule with the new lines put anywhere in it.
 pub fn Cup.under_way(self, edit rng: random.Rng) -> (Cup, Text) {
   var cup = copy self
-  updates = cup.end_games(edit rng)
+  updates = cup.end_games(edit rng) + cup.set_now(edit rng)
   var lines = @text().lines().map(line => "{line}")
   for update in updates { lines.insert(rng.below(lines.size + 1), update) }
   (cup, lines.join("\n"))
@@ -122,6 +123,14 @@ fn Cup.end_games(edit self, edit rng: random.Rng) -> List<Text> {
   }
 
   lines
+}
+
+// May set the time to about the finish of some game, and returns the line that says so.
+fn Cup.set_now(edit self, edit rng: random.Rng) -> List<Text> {
+  if @games.is_empty() or rng.chance(0.5) { return [] }
+  now = @games[rng.below(@games.size)].kickoff + rng.below(8)
+  @now = now
+  ["now: {@days.get(now / minutes_in_day) else ""} {clock(now)}"]
 }
 
 // Adds up to two pools of named teams, which may have a crossover game.

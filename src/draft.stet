@@ -1,7 +1,7 @@
 // Reads the lines of a schedule. Names aren't looked up yet, so a line may refer to a later one.
 import time { Date }
 import ./phrases { BadPhrase, Side, expected, items, tidy }
-import ./timing { Length, MinuteOfDay, Minutes, Period, minutes_per_day }
+import ./timing { Length, MinuteOfDay, Minutes, Period, Time, minutes_per_day }
 
 // A reason to refuse a schedule. There's no line if it's about the whole file.
 pub data Mistake { line: Int?, message: Text }
@@ -29,6 +29,8 @@ pub data Game {
 // When a game really finished, on the day of its kickoff.
 pub data Ending { game: Name, minute: MinuteOfDay }
 
+pub data Now { line: Int, has_date: Bool, time: Time }
+
 pub data Draft {
   fields: List<Name> = [],
   walks: List<Walk> = [],
@@ -37,6 +39,7 @@ pub data Draft {
   pools: List<Pool> = [],
   games: List<Game> = [],
   endings: List<Ending> = [],
+  now: Now? = none,
 }
 
 // Each of these applies to the games below its line, until it's set again.
@@ -92,6 +95,7 @@ fn Reader.add_line(edit self, bytes: [u8]) {
     ("ended", some(game)) => {
       @draft.endings.push(Ending { game: @name(game), minute: phrases.time_of_day(value) })
     }
+    ("now", none) => @set_now(value)
     else => {
       @settings.set(head.trim(), value)
       @unused_setting_line = @line
@@ -103,7 +107,7 @@ fn Reader.name(self, text: Str) -> Name { Name { line: @line, text: phrases.name
 
 fn Settings.set(edit self, keyword: Str, value: Str) {
   match keyword.lower_ascii() {
-    "day" => @day = Date.parse(value) else fail expected("a date such as 2027-05-01", value)
+    "day" => @day = phrases.date(value)
     "length" => {
       @length = Length.of(phrases.minutes(value)) else fail expected("at least 1 minute", value)
     }
@@ -114,7 +118,7 @@ fn Settings.set(edit self, keyword: Str, value: Str) {
 }
 
 const keywords = "fields, walk, teams, coach NAME, pool NAME, game NAME, day, length, extra, "
-  + "rest or ended GAME"
+  + "rest, ended GAME or now"
 
 fn Reader.add_walk(edit self, between: Str?, value: Str) {
   var walk = Walk { line: @line, ends: none, minutes: phrases.minutes(value) }
@@ -139,14 +143,13 @@ fn Reader.add_game(edit self, name: Str, value: Str) {
     fail BadPhrase { message: "this game has a day, so game {first.name.text} needs one too" }
   }
 
-  midnight = if day is some(date) { date.day_number() * minutes_per_day } else { 0 }
   length = @settings.length else fail unset("length")
   extra = @settings.extra else fail unset("extra")
   rest = @settings.rest else fail unset("rest")
   @draft.games.push(Game {
     name: @name(name),
     day,
-    period: Period { kickoff: midnight + phrases.time_of_day(clock), length, extra },
+    period: Period { kickoff: time_on(day, clock), length, extra },
     rest,
     field,
     sides: phrases.matchup(matchup),
@@ -154,6 +157,26 @@ fn Reader.add_game(edit self, name: Str, value: Str) {
   })
 
   @unused_setting_line = none
+}
+
+// Reads "2027-05-02 11:30" or "11:30". A time may have a space too, before its am or pm.
+fn Reader.set_now(edit self, value: Str) {
+  if @draft.now is some(earlier) {
+    fail BadPhrase { message: "line {earlier.line} already gives the time now" }
+  }
+
+  var day: Date? = none, clock = value
+  if value.cut(' ') is (word, some(rest)) and not word.has(':') {
+    day = phrases.date(word)
+    clock = rest
+  }
+
+  @draft.now = Now { line: @line, has_date: day is not none, time: time_on(day, clock) }
+}
+
+fn time_on(day: Date?, clock: Str) -> Time {
+  midnight = if day is some(date) { date.day_number() * minutes_per_day } else { 0 }
+  midnight + phrases.time_of_day(clock)
 }
 
 fn mark(text: Str) -> Mark {

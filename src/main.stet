@@ -33,9 +33,9 @@ fn main() -> u8 {
 
   if options.reach { return finish_with(report.of_reach(plan), exit_clear) }
 
-  found = clashes.find_all(plan)
+  found = clashes.find_left(plan)
   text = report.of_clashes(plan, found, lists_all_cases: options.all)
-  finish_with(text, if found.is_empty() { exit_clear } else { exit_clashes })
+  finish_with(text, if found.left.is_empty() { exit_clear } else { exit_clashes })
 }
 
 fn finish_with(text: Str, exit_code: u8) -> u8 {

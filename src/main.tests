@@ -319,6 +319,48 @@ test "a real finish replaces the latest one, earlier or later" with scenarios {
   })
 }
 
+test "a clash is past once both its games have finished" with scenarios {
+  input = """
+    fields: North
+    teams: Lions, Tigers, Bears, Wolves
+    length: 50
+    extra: 0
+    rest: 30
+    day: 2027-05-01
+    game G1: 15:00, North, Lions vs Tigers
+    game G2: 15:30, North, Bears vs Wolves
+    day: 2027-05-02
+    game G3: 09:00, North, Lions vs Bears
+    game G4: 10:00, North, Lions vs Wolves
+    game G5: 10:51, North, Wolves vs Tigers
+    now: 2027-05-02 10:50
+    """
+
+  printed = """
+    CERTAIN CLASHES (in every outcome)
+
+    Rest: G4 and G5, 29 minutes short
+      G4  Sun 2027-05-02 10:00-10:50  North  Lions vs Wolves
+      G5  Sun 2027-05-02 10:51-11:41  North  Wolves vs Tigers
+      G5 starts 1 minute after G4's latest finish, and rest takes 30 minutes.
+      - Wolves, whatever the results
+
+    Clashes left in 5 games: 1 certain, 0 possible.
+    Results entered: 0. Past clashes: 2.
+
+    """
+
+  with_tool(() => {
+    expect run_command("-", input: input) == CommandResult { exit_code: 1, stdout: printed }
+    expect run_command("-", input: input.replace("10:50", "11:41")) == CommandResult {
+      stdout: "No clashes left in 5 games, whatever the results.\n"
+        + "Results entered: 0. Past clashes: 3.\n",
+    }
+
+    expect_refusal(input + "\nnow: 2027-05-02 10:50", "line 14: line 13 already gives the time now")
+  })
+}
+
 test "what's printed is what playing out every outcome finds" (seed: u64) with scenarios {
   set_time_limit(120s)
   var rng = random.new(seed)
@@ -355,7 +397,7 @@ test "damaged input is refused or checked, with no panic or hang" (position: u16
   if new_byte is some(byte) { input[index] = byte } else { input.truncate(index) }
   _ = tasks.isolated(limits: tasks.Limits { cpu: :total(5s), memory: 1 << 28 }, () => {
     plan = schedule.parse(input) catch mistake { return mistake.message.size }
-    report.of_clashes(plan, clashes.find_all(plan), lists_all_cases: true).size
+    report.of_clashes(plan, clashes.find_left(plan), lists_all_cases: true).size
   })
 }
 

@@ -1,4 +1,5 @@
 // Reads the values that a schedule's lines are made of: names, minutes, times and sides.
+import time { Date }
 import unicode
 import ./timing { MinuteOfDay, Minutes, max_minutes }
 
@@ -33,6 +34,10 @@ pub fn team_name(text: Str) -> Text {
 pub fn minutes(text: Str) -> Minutes {
   if text.parse_digits(10) is some(number) and Minutes.of(number) is some(count) { return count }
   fail expected("whole minutes from 0 to {max_minutes}", text)
+}
+
+pub fn date(text: Str) -> Date {
+  Date.parse(text) else fail expected("a date such as 2027-05-01", text)
 }
 
 // Children don't play in these hours, so "01:30" is likely to be the afternoon, and reading it as

@@ -1,6 +1,6 @@
 // Writes what was found, for the organizer to read.
 import unicode
-import ./clashes { Case, Clash }
+import ./clashes { Case, Clash, Findings }
 import ./schedule { Game, Schedule }
 import ./timing { minutes_per_day }
 import ./wording
@@ -8,22 +8,22 @@ import ./wording
 const usual_case_count = 3
 const weekdays = ["Mon", "Tue", "Wed", "Thu", "Fri", "Sat", "Sun"]
 
-pub fn of_clashes(plan: Schedule, found: [Clash], lists_all_cases: Bool) -> Text {
-  proved require clashes.leaves_none_out(plan, found)
-  proved require every clash in found { clashes.is_right(plan, clash) }
+pub fn of_clashes(plan: Schedule, found: Findings, lists_all_cases: Bool) -> Text {
+  proved require clashes.leaves_only_past_out(plan, found.left)
+  proved require every clash in found.left { clashes.is_right(plan, clash) }
 
-  if found.is_empty() {
+  if found.left.is_empty() {
     proof clashes.no_clash_means_no_harm(plan)
-    return all_clear(plan) + tally_of_updates(plan)
+    return all_clear(plan) + tally_of_updates(plan, found)
   }
 
-  certain = found.filter(clash => clash.is_certain)
-  possible = found.filter(clash => not clash.is_certain)
+  certain = found.left.filter(clash => clash.is_certain)
+  possible = found.left.filter(clash => not clash.is_certain)
   section(plan, "CERTAIN CLASHES (in every outcome)", certain, lists_all_cases)
     + section(plan, "POSSIBLE CLASHES (in some outcomes)", possible, lists_all_cases)
     + "Clashes {scope(plan)}: {certain.size.with_commas()} certain, "
     + "{possible.size.with_commas()} possible.\n"
-    + tally_of_updates(plan)
+    + tally_of_updates(plan, found)
 }
 
 fn all_clear(plan: Schedule) -> Text {
@@ -36,9 +36,9 @@ fn scope(plan: Schedule) -> Text {
   "{if plan.has_updates() { "left in" } else { "in" }} {plan.games.size.with_noun("game")}"
 }
 
-fn tally_of_updates(plan: Schedule) -> Text {
+fn tally_of_updates(plan: Schedule, found: Findings) -> Text {
   if not plan.has_updates() { return "" }
-  "Results entered: 0. Past clashes: 0.\n"
+  "Results entered: 0. Past clashes: {found.past_count.with_commas()}.\n"
 }
 
 fn section(plan: Schedule, heading: Str, found: [Clash], lists_all_cases: Bool) -> Text {

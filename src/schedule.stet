@@ -9,7 +9,7 @@ import ./draft { Draft, Mistake }
 import ./draw { Draw }
 import ./names { Names }
 import ./scenario { Scenario }
-import ./timing { Minutes, Period }
+import ./timing { Minutes, Period, Time }
 import ./updates
 import ./venue { Field, Venue }
 import ./wording
@@ -31,6 +31,7 @@ pub type Schedule {
   pub readonly draw: Draw,
   pub readonly coaches: List<Coach>,
   pub readonly games: List<Game>,  // These are in order of kickoff, and then as they were written.
+  pub readonly now: Time?,
 }
   claim entrants_differ(@draw.bracket.stages)
   claim is_by_kickoff(@games)
@@ -57,7 +58,8 @@ pub fn parse(input: [u8]) -> Schedule {
   check_entrants_differ(cup)
 
   games = games_by_kickoff(written, grounds, cup)
-  Schedule { venue: grounds, coaches: coaches_of(written, cup.teams), draw: cup, games }
+  coaches = coaches_of(written, cup.teams)
+  Schedule { venue: grounds, coaches, draw: cup, games, now: updates.time_now(written) }
 }
 
 pub fn Schedule.sides(self, game: Game) -> [Slot] { @draw.bracket.stages[game.stage].entrants }
@@ -67,7 +69,7 @@ pub fn Schedule.teams_reaching(self, game: Game) -> read BitSet {
 }
 
 // Says whether the schedule has any line about how the tournament is going.
-pub fn Schedule.has_updates(self) -> Bool { @games.any(game => game.has_ended) }
+pub fn Schedule.has_updates(self) -> Bool { @now is not none or @games.any(game => game.has_ended) }
 
 // Fails if any outcome has a team play itself, or enter one pool twice.
 fn check_entrants_differ(cup: Draw) {

@@ -17,6 +17,8 @@ data Clash {
 
 fn latest_finish(game: Game) -> Int { game.ended else (game.kickoff + game.length + game.extra) }
 
+fn Cup.is_over(self, game: Game) -> Bool { @now is some(now) and latest_finish(game) <= now }
+
 fn Cup.games_by_kickoff(self) -> List<Game> { @games.sorted_by(game => game.kickoff) }
 
 fn Cup.expected_clashes(self) -> List<Clash> {
@@ -130,13 +132,15 @@ fn squeezed_lines(text: Str) -> List<Text> {
   text.lines().map(line => line.words().list().join(" "))
 }
 
-// Checks all that --all prints, and returns the number of clashes.
+// Checks all that --all prints, and returns the number of clashes that it should list.
 pub fn check_report(cup: Cup, printed: Str) -> Int {
-  expected = cup.expected_clashes()
+  with_past = cup.expected_clashes()
+  expected =
+    with_past.filter(clash => not cup.is_over(clash.first) or not cup.is_over(clash.second))
   var games = "in {cup.games.size.with_noun("game")}", tally = ""
-  if cup.games.any(game => game.ended is not none) {
+  if cup.now is not none or cup.games.any(game => game.ended is not none) {
     games = "left {games}"
-    tally = "Results entered: 0. Past clashes: 0.\n"
+    tally = "Results entered: 0. Past clashes: {with_past.size - expected.size}.\n"
   }
 
   if expected.is_empty() {

@@ -39,3 +39,24 @@ test "a finish has a game, and is written as a kickoff is" {
 test "a game has one finish" {
   expect refusal("ended A1: 09:00\nended a 1: 09:00") == "13: game A1 already has a finish"
 }
+
+test "the time now has a date exactly when the games have days" {
+  dated = "day: 2027-05-01\n{opening}"
+  time = each("13:30", "1:30pm", "1:30 PM")
+  expect schedule.parse("{opening}Now: {time}").now == 13 * 60 + 30
+  plan = schedule.parse("{dated}now: 2027-05-02 {time}")
+  expect plan.now == plan.games[0].period.kickoff + (24 + 5) * 60 + 30
+  expect refusal("now: 2027-05-02 {time}").starts_with("12: the games have no days")
+  expect refusal_of("now: {time}\n{dated}").starts_with("1: the games have days")
+}
+
+test "the time now is written as a kickoff is" {
+  expect refusal("now: 01:30").starts_with(`12: "01:30" could be night or day`)
+  expect refusal(each("now: 9:30", "now:", "now: 2027-05-02")).starts_with("12: expected a time")
+  expect refusal("now: 2027-02-29 11:30").starts_with("12: expected a date")
+}
+
+test "a setting with only updates below it is still refused" {
+  expect refusal("rest: 5\n{each("now: 11:30", "ended A1: 09:00")}")
+    == "12: a setting applies to the games below it, and there are none"
+}
