@@ -1,4 +1,4 @@
-// Finds every clash that some outcome of a schedule would produce.
+// Finds every clash that some outcome would produce, among those that agree with the results.
 import bitset { BitSet }
 import ./bracket { Slot, Team, is_outcome, plays_in }
 import ./certainty
@@ -16,7 +16,7 @@ pub type Kind =
   | rest   // A team may not get its rest.
   | coach  // A coach may not get from one team's game to another's.
 
-// A team or a coach that a clash could affect, and the fewest results that would make it.
+// A team or a coach that a clash could affect, and the fewest open results that would make it.
 pub data Case { who: Text, scenario: Scenario }
 
 pub data Clash {
@@ -153,7 +153,7 @@ fn rest_clash(plan: Schedule, first: Size, second: Size) -> Clash? {
   proof players_are_listed(plan, early)
   proof players_are_listed(plan, late)
   any_team = Goal.same_team(plan.teams_reaching(early))
-  _ = try scenario.find(plan.draw.bracket, plan.sides(early), plan.sides(late), any_team)
+  _ = try plan.progress.find(plan.sides(early), plan.sides(late), any_team)
 
   teams = in_both(plan.teams_reaching(early), plan.teams_reaching(late))
   candidates = teams.map(team => {
@@ -211,7 +211,7 @@ fn confirm(plan: Schedule, take suspected: Clash, candidates: [Candidate]) -> Cl
       }
     }
 
-    found = scenario.find(plan.draw.bracket, first, second, candidate.goal) else continue
+    found = plan.progress.find(first, second, candidate.goal) else continue
     cases.push(Case { who: candidate.who, scenario: found })
     groups.push(candidate.goal.teams())
     prove can_affect(plan, early, late, candidate)
@@ -220,7 +220,7 @@ fn confirm(plan: Schedule, take suspected: Clash, candidates: [Candidate]) -> Cl
 
   if cases.is_empty() { return none }
   cases.sort_by(case => case.scenario.results.size)
-  is_certain = certainty.is_certain(plan.draw.bracket, first, second, groups)
+  is_certain = plan.progress.is_certain(first, second, groups)
   prove is_certain == always_affects_one(plan, early, late, candidates)
   Clash { ..suspected, is_certain, cases }
 }

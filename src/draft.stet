@@ -26,6 +26,12 @@ pub data Game {
   marks: List<Mark>,
 }
 
+pub fn Game.is_pool_game(self) -> Bool { @marks.any(mark => mark.counts) }
+
+// A game's winner, or the team in each place of a pool, with none for a place that's still open.
+pub type Verdict = winner(Text) | standings(List<Text?>)
+pub data Result { stage: Name, verdict: Verdict }
+
 // When a game really finished, on the day of its kickoff.
 pub data Ending { game: Name, minute: MinuteOfDay }
 
@@ -38,6 +44,7 @@ pub data Draft {
   coaches: List<Coach> = [],
   pools: List<Pool> = [],
   games: List<Game> = [],
+  results: List<Result> = [],
   endings: List<Ending> = [],
   now: Now? = none,
 }
@@ -92,6 +99,8 @@ fn Reader.add_line(edit self, bytes: [u8]) {
     ("coach", some(name)) => @draft.coaches.push(Coach { name: @name(name), teams: items(value) })
     ("pool", some(name)) => @add_pool(name, value)
     ("game", some(name)) => @add_game(name, value)
+    ("winner", some(game)) => @add_result(game, :winner(phrases.name(value)))
+    ("standings", some(pool)) => @add_result(pool, :standings(phrases.standings(value)))
     ("ended", some(game)) => {
       @draft.endings.push(Ending { game: @name(game), minute: phrases.time_of_day(value) })
     }
@@ -118,7 +127,7 @@ fn Settings.set(edit self, keyword: Str, value: Str) {
 }
 
 const keywords = "fields, walk, teams, coach NAME, pool NAME, game NAME, day, length, extra, "
-  + "rest, ended GAME or now"
+  + "rest, winner GAME, standings POOL, ended GAME or now"
 
 fn Reader.add_walk(edit self, between: Str?, value: Str) {
   var walk = Walk { line: @line, ends: none, minutes: phrases.minutes(value) }
@@ -157,6 +166,10 @@ fn Reader.add_game(edit self, name: Str, value: Str) {
   })
 
   @unused_setting_line = none
+}
+
+fn Reader.add_result(edit self, stage: Str, take verdict: Verdict) {
+  @draft.results.push(Result { stage: @name(stage), verdict })
 }
 
 // Reads "2027-05-02 11:30" or "11:30". A time may have a space too, before its am or pm.

@@ -18,9 +18,11 @@ pub data Details {
 pub data Draw {
   teams: Names,
   games: Names,
+  pools: Names,
   bracket: Bracket,
   details: List<Details>,   // These are in the order of the bracket's stages.
   game_stages: List<Size>,  // These are in the order of the draft's games.
+  pool_stages: List<Size>,  // These are in the order of the draft's pools.
 }
 
 // A game or a pool before the stages are put in order. Nodes are numbered as in the draft, with the
@@ -58,9 +60,11 @@ pub fn Draw.new(written: Draft) -> Draw {
   Draw {
     teams: lookup.teams,
     games: lookup.games,
+    pools: lookup.pools,
     bracket: built,
     details,
     game_stages: stage_of[..written.games.size],
+    pool_stages: stage_of[written.games.size..],
   }
 }
 
@@ -94,7 +98,7 @@ fn Lookup.new(written: Draft) -> Lookup {
     games: Names("game", written.games.map(game => game.name)),
     pools: Names("pool", written.pools.map(pool => pool.name)),
     pool_sizes: written.pools.map(pool => pool.members.size),
-    is_pool_game: written.games.map(game => game.marks.any(mark => mark.counts)),
+    is_pool_game: written.games.map(game => game.is_pool_game()),
   }
 }
 
@@ -226,9 +230,10 @@ fn Lookup.slot(self, side: Side, line: Int) -> Slot {
 // results that contradict each other.
 fn Lookup.knockout_game(self, name: Str, line: Int) -> Size {
   game = @games.number_of(name, line)
-  if @is_pool_game[game] {
-    fail Mistake { line, message: "{name} is a pool game, so it may have no winner or loser" }
-  }
-
+  if @is_pool_game[game] { fail has_no_winner(name, line) }
   game
+}
+
+pub fn has_no_winner(game: Str, line: Int) -> Mistake {
+  Mistake { line, message: "{game} is a pool game, so it may have no winner or loser" }
 }

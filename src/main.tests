@@ -361,6 +361,172 @@ test "a clash is past once both its games have finished" with scenarios {
   })
 }
 
+// The next line is line 13.
+const semifinals = """
+  fields: North, South
+  walk: 10
+  teams: Lions, Tigers, Bears, Wolves, Hawks, Owls
+  coach Ann Lee: Lions, Hawks
+  coach Bob Ruiz: Wolves, Owls
+  length: 50
+  extra: 10
+  rest: 30
+  game SF1: 09:00, North, Lions vs Tigers
+  game SF2: 09:00, South, Bears vs Wolves
+  game Final: 11:00, North, winner of SF1 vs winner of SF2
+  game Friendly: 11:30, South, Hawks vs Owls
+
+  """
+
+test "a result can make a possible clash certain" with scenarios {
+  input = semifinals + "winner SF1: Lions"
+  printed = """
+    CERTAIN CLASHES (in every outcome)
+
+    Coach: Final and Friendly, 40 minutes short
+      Final     11:00-12:00  North  Lions (winner of SF1) vs winner of SF2
+      Friendly  11:30-12:30  South  Hawks vs Owls
+      Friendly starts 30 minutes before Final's latest finish, and the walk takes 10 minutes.
+      For example:
+      - Ann Lee with Lions and Hawks, whatever the results
+      - Bob Ruiz with Wolves and Owls, if Wolves win SF2
+
+    Clashes left in 4 games: 1 certain, 0 possible.
+    Results entered: 1. Past clashes: 0.
+
+    """
+
+  with_tool(() => {
+    expect run_command("-", input: input) == CommandResult { exit_code: 1, stdout: printed }
+  })
+}
+
+test "results can rule every clash out, wherever they're written" with scenarios {
+  with_tool(() => {
+    expect run_command("-", input: "winner SF2: Bears\n{semifinals}winner SF1: Tigers")
+      == CommandResult {
+        stdout: "No clashes left in 4 games, whatever the results.\n"
+          + "Results entered: 2. Past clashes: 0.\n",
+      }
+  })
+}
+
+test "a winner has to be one of two known sides" with scenarios {
+  with_tool(() => {
+    expect_refusal(
+      semifinals + "winner SF1: Lions\nwinner Final: Lions",
+      "line 14: game Final can't have a result until winner of SF2 is known",
+    )
+    expect_refusal(
+      semifinals + "winner SF1: Lions\nwinner SF2: Bears\nwinner Final: Tigers",
+      "line 15: Tigers aren't in game Final",
+    )
+  })
+}
+
+test "the teams that the standings leave out share the open places" with scenarios {
+  input = """
+    fields: North, South
+    walk: 10
+    teams: Lions, Tigers, Bears, Wolves
+    pool A: Lions, Tigers, Bears, Wolves
+    length: 50
+    extra: 0
+    rest: 30
+    game A1: 08:00, North, Lions vs Tigers, pool A
+    game A2: 08:00, South, Bears vs Wolves, pool A
+    game A3: 09:30, North, Lions vs Bears, pool A
+    game A4: 11:00, North, Tigers vs Wolves, pool A
+    game Final: 12:00, North, 1st in A vs 2nd in A
+    game Bronze: 12:10, South, 3rd in A vs 4th in A
+    standings A: Lions, ?, ?, Wolves
+    """
+
+  printed = """
+    CERTAIN CLASHES (in every outcome)
+
+    Rest: A4 and Bronze, 10 minutes short
+      A4      11:00-11:50  North  Tigers vs Wolves
+      Bronze  12:10-13:00  South  3rd in A vs Wolves (4th in A)
+      Bronze starts 20 minutes after A4's latest finish, and rest takes 30 minutes.
+      For example:
+      - Wolves, whatever the results
+      - Tigers, if Tigers finish 3rd in A
+
+    POSSIBLE CLASHES (in some outcomes)
+
+    Rest: A4 and Final, 20 minutes short
+      A4     11:00-11:50  North  Tigers vs Wolves
+      Final  12:00-12:50  North  Lions (1st in A) vs 2nd in A
+      Final starts 10 minutes after A4's latest finish, and rest takes 30 minutes.
+      For example:
+      - Tigers, if Tigers finish 2nd in A
+
+    Clashes left in 6 games: 1 certain, 1 possible.
+    Results entered: 1. Past clashes: 0.
+
+    """
+
+  with_tool(() => {
+    expect run_command("-", input: input) == CommandResult { exit_code: 1, stdout: printed }
+  })
+}
+
+test "--reach shows a known side in its row, and gives it no line" with scenarios {
+  input = """
+    winner Semi: Lions
+    fields: North
+    teams: Lions, Tigers, Bears, Hawks, Owls
+    pool A: Lions, Tigers, Bears
+    length: 50
+    extra: 0
+    rest: 30
+    game A1: 08:00, North, Lions vs Tigers, pool A
+    game A2: 09:30, North, Tigers vs Bears, pool A
+    game Semi: 11:00, North, 2nd in A vs 3rd in A
+    game Other: 12:00, North, Hawks vs Owls
+    game Bronze: 14:00, North, loser of Semi vs loser of Other
+    game Final: 15:00, North, 1st in A vs winner of Semi
+    standings A: Bears, ?, Tigers
+    """
+
+  printed = """
+    A1      08:00-08:50  North  Lions vs Tigers
+    A2      09:30-10:20  North  Tigers vs Bears
+    Semi    11:00-11:50  North  Lions (2nd in A) vs Tigers (3rd in A)
+    Other   12:00-12:50  North  Hawks vs Owls
+    Bronze  14:00-14:50  North  Tigers (loser of Semi) vs loser of Other
+      loser of Other: Hawks, Owls
+    Final   15:00-15:50  North  Bears (1st in A) vs Lions (winner of Semi)
+
+    """
+
+  with_tool(() => {
+    expect run_command("--reach -", input: input) == CommandResult { stdout: printed }
+  })
+}
+
+test "only its own standings change the row of a pool of one team" with scenarios {
+  input = opening + """
+    pool P: C
+    game G2: 09:00, South, C vs D, pool P
+    game G3: 10:15, South, 1st in P vs E
+
+    """
+
+  with_tool(() => {
+    for (more, row, example) in [
+      ("", "1st in P vs E", "C, if C finish 1st in P"),
+      ("now: 08:00", "1st in P vs E", "C, if C finish 1st in P"),
+      ("winner G3: C", "1st in P vs E", "C, whatever the results"),
+      ("standings P: C", "C (1st in P) vs E", "C, whatever the results"),
+    ] {
+      printed = run_command("-", input: input + more).stdout
+      expect printed.contains("South  {row}\n") and printed.contains("  - {example}\n")
+    }
+  })
+}
+
 test "what's printed is what playing out every outcome finds" (seed: u64) with scenarios {
   set_time_limit(120s)
   var rng = random.new(seed)

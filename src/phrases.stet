@@ -95,6 +95,11 @@ pub fn matchup(text: Str) -> List<Side> {
   [side(text[..at]), side(text[at + " vs ".size..])]
 }
 
+// Reads "Lions, ?, Bears", in which "?" is a place that's still open.
+pub fn standings(text: Str) -> List<Text?> {
+  items(text).map(item => if item == "?" { none } else { some(name(item)) })
+}
+
 pub fn after_keyword(text: Str, keyword: Str) -> Text? {
   if text.lower_ascii().starts_with("{keyword} ") { text[keyword.size + 1..] } else { none }
 }

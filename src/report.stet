@@ -1,5 +1,6 @@
 // Writes what was found, for the organizer to read.
 import unicode
+import ./bracket { Slot }
 import ./clashes { Case, Clash, Findings }
 import ./schedule { Game, Schedule }
 import ./timing { minutes_per_day }
@@ -38,7 +39,8 @@ fn scope(plan: Schedule) -> Text {
 
 fn tally_of_updates(plan: Schedule, found: Findings) -> Text {
   if not plan.has_updates() { return "" }
-  "Results entered: 0. Past clashes: {found.past_count.with_commas()}.\n"
+  "Results entered: {plan.progress.entered.size.with_commas()}. "
+    + "Past clashes: {found.past_count.with_commas()}.\n"
 }
 
 fn section(plan: Schedule, heading: Str, found: [Clash], lists_all_cases: Bool) -> Text {
@@ -107,8 +109,8 @@ pub fn of_reach(plan: Schedule) -> Text {
   for index, row in rows.lines() {
     text.add("{row}\n")
     for slot in plan.sides(plan.games[index]) {
-      if slot is :team(_) { continue }
-      teams = plan.draw.bracket.teams_in(slot).list().map(team => plan.draw.teams.name_of(team))
+      if slot is :team(_) or revealed_team(plan, slot) is not none { continue }
+      teams = plan.progress.teams_in(slot).list().map(team => plan.draw.teams.name_of(team))
       text.add("  {wording.side(plan.draw, slot).text()}: {teams.join(", ")}\n")
     }
   }
@@ -117,8 +119,23 @@ pub fn of_reach(plan: Schedule) -> Text {
 }
 
 fn game_row(plan: Schedule, game: Game) -> List<Text> {
-  matchup = plan.sides(game).map(slot => wording.side(plan.draw, slot).text()).join(" vs ")
+  matchup = plan.sides(game).map(slot => side_text(plan, slot)).join(" vs ")
   [game.name, times(game), plan.venue.fields.name_of(game.field), matchup]
+}
+
+fn side_text(plan: Schedule, slot: Slot) -> Text {
+  written = wording.side(plan.draw, slot).text()
+  if revealed_team(plan, slot) is some(team) { "{team} ({written})" } else { written }
+}
+
+// Returns the team of a side that the results made known. The place in a pool of one team is known
+// without them, so it stays as it's written until that pool has standings.
+fn revealed_team(plan: Schedule, slot: Slot) -> Str? {
+  :place(place) = slot else return none
+  team = try plan.progress.known_team(slot)
+  was_open = plan.draw.bracket.teams_in(slot).count() > 1
+  if not was_open and not plan.progress.entered.has(place.stage) { return none }
+  plan.draw.teams.name_of(team)
 }
 
 // Gives the day if there is one, the kickoff, and the real or else the latest finish.

@@ -8,6 +8,7 @@ import ./bracket {
 import ./draft { Draft, Mistake }
 import ./draw { Draw }
 import ./names { Names }
+import ./progress { Progress }
 import ./scenario { Scenario }
 import ./timing { Minutes, Period, Time }
 import ./updates
@@ -31,6 +32,7 @@ pub type Schedule {
   pub readonly draw: Draw,
   pub readonly coaches: List<Coach>,
   pub readonly games: List<Game>,  // These are in order of kickoff, and then as they were written.
+  pub readonly progress: Progress,
   pub readonly now: Time?,
 }
   claim entrants_differ(@draw.bracket.stages)
@@ -59,17 +61,22 @@ pub fn parse(input: [u8]) -> Schedule {
 
   games = games_by_kickoff(written, grounds, cup)
   coaches = coaches_of(written, cup.teams)
-  Schedule { venue: grounds, coaches, draw: cup, games, now: updates.time_now(written) }
+  played = updates.progress_of(written, cup)
+  now = updates.time_now(written)
+  Schedule { venue: grounds, coaches, draw: cup, games, progress: played, now }
 }
 
 pub fn Schedule.sides(self, game: Game) -> [Slot] { @draw.bracket.stages[game.stage].entrants }
 
+// This goes by the bracket as it's written, so it has teams that the results have ruled out.
 pub fn Schedule.teams_reaching(self, game: Game) -> read BitSet {
   @draw.bracket.stages[game.stage].teams
 }
 
 // Says whether the schedule has any line about how the tournament is going.
-pub fn Schedule.has_updates(self) -> Bool { @now is not none or @games.any(game => game.has_ended) }
+pub fn Schedule.has_updates(self) -> Bool {
+  not @progress.entered.is_empty() or @now is not none or @games.any(game => game.has_ended)
+}
 
 // Fails if any outcome has a team play itself, or enter one pool twice.
 fn check_entrants_differ(cup: Draw) {

@@ -57,6 +57,51 @@ test "the time now is written as a kickoff is" {
 }
 
 test "a setting with only updates below it is still refused" {
-  expect refusal("rest: 5\n{each("now: 11:30", "ended A1: 09:00")}")
+  expect refusal("rest: 5\n{each("now: 11:30", "ended A1: 09:00", "standings A: ?, ?, ?")}")
     == "12: a setting applies to the games below it, and there are none"
+}
+
+test "a result names a game or a pool, and teams, however they're typed" {
+  expect refusal("WINNER semi: hawks\nStandings a: ?, LIONS, ?") == "accepted"
+  expect refusal("winner A: Lions") == `12: there's no game named "A"`
+  expect refusal("standings Late: Hawks, Owls") == `12: there's no pool named "Late"`
+  expect refusal(each("winner Late: Loins", "standings A: ?, Loins, ?"))
+    == `12: there's no team named "Loins"`
+  expect refusal("winner Late: ?") == `12: there's no team named "?"`
+  expect refusal(each("winner Late:", "standings A: Lions, , ?")) == "12: a name is missing"
+}
+
+test "a pool game has no winner" {
+  expect refusal("winner A1: Lions") == "12: A1 is a pool game, so it may have no winner or loser"
+}
+
+test "standings have one entry for each place, and each of the pool's teams at most once" {
+  (entries, count) = each(("Lions, Bears", 2), ("Lions, ?, ?, ?", 4))
+  expect refusal("standings A: {entries}")
+    == "12: pool A has 3 places, and this line has {count}, so give each place a team or a ?"
+  expect refusal("standings A: Lions, Owls, ?") == "12: Owls aren't in pool A"
+  expect refusal("standings A: Lions, ?, lions") == "12: these standings have Lions twice"
+}
+
+test "a game or a pool has one result, even if the second agrees" {
+  expect refusal("winner Late: Owls\nwinner late: Owls")
+    == "13: line 12 already has a result for game Late"
+  expect refusal("standings A: ?, ?, ?\nstandings A: Lions, ?, ?")
+    == "13: line 12 already has a result for pool A"
+  expect refusal("game A: 18:00, North, Hawks vs Owls\nwinner A: Owls\nstandings A: ?, ?, ?")
+    == "accepted"
+}
+
+test "a result waits for all its sides, even if it names none of them" {
+  expect refusal("winner Semi: Hawks\nstandings A: Lions, ?, ?")
+    == "12: game Semi can't have a result until 2nd in A is known"
+  expect refusal("pool B: loser of Late, 3rd in A\nwinner Late: Owls\nstandings B: ?, ?")
+    == "14: pool B can't have a result until 3rd in A is known"
+}
+
+test "results don't excuse a mistake, and marks go by the sides as they're written" {
+  expect refusal("game X: 18:00, North, winner of Late vs Owls\nwinner Late: Hawks")
+    == "12: Owls would be in game X twice, if Owls win Late"
+  expect refusal("game X: 18:00, North, 1st in A vs Owls, not pool A\nstandings A: Lions, ?, ?")
+    == "12: neither side of this game is in pool A"
 }
