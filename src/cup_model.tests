@@ -37,7 +37,8 @@ pub data Cup {
   pools: List<Pool> = [],
   games: List<Game> = [],  // These are in the order that they're written.
   origins: Map<Text, Origin> = Map(),
-  outcomes: List<Outcome>,
+  outcomes: List<Outcome>,  // Only those that agree with the results.
+  result_count: Int = 0,
   now: Int? = none,
 }
 
@@ -47,6 +48,12 @@ pub fn Cup.walk(self, one: Int, other: Int) -> Int {
 
 pub fn Cup.deciders(self, sides: [Text]) -> List<Text> {
   sides.flat_map(side => if @origins.get(side) is some(origin) { copy origin.deciders } else { [] })
+}
+
+// Returns the side's team, if every outcome has the same one.
+pub fn Cup.known(self, side: Str) -> Text? {
+  team = @outcomes[0][side]
+  if @outcomes.all(outcome => outcome[side] == team) { team } else { none }
 }
 
 pub fn clock(minutes: Int) -> Text {
@@ -105,10 +112,34 @@ pub fn random_cup(edit rng: random.Rng) -> (Cup, List<Text>) {
 // Returns the cup partway through, and its schedule with the new lines put anywhere in it.
 pub fn Cup.under_way(self, edit rng: random.Rng) -> (Cup, Text) {
   var cup = copy self
-  updates = cup.end_games(edit rng) + cup.set_now(edit rng)
+  updates = cup.enter_results(edit rng) + cup.end_games(edit rng) + cup.set_now(edit rng)
   var lines = @text().lines().map(line => "{line}")
   for update in updates { lines.insert(rng.below(lines.size + 1), update) }
   (cup, lines.join("\n"))
+}
+
+// Enters results from one outcome, for games and pools whose sides are known, and returns their
+// lines. A pool may have any of its places left open.
+fn Cup.enter_results(edit self, edit rng: random.Rng) -> List<Text> {
+  real = @outcomes[rng.below(@outcomes.size)]
+  share = [0.0, 0.5, 0.7, 0.9][rng.below(4)]
+  var lines = List<Text>()
+  for first_place, origin in copy @origins {
+    if origin.entrants.any(side => @known(side) is none) or not rng.chance(share) { continue }
+    if first_place.strip_prefix("winner of ") is some(game) {
+      @outcomes.retain(outcome => outcome[first_place] == real[first_place])
+      lines.push("winner {game}: {real[first_place]}")
+    } else if first_place.strip_prefix("1st in ") is some(pool) {
+      places = List.filled_by(origin.entrants.size, rank => "{ordinals[rank]} in {pool}")
+      given = places.filter(_ => rng.chance(0.5))
+      @outcomes.retain(outcome => given.all(place => outcome[place] == real[place]))
+      entries = places.map(place => if given.has(place) { real[place] } else { "?" })
+      lines.push("standings {pool}: {entries.join(", ")}")
+    }
+  }
+
+  @result_count = lines.size
+  lines
 }
 
 // Has some games end early or late, though on the day of their kickoff, and returns their lines.
@@ -225,6 +256,7 @@ test "the random schedules often have each shape that a tournament can have" {
   for seed in 0..40 {
     var rng = random.new(u64(seed))
     (cup, invalid) = random_cup(edit rng)
+    (played, text) = cup.under_way(edit rng)
     for (shape, is_present) in [
       ("no pool", cup.pools.is_empty()),
       ("two pools", cup.pools.any(pool => pool.name == "West")),
@@ -241,6 +273,19 @@ test "the random schedules often have each shape that a tournament can have" {
       ),
       ("second day", cup.games.any(game => game.kickoff >= minutes_in_day)),
       ("team twice", not invalid.is_empty()),
+      (
+        "result of a later round",
+        played.games.any(game => {
+          text.contains("winner {game.name}:") and game.sides.any(side => not teams.has(side))
+        }),
+      ),
+      (
+        "pool that's partly settled",
+        played.pools.any(pool => {
+          played.known("1st in {pool.name}") is not none
+            and played.known("2nd in {pool.name}") is none
+        }),
+      ),
     ] {
       shapes.get_or_insert(shape, 0) += if is_present { 1 } else { 0 }
     }

@@ -110,7 +110,11 @@ fn Cup.row(self, game: Game) -> Text {
   date = if @days.is_empty() { "" } else { "{["Fri", "Sat"][day]} {@days[day]} " }
   overnight = if latest_finish(game) / minutes_in_day > day { " (+1 day)" } else { "" }
   times = "{date}{clock(game.kickoff)}-{clock(latest_finish(game))}{overnight}"
-  "{game.name} {times} {game.field} {game.sides.join(" vs ")}"
+  sides = game.sides.map(side => {
+    if not teams.has(side) and @known(side) is some(team) { "{team} ({side})" } else { side }
+  })
+
+  "{game.name} {times} {game.field} {sides.join(" vs ")}"
 }
 
 fn Cup.entry(self, clash: Clash) -> List<Text> {
@@ -138,9 +142,9 @@ pub fn check_report(cup: Cup, printed: Str) -> Int {
   expected =
     with_past.filter(clash => not cup.is_over(clash.first) or not cup.is_over(clash.second))
   var games = "in {cup.games.size.with_noun("game")}", tally = ""
-  if cup.now is not none or cup.games.any(game => game.ended is not none) {
+  if cup.result_count > 0 or cup.now is not none or cup.games.any(game => game.ended is not none) {
     games = "left {games}"
-    tally = "Results entered: 0. Past clashes: {with_past.size - expected.size}.\n"
+    tally = "Results entered: {cup.result_count}. Past clashes: {with_past.size - expected.size}.\n"
   }
 
   if expected.is_empty() {
@@ -211,12 +215,13 @@ fn read_results(condition: Str) -> List<Result> {
   })
 }
 
-// Also checks that the results can happen, and that each team gets to each of its stages by the
-// results that were listed before it.
+// Also checks that the results are open and can happen, and that each team is known to be in each
+// of its stages, or gets there by the results that were listed before it.
 fn Cup.outcomes_with(self, results: [Result]) -> List<Outcome> {
   for at, each in results {
+    expect @known(each.side) is none
     expect @origins[each.side].entrants.any(side => {
-      side == each.team or results[..at].has(Result { team: each.team, side })
+      @known(side) == each.team or results[..at].has(Result { team: each.team, side })
     })
   }
 
@@ -225,9 +230,10 @@ fn Cup.outcomes_with(self, results: [Result]) -> List<Outcome> {
   matching
 }
 
-// The results that take a team from the start of the tournament to the side.
+// The results that take a team to the side, from the last side that it's known to fill.
 fn Cup.path_to(self, outcome: Outcome, side: Str) -> List<Text> {
-  origin = @origins.get(side) else return []
+  if @known(side) is not none { return [] }
+  origin = @origins[side]
   source = origin.entrants.first_where(each => outcome[each] == outcome[side])
   @path_to(outcome, source else panic("a place goes to an entrant")) + [side]
 }
@@ -251,7 +257,7 @@ pub fn check_reach(cup: Cup, printed: Str) {
   var expected = List<Text>()
   for game in cup.games_by_kickoff() {
     expected.push(cup.row(game))
-    for side in game.sides.filter(each => not teams.has(each)) {
+    for side in game.sides.filter(each => cup.known(each) is none) {
       reaching = teams.filter(team => cup.outcomes.any(outcome => outcome[side] == team))
       expected.push("{side}: {reaching.join(", ")}")
     }

@@ -1,3 +1,5 @@
+import random
+import ./cup_model { random_cup, teams }
 import ./schedule
 
 // The lines that a test adds start at line 12.
@@ -104,4 +106,24 @@ test "results don't excuse a mistake, and marks go by the sides as they're writt
     == "12: Owls would be in game X twice, if Owls win Late"
   expect refusal("game X: 18:00, North, 1st in A vs Owls, not pool A\nstandings A: Lions, ?, ?")
     == "12: neither side of this game is in pool A"
+}
+
+test "a winner is accepted exactly when both sides are known, and it's one of them" (seed: u64) {
+  set_time_limit(120s)
+  var rng = random.new(seed)
+  (planned, _) = random_cup(edit rng)
+  (cup, text) = planned.under_way(edit rng)
+  for game in cup.games {
+    if not game.pools.is_empty() or text.contains("winner {game.name}:") { continue }
+    for team in teams {
+      said = refusal_of("winner {game.name}: {team}\n{text}")
+      if game.sides.first_where(side => cup.known(side) is none) is some(side) {
+        expect said == "1: game {game.name} can't have a result until {side} is known"
+      } else if game.sides.any(side => cup.known(side) == team) {
+        expect said == "accepted"
+      } else {
+        expect said == "1: {team} aren't in game {game.name}"
+      }
+    }
+  }
 }
