@@ -5,8 +5,9 @@ set -eu
 expect_summary() {
   code=0
   "$PROGRAM" "$1" > out || code=$?
-  if [ "$code" != 1 ] || [ "$(tail -n 1 out)" != "$2" ]; then
-    echo "$1: expected exit code 1 and '$2', but got $code and '$(tail -n 1 out)'"
+  summary=$(tail -n "$(echo "$2" | wc -l)" out)
+  if [ "$code" != 1 ] || [ "$summary" != "$2" ]; then
+    echo "$1: expected exit code 1 and '$2', but got $code and '$summary'"
     exit 1
   fi
 }
@@ -30,6 +31,17 @@ awk 'BEGIN {
 }' > divisions
 expect_summary divisions 'Clashes in 3,500 games: 0 certain, 250 possible.'
 
+# A coach's first team reaches its final in every other pair of divisions, and is last in the rest.
+# The second team wins its pool in half of each, and may finish anywhere but last in the others.
+awk '{ print } END {
+  for (d = 0; d < 500; d += 2) {
+    print "standings P" d ": " (d % 4 ? "?, ?, ?, a" d : "?, a" d ", ?, ?")
+    print "standings P" (d + 1) ": " (d % 8 < 4 ? "a" (d + 1) ", ?, ?, ?" : "?, ?, ?, b" (d + 1))
+  }
+}' divisions > divisions-played
+expect_summary divisions-played 'Clashes left in 3,500 games: 63 certain, 62 possible.
+Results entered: 500. Past clashes: 0.'
+
 # A knockout of 1,024 teams, in which every winner but the last gets a minute too little rest.
 awk 'BEGIN {
   print "walk: 5\nlength: 40\nextra: 10\nrest: 11"
@@ -45,3 +57,15 @@ awk 'BEGIN {
   }
 }' > knockout
 expect_summary knockout 'Clashes in 1,023 games: 1,022 certain, 0 possible.'
+
+# The first three rounds have results, and the third ended a minute early, which leaves enough rest.
+awk '{ print } END {
+  print "now: 14:00"
+  for (g = 128; g < 1024; g++) {
+    for (t = g; t < 1024; t *= 2) {}
+    print "winner G" g ": T" t
+    if (g < 256) print "ended G" g ": 13:49"
+  }
+}' knockout > knockout-played
+expect_summary knockout-played 'Clashes left in 1,023 games: 126 certain, 0 possible.
+Results entered: 896. Past clashes: 768.'
