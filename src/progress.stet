@@ -134,7 +134,11 @@ pub fn Progress.teams_in(self, slot: Slot) -> BitSet {
 
 // Returns the fewest open results that meet the goal, if an outcome that's still possible does.
 pub fn Progress.find(self, first: [Slot], second: [Slot], goal: Goal) -> Scenario? {
-  found = try scenario.find(@remaining, @all_as_left(first), @all_as_left(second), goal)
+  // Results put some teams rounds ahead of others, so they call for the close estimate. That would
+  // change the examples for a schedule with none, which has to keep its report.
+  if @entered.is_empty() { return scenario.find(@whole, first, second, goal, :rough) }
+
+  found = try scenario.find(@remaining, @all_as_left(first), @all_as_left(second), goal, :close)
   Scenario { ..found, results: found.results.map(finish => @as_whole(finish)) }
 }
 

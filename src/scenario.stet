@@ -59,14 +59,25 @@ pub spec fn is_sound(stages: [Stage], first: [Slot], second: [Slot], found: Scen
     and (any slot in second { is_put_in(found.results, slot, found.second) })
 }
 
+// How the search guesses the results that two teams still need. A rough guess may count one team
+// for both games, and is slow when that team is rounds ahead of the other. Either gives a shortest
+// scenario, but not always the same one.
+pub type Estimate = rough | close
+
 // Returns a shortest scenario that meets the goal with one slot of each game, if any outcome does.
-pub fn find(bracket: Bracket, first: [Slot], second: [Slot], goal: Goal) -> Scenario? {
+pub fn find(
+  bracket: Bracket,
+  first: [Slot],
+  second: [Slot],
+  goal: Goal,
+  estimate: Estimate = :rough,
+) -> Scenario? {
   claim (result is not none) == can_meet(bracket.stages, first, second, goal)
   claim if result is some(found) {
     is_sound(bracket.stages, first, second, found) and is_met_by(goal, found.first, found.second)
   }
 
-  found = try search(bracket, first, second, goal)
+  found = try search(bracket, first, second, goal, estimate)
   is_right = goal.accepts(found.first, found.second)
     and are_consistent(bracket, found.results)
     and first.any(slot => puts_in(found.results, slot, found.first))
@@ -115,7 +126,11 @@ fn Goal.is_in_reach(self, bracket: Bracket, first: Slot, second: Slot) -> Bool {
 
 // Returns a number of results that a trace in reach needs at least, to meet the goal. A step never
 // lowers it by more than 1.
-fn Goal.results_left(self, bracket: Bracket, path: Trace) -> Int {
+fn Goal.results_left(self, bracket: Bracket, path: Trace, estimate: Estimate) -> Int {
+  if estimate is :close and self is :two_teams(_) {
+    return @results_for_two(bracket, path.first[0], path.second[0])
+  }
+
   here = @results_to_fill(bracket, path.first[0])
   there = @results_to_fill(bracket, path.second[0])
 
@@ -126,6 +141,24 @@ fn Goal.results_left(self, bracket: Bracket, path: Trace) -> Int {
 fn Goal.results_to_fill(self, bracket: Bracket, slot: Slot) -> Int {
   counts = @teams_for(bracket, slot).list().map(team => bracket.results_to_fill(slot, team))
   counts.min() else panic("a slot that's in reach is open to one of the goal's teams")
+}
+
+fn Goal.results_for_two(self, bracket: Bracket, first: Slot, second: Slot) -> Int {
+  others = @nearest_two(bracket, second)
+  totals = @nearest_two(bracket, first).flat_map(((here, one)) => {
+    others.filter_map(((there, other)) => if one == other { none } else { some(here + there) })
+  })
+
+  totals.min() else panic("slots that are in reach are open to two different teams")
+}
+
+// Returns the two teams that need the fewest results to fill the slot, each after that number.
+fn Goal.nearest_two(self, bracket: Bracket, slot: Slot) -> List<(Int, Team)> {
+  teams = @teams_for(bracket, slot).list()
+  var nearest = teams.map(team => (bracket.results_to_fill(slot, team), team))
+  nearest.sort()
+  nearest.truncate(2)
+  nearest
 }
 
 // A trace that the search has reached, and the index of the visit that it came from.
@@ -142,8 +175,8 @@ fn Visit.left_to_trace(self) -> Trace {
 // through it could have.
 data Lead { visit: Size, results_so_far: Int, least_total: Int }
 
-fn lead_to(bracket: Bracket, goal: Goal, path: Trace, visit: Size, results_so_far: Int) -> Lead {
-  Lead { visit, results_so_far, least_total: results_so_far + goal.results_left(bracket, path) }
+fn lead_to(visit: Size, results_so_far: Int, results_left: Int) -> Lead {
+  Lead { visit, results_so_far, least_total: results_so_far + results_left }
 }
 
 // A bracket has many equally short scenarios, so among equals it pays to finish one.
@@ -153,14 +186,21 @@ fn is_better(a: Lead, b: Lead) -> Bool {
 
 // This is an A* search: it always takes the lead that could be shortest, so the first scenario
 // found is a shortest one.
-fn search(bracket: Bracket, first: [Slot], second: [Slot], goal: Goal) -> Scenario? {
+fn search(
+  bracket: Bracket,
+  first: [Slot],
+  second: [Slot],
+  goal: Goal,
+  estimate: Estimate,
+) -> Scenario? {
   claim if result is none { not can_meet(bracket.stages, first, second, goal) }
 
   var visits = starts(bracket, first, second, goal), leads = Heap<Lead>(), seen = Set<Trace>()
   for at, visit in visits {
     invariant every earlier in 0..at { has_lead(leads.items(), earlier) }
 
-    leads.push(lead_to(bracket, goal, visit.left_to_trace(), at, 0), is_better)
+    left = goal.results_left(bracket, visit.left_to_trace(), estimate)
+    leads.push(lead_to(at, 0, left), is_better)
   }
 
   while leads.pop(is_better) is some(lead) {
@@ -183,7 +223,8 @@ fn search(bracket: Bracket, first: [Slot], second: [Slot], goal: Goal) -> Scenar
       invariant is_pending_or_seen(visits, leads.items(), seen)
       invariant every earlier in steps[..count] { is_visited(visits, earlier.rest) }
 
-      leads.push(lead_to(bracket, goal, step.rest, visits.size, lead.results_so_far + 1), is_better)
+      left = goal.results_left(bracket, step.rest, estimate)
+      leads.push(lead_to(visits.size, lead.results_so_far + 1, left), is_better)
       visits.push(:after(lead.visit, step))
     }
 

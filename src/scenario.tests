@@ -75,7 +75,11 @@ test "the estimate of the results left is never too high" (seed: u64, is_same: B
   for here in slots {
     for there in slots {
       found = find(cup, [here], [there], goal) else continue
-      expect goal.results_left(cup, Trace([here], [there])) <= found.results.size
+      for estimate in Estimate.all {
+        expect goal.results_left(cup, Trace([here], [there]), estimate) <= found.results.size
+      }
+
+      expect find(cup, [here], [there], goal, :close)?.results.size == found.results.size
     }
   }
 }

@@ -85,6 +85,20 @@ expect_summary() {
   fi
 }
 
+# Some pools have their winners, who are then a round ahead of the other teams of their coaches.
+expect_summary_partway() {
+  schedule "$1" places 11 16 > cup
+  for pool in 0 1 2 3 4 5 6 7; do echo "standings P$pool: T$((4 * pool)), ?, ?, ?" >> cup; done
+  summary=$(ulimit -t 15; "$PROGRAM" cup | tail -n 2 | head -n 1)
+  if [ "$summary" != "$2" ]; then
+    echo "$1 partway: expected '$2' in time, but got '$summary'"
+    exit 1
+  fi
+}
+
+# Every team is ranked again with all the others, so it can still reach every game.
+expect_summary_partway overall 'Clashes left in 224 games: 336 certain, 4,000 possible.'
+
 for seeding in table overall tiers lower; do
   for playoff in places ladder; do
     expect_summary $seeding $playoff 10 0 'No clashes in 224 games, whatever the results.'
