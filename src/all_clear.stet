@@ -37,7 +37,7 @@ pub spec fn is_playable(plan: Schedule) -> Bool {
   every outcome: [[Int]] {
     every i, game in plan.games {
       every j, other in plan.games {
-        if is_outcome(plan.draw.bracket.stages, outcome) and not are_both_over(plan, i, j) {
+        if allows(plan.progress, outcome) and not are_both_over(plan, i, j) {
           (i == j or leaves_free(plan, outcome, game, other))
             and (not awaits(plan, other, game) or finish_time(game) <= other.period.kickoff)
         }
@@ -54,7 +54,7 @@ pub proof fn no_clash_means_no_harm(plan: Schedule) {
   prove every outcome: [[Int]] {
     every i in 0..plan.games.size {
       every j in 0..plan.games.size {
-        if is_outcome(plan.draw.bracket.stages, outcome) and not are_both_over(plan, i, j) {
+        if allows(plan.progress, outcome) and not are_both_over(plan, i, j) {
           not happens(plan, outcome, :order, i, j)
             and not happens(plan, outcome, :field, i, j)
             and not happens(plan, outcome, :rest, i, j)

@@ -1,5 +1,6 @@
 // What a clash is, in terms of playing the tournament out. The claims in clashes.stet are about
-// these definitions, which share no code with the search.
+// these definitions, which share no code with the search. They use the bracket as it's written, and
+// count only the outcomes that `allows` says agree with the results.
 part of clashes
 
 spec fn sides_of(plan: Schedule, game: Game) -> [Slot] {
@@ -36,7 +37,7 @@ spec fn is_torn(plan: Schedule, outcome: [[Int]], early: Game, late: Game, coach
 
 spec fn can_be_torn(plan: Schedule, early: Game, late: Game, coach: Coach) -> Bool {
   any outcome: [[Int]] {
-    is_outcome(plan.draw.bracket.stages, outcome) and is_torn(plan, outcome, early, late, coach)
+    allows(plan.progress, outcome) and is_torn(plan, outcome, early, late, coach)
   }
 }
 
@@ -67,7 +68,7 @@ spec fn happens(plan: Schedule, outcome: [[Int]], kind: Kind, first: Int, second
 
 spec fn can_happen(plan: Schedule, kind: Kind, first: Int, second: Int) -> Bool {
   any outcome: [[Int]] {
-    is_outcome(plan.draw.bracket.stages, outcome) and happens(plan, outcome, kind, first, second)
+    allows(plan.progress, outcome) and happens(plan, outcome, kind, first, second)
   }
 }
 
@@ -131,7 +132,7 @@ spec fn needs_coach(
 // No outcome avoids the clash, though it may not always fall on the same team or coach.
 spec fn is_unavoidable(plan: Schedule, kind: Kind, early: Game, late: Game) -> Bool {
   every outcome: [[Int]] {
-    if is_outcome(plan.draw.bracket.stages, outcome) {
+    if allows(plan.progress, outcome) {
       match kind {
         :order | :field => true
         :rest => share_team(plan, outcome, early, late)
@@ -149,12 +150,7 @@ spec fn is_team_name(plan: Schedule, team: Team, who: Str) -> Bool {
 spec fn is_right_case(plan: Schedule, kind: Kind, early: Game, late: Game, case: Case) -> Bool {
   a = case.scenario.first
   b = case.scenario.second
-  scenario.is_sound(
-    plan.draw.bracket.stages,
-    sides_of(plan, early),
-    sides_of(plan, late),
-    case.scenario,
-  )
+  progress.is_sound(plan.progress, sides_of(plan, early), sides_of(plan, late), case.scenario)
     and match kind {
       :order | :field => false
       :rest => a == b and is_team_name(plan, a, case.who)
@@ -166,7 +162,7 @@ spec fn is_right_case(plan: Schedule, kind: Kind, early: Game, late: Game, case:
 
 spec fn can_play_both(plan: Schedule, early: Game, late: Game, team: Team) -> Bool {
   any outcome: [[Int]] {
-    is_outcome(plan.draw.bracket.stages, outcome)
+    allows(plan.progress, outcome)
       and is_playing(plan, outcome, early, team)
       and is_playing(plan, outcome, late, team)
   }
@@ -201,32 +197,20 @@ pub spec fn is_right(plan: Schedule, clash: Clash) -> Bool {
     and names_everyone(plan, clash.kind, early, late, clash.cases)
 }
 
-// The results of each case can all happen, and then so does the clash, whatever else does.
+// The results of each case can all happen along with those that were entered, and then so does the
+// clash, whatever else does.
 pub proof fn case_leads_to_clash(plan: Schedule, clash: Clash, case: Case) {
   require is_right(plan, clash) and clash.cases.has(case)
 
+  spec stages = plan.draw.bracket.stages
   claim any outcome: [[Int]] {
-    is_outcome(plan.draw.bracket.stages, outcome) and happen_in(case.scenario.results, outcome)
+    allows(plan.progress, outcome) and come_true(stages, case.scenario.results, outcome)
   }
 
   claim every outcome: [[Int]] {
-    if happen_in(case.scenario.results, outcome) {
+    if allows(plan.progress, outcome) and come_true(stages, case.scenario.results, outcome) {
       happens(plan, outcome, clash.kind, clash.first, clash.second)
     }
-  }
-
-  results.consistent_results_can_happen(plan.draw.bracket, case.scenario.results)
-  prove every outcome: [[Int]] {
-    every slot: Slot {
-      every team: Team {
-        if happen_in(case.scenario.results, outcome)
-            and results.is_put_in(case.scenario.results, slot, team) {
-          bracket.fills(plan.draw.bracket.stages, outcome, slot, team)
-        }
-      }
-    }
-  } by {
-    results.consistent_results_decide(plan.draw.bracket, case.scenario.results, outcome, slot, team)
   }
 }
 

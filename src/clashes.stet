@@ -1,8 +1,8 @@
 // Finds every clash that some outcome would produce, among those that agree with the results.
 import bitset { BitSet }
-import ./bracket { Slot, Team, is_outcome, plays_in }
+import ./bracket { Slot, Team, plays_in }
 import ./certainty
-import ./results { happen_in }
+import ./progress { allows, come_true }
 import ./scenario { Goal, Scenario }
 import ./schedule { Coach, Game, Schedule }
 import ./timing { Minutes, is_too_tight }
@@ -105,8 +105,8 @@ fn order_clash(plan: Schedule, first: Size, second: Size) -> Clash? {
   early = plan.games[first]
   late = plan.games[second]
 
-  // This clash is in every outcome or none, and a bracket has at least one outcome.
-  prove is_outcome(plan.draw.bracket.stages, bracket.as_entered(plan.draw.bracket.stages))
+  // This clash is in every outcome or none, and the results leave at least one.
+  proof progress.some_outcome_is_allowed(plan.progress)
   if not is_too_tight(early.period, late.period, 0) { return none }
   if not plan.draw.details[late.stage].awaited.has(early.stage) { return none }
   Clash { kind: :order, first, second, needed: 0 }
@@ -119,8 +119,8 @@ fn field_clash(plan: Schedule, first: Size, second: Size) -> Clash? {
   early = plan.games[first]
   late = plan.games[second]
 
-  // This clash is in every outcome or none, and a bracket has at least one outcome.
-  prove is_outcome(plan.draw.bracket.stages, bracket.as_entered(plan.draw.bracket.stages))
+  // This clash is in every outcome or none, and the results leave at least one.
+  proof progress.some_outcome_is_allowed(plan.progress)
   if early.field != late.field or not is_too_tight(early.period, late.period, 0) { return none }
   Clash { kind: :field, first, second, needed: 0 }
 }

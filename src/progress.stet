@@ -4,10 +4,15 @@
 // ranks the entrants that have no place yet. The searches run on that, so they need no rules about
 // results. Every slot and place that goes in or out of this module is one of the whole bracket.
 import bitset { BitSet }
-import ./bracket { Bracket, Place, Slot, Team }
+import ./bracket {
+  Bracket, Place, Slot, Stage, Team, are_defined, as_entered, depth, entrants_differ, fills,
+  is_defined, is_order, is_outcome, plays_in,
+}
 import ./certainty
 import ./results { Finish }
 import ./scenario { Goal, Scenario }
+
+part proofs/progress
 
 // The team in each of a stage's places, best first, or none for a place that's left open.
 pub type Ranking = List<Team?>
@@ -16,17 +21,86 @@ pub type Fault = unknown_side(Slot) | not_entered(Team) | placed_twice(Team)
 pub data BadResult { stage: Size, fault: Fault }
 
 // What the results say of one stage.
-data Standing {
+type Standing {
+  sides: List<Slot>,       // Its entrants, as slots of the remaining bracket.
   order: List<Size>,       // A finishing order that agrees with them, as the entrant at each rank.
   open_ranks: List<Size>,  // The rank that each place of the remaining stage stands for.
-  places: List<Slot>,      // For each rank, its team or else its place in the remaining stage.
 }
+  claim is_shuffle(@order, @sides.size)
+  claim every rank in @open_ranks { rank < @sides.size }
+  claim has_no_repeats(@open_ranks)
+  claim every rank, entrant in @order { @open_ranks.has(rank) or @sides[entrant] is :team(_) }
 
 pub type Progress {
   pub readonly whole: Bracket,
   pub readonly entered: Map<Size, Ranking>,  // The results, by stage.
   remaining: Bracket,
   standings: List<Standing>,
+}
+  claim entrants_differ(@whole.stages)
+  claim every stage, _ in @entered { stage < @whole.stages.size }
+  claim @standings.size == @whole.stages.size
+  claim describe(@whole.stages, @entered, @remaining.stages, @standings)
+
+// Returns the team that a result gives this rank in this stage.
+spec fn entered_at(entered: Map<Size, Ranking>, stage: Size, rank: Int) -> Team? {
+  ranking = entered.get(stage) else return none
+  ranking.get(rank) else none
+}
+
+// This is an outcome of the whole tournament, and it agrees with every result that was entered.
+pub spec fn allows(played: Progress, outcome: [[Int]]) -> Bool {
+  is_outcome(played.whole.stages, outcome) and every place: Place {
+    if entered_at(played.entered, place.stage, place.rank) is some(team) {
+      fills(played.whole.stages, outcome, :place(place), team)
+    }
+  }
+}
+
+// The outcome puts the team of each of these results in its place.
+pub spec fn come_true(stages: [Stage], finishes: [Finish], outcome: [[Int]]) -> Bool {
+  every finish in finishes { fills(stages, outcome, :place(finish.place), finish.team) }
+}
+
+// The scenario's results can happen along with those that were entered, and then its teams are in
+// the two games, whatever else happens.
+pub spec fn is_sound(played: Progress, first: [Slot], second: [Slot], found: Scenario) -> Bool {
+  opaque
+  stages = played.whole.stages
+  (any outcome: [[Int]] {
+    allows(played, outcome) and come_true(stages, found.results, outcome)
+  })
+    and every outcome: [[Int]] {
+      if allows(played, outcome) and come_true(stages, found.results, outcome) {
+        plays_in(stages, outcome, first, found.first)
+          and plays_in(stages, outcome, second, found.second)
+      }
+    }
+}
+
+spec fn can_fill(played: Progress, slot: Slot, team: Team) -> Bool {
+  any outcome: [[Int]] {
+    allows(played, outcome) and fills(played.whole.stages, outcome, slot, team)
+  }
+}
+
+pub spec fn can_meet(played: Progress, first: [Slot], second: [Slot], goal: Goal) -> Bool {
+  any outcome: [[Int]] {
+    allows(played, outcome) and scenario.meets(played.whole.stages, outcome, first, second, goal)
+  }
+}
+
+pub spec fn always_joins(
+  played: Progress,
+  first: [Slot],
+  second: [Slot],
+  groups: [BitSet],
+) -> Bool {
+  every outcome: [[Int]] {
+    if allows(played, outcome) {
+      certainty.joins(played.whole.stages, outcome, first, second, groups)
+    }
+  }
 }
 
 // Fails if a result comes before its stage's entrants are known, or doesn't match them.
@@ -35,10 +109,18 @@ pub fn Progress.new(take whole: Bracket, take entered: Map<Size, Ranking>) -> Pr
     stage < whole.stages.size and ranking.size == whole.stages[stage].entrants.size
   }
 
+  proved require entrants_differ(whole.stages)
+  claim if succeeds {
+    identical(result.whole, old whole) and result.entered == old entered
+  }
+
   if entered.is_empty() { return at_start(whole) }
 
   var remaining = Bracket.new(), standings = List<Standing>()
   for index, stage in whole.stages {
+    invariant standings.size == index
+      and describe(whole.stages, entered, remaining.stages, standings)
+
     sides = stage.entrants.map(slot => as_left(standings, slot))
     var ranking: Ranking = List.filled(sides.size, none)
     if entered.get(index) is some(given) {
@@ -49,8 +131,10 @@ pub fn Progress.new(take whole: Bracket, take entered: Map<Size, Ranking>) -> Pr
       ranking = given
     }
 
-    standing = standing_of(index, sides, ranking)
+    standing = standing_of(sides, ranking)
+    spec before = remaining.stages
     remaining.add_stage(standing.open_ranks.map(rank => sides[standing.order[rank]]))
+    proof one_more_is_described(whole, entered, before, remaining.stages, standings, standing)
     standings.push(standing)
   }
 
@@ -59,20 +143,29 @@ pub fn Progress.new(take whole: Bracket, take entered: Map<Size, Ranking>) -> Pr
 
 // With no results, every place is open, even in a pool of one team.
 fn at_start(take whole: Bracket) -> Progress {
-  standings = List.filled_by(whole.stages.size, stage => {
-    ranks = indexes(whole.stages[stage].entrants.size)
-    places = ranks.map(rank => Slot.place(Place { stage, rank }))
-    Standing { order: ranks, open_ranks: ranks, places }
-  })
+  proved require entrants_differ(whole.stages)
+  claim identical(result.whole, old whole) and result.entered.is_empty()
 
+  standings = whole.stages.map(stage => all_open(stage.entrants))
   Progress { remaining: whole, whole, entered: Map(), standings }
+}
+
+fn all_open(sides: [Slot]) -> Standing {
+  claim is_all_open(result, sides)
+
+  Standing { sides, order: indexes(sides.size), open_ranks: indexes(sides.size) }
 }
 
 fn indexes(count: Size) -> List<Size> { List.filled_by(count, index => index) }
 
 // Returns the slot of the remaining bracket that has the same team.
 fn as_left(standings: [Standing], slot: Slot) -> Slot {
-  if slot is :place(place) { standings[place.stage].places[place.rank] } else { slot }
+  claim result == slot_left(standings, slot)
+
+  :place(place) = slot else return slot
+  standing = standings[place.stage]
+  rank = standing.open_ranks.find(place.rank) else return standing.sides[standing.order[place.rank]]
+  :place(Place { stage: place.stage, rank })
 }
 
 // `sides` are the entrants as the earlier results leave them.
@@ -87,27 +180,42 @@ fn fault_in(ranking: [Team?], entrants: [Slot], sides: [Slot]) -> Fault? {
   none
 }
 
-fn standing_of(stage: Size, sides: [Slot], ranking: [Team?]) -> Standing {
+fn standing_of(sides: [Slot], ranking: [Team?]) -> Standing {
+  require ranking.size == sides.size
+  claim result.sides == sides and follows(result, ranking)
+
   order = order_for(sides, ranking)
   var open_ranks = indexes(ranking.size).filter(rank => ranking[rank] is none)
 
   // The last open place goes to the last entrant.
   if open_ranks is [last] and sides[order[last]] is :team(_) { open_ranks.clear() }
 
-  places = List.filled_by(order.size, rank => {
-    at = open_ranks.find(rank) else return sides[order[rank]]
-    Slot.place(Place { stage, rank: at })
-  })
-
-  Standing { order, open_ranks, places }
+  Standing { sides, order, open_ranks }
 }
 
 // Gives each ranked team its place, and the open places to the others in the order that they
 // entered.
 fn order_for(sides: [Slot], ranking: [Team?]) -> List<Size> {
+  require ranking.size == sides.size
+  claim is_shuffle(result, sides.size)
+  claim every rank, entry in ranking {
+    if entry is some(team) { sides[result[rank]] == :team(team) }
+  }
+
   ranked = Set.of(ranking.filter_map(entry => entry.map(team => Slot.team(team))))
   var waiting = indexes(sides.size), order = List<Size>()
-  for entry in ranking {
+  for count, entry in ranking {
+    invariant order.size == count and order.size + waiting.size == sides.size
+    invariant has_no_repeats(order) and has_no_repeats(waiting)
+    invariant every entrant: Size {
+      (entrant < sides.size) == (order.has(entrant) or waiting.has(entrant))
+    }
+
+    invariant every entrant in order { not waiting.has(entrant) }
+    invariant every rank in 0..count {
+      if ranking[rank] is some(team) { sides[order[rank]] == :team(team) }
+    }
+
     at = waiting.find_where(entrant => {
       if entry is some(team) {
         sides[entrant] == :team(team)
@@ -124,35 +232,78 @@ fn order_for(sides: [Slot], ranking: [Team?]) -> List<Size> {
 
 // Returns the slot's team, if the results have settled it.
 pub fn Progress.known_team(self, slot: Slot) -> Team? {
+  claim if result is some(team) {
+    every outcome: [[Int]] {
+      if allows(self, outcome) { fills(@whole.stages, outcome, slot, team) }
+    }
+  }
+
+  proof known_slot_has_its_team(self, slot)
   if as_left(@standings, slot) is :team(team) { team } else { none }
 }
 
 // Returns the teams that can still fill the slot.
 pub fn Progress.teams_in(self, slot: Slot) -> BitSet {
+  proved require is_defined(@whole.stages, slot, @whole.stages.size)
+  claim every team: Team { result.has(team) == can_fill(self, slot, team) }
+
+  proof same_teams_reach(self, slot)
   @remaining.teams_in(as_left(@standings, slot))
 }
 
 // Returns the fewest open results that meet the goal, if an outcome that's still possible does.
 pub fn Progress.find(self, first: [Slot], second: [Slot], goal: Goal) -> Scenario? {
+  proved require are_defined(@whole.stages, first) and are_defined(@whole.stages, second)
+  claim (result is not none) == can_meet(self, first, second, goal)
+  claim if result is some(found) {
+    is_sound(self, first, second, found) and scenario.is_met_by(goal, found.first, found.second)
+  }
+
   // Results put some teams rounds ahead of others, so they call for the close estimate. That would
   // change the examples for a schedule with none, which has to keep its report.
-  if @entered.is_empty() { return scenario.find(@whole, first, second, goal, :rough) }
+  if @entered.is_empty() {
+    found = try scenario.find(@whole, first, second, goal, :rough)
+    proof sound_from_the_start(self, first, second, found)
+    return found
+  }
 
-  found = try scenario.find(@remaining, @all_as_left(first), @all_as_left(second), goal, :close)
-  Scenario { ..found, results: found.results.map(finish => @as_whole(finish)) }
+  here = @all_as_left(first)
+  there = @all_as_left(second)
+  proof same_goals_are_met(self, first, second, here, there, goal)
+  left = try scenario.find(@remaining, here, there, goal, :close)
+  found = Scenario { ..left, results: left.results.map(finish => @as_whole(finish)) }
+  proof renumbered_is_sound(self, first, second, here, there, left, found)
+  found
 }
 
 // Says whether every outcome that's still possible gives one of the groups a team in both games.
 pub fn Progress.is_certain(self, first: [Slot], second: [Slot], groups: [BitSet]) -> Bool {
-  certainty.is_certain(@remaining, @all_as_left(first), @all_as_left(second), groups)
+  proved require are_defined(@whole.stages, first) and are_defined(@whole.stages, second)
+  claim result == always_joins(self, first, second, groups)
+
+  here = @all_as_left(first)
+  there = @all_as_left(second)
+  proof same_groups_are_joined(self, first, second, here, there, groups)
+  certainty.is_certain(@remaining, here, there, groups)
 }
 
 fn Progress.all_as_left(self, slots: [Slot]) -> List<Slot> {
+  proved require are_defined(@whole.stages, slots)
+  claim are_left_of(self, slots, result) and are_defined(@remaining.stages, result)
+
+  prove every slot in slots {
+    is_defined(@remaining.stages, slot_left(@standings, slot), @remaining.stages.size)
+  } by {
+    slot_left_is_defined(self, slot)
+  }
+
   slots.map(slot => as_left(@standings, slot))
 }
 
 // Renumbers a result of the remaining bracket.
 fn Progress.as_whole(self, finish: Finish) -> Finish {
+  claim is_renumbered(self, finish, result)
+
   standing = @standings[finish.place.stage]
   Finish {
     place: Place { stage: finish.place.stage, rank: standing.open_ranks[finish.place.rank] },

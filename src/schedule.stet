@@ -37,6 +37,7 @@ pub type Schedule {
 }
   claim entrants_differ(@draw.bracket.stages)
   claim is_by_kickoff(@games)
+  claim identical(@progress.whole, @draw.bracket)
 
 spec fn is_by_kickoff(games: [Game]) -> Bool {
   every later, game in games {

@@ -1,4 +1,5 @@
 // Looks up the lines that are added while the tournament is played, and refuses their mistakes.
+import ./bracket
 import ./draft { Draft, Mistake, Result }
 import ./draw { Draw }
 import ./progress { Fault, Progress, Ranking }
@@ -6,6 +7,9 @@ import ./timing { Period, Time }
 import ./wording
 
 pub fn progress_of(written: Draft, cup: Draw) -> Progress {
+  proved require bracket.entrants_differ(cup.bracket.stages)
+  claim if succeeds { identical(result.whole, cup.bracket) }
+
   var entered = Map<Size, Ranking>(), lines = Map<Size, Int>()
   for given in written.results {
     line = given.stage.line

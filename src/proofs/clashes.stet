@@ -49,12 +49,7 @@ proof fn players_are_listed(plan: Schedule, game: Game) {
 
 spec fn can_affect(plan: Schedule, early: Game, late: Game, candidate: Candidate) -> Bool {
   opaque
-  scenario.can_meet(
-    plan.draw.bracket.stages,
-    sides_of(plan, early),
-    sides_of(plan, late),
-    candidate.goal,
-  )
+  progress.can_meet(plan.progress, sides_of(plan, early), sides_of(plan, late), candidate.goal)
 }
 
 spec fn is_case_for(
@@ -66,12 +61,7 @@ spec fn is_case_for(
 ) -> Bool {
   opaque
   case.who == candidate.who
-    and scenario.is_sound(
-      plan.draw.bracket.stages,
-      sides_of(plan, early),
-      sides_of(plan, late),
-      case.scenario,
-    )
+    and progress.is_sound(plan.progress, sides_of(plan, early), sides_of(plan, late), case.scenario)
     and scenario.is_met_by(candidate.goal, case.scenario.first, case.scenario.second)
 }
 
@@ -134,9 +124,7 @@ spec fn always_affects_one(
   candidates: [Candidate],
 ) -> Bool {
   every outcome: [[Int]] {
-    if is_outcome(plan.draw.bracket.stages, outcome) {
-      affects_one(plan, outcome, early, late, candidates)
-    }
+    if allows(plan.progress, outcome) { affects_one(plan, outcome, early, late, candidates) }
   }
 }
 
@@ -207,7 +195,7 @@ proof fn team_cases_are_right(
   }
 
   prove every outcome: [[Int]] {
-    if is_outcome(plan.draw.bracket.stages, outcome) {
+    if allows(plan.progress, outcome) {
       affects_one(plan, outcome, early, late, candidates) == share_team(plan, outcome, early, late)
     }
   }
