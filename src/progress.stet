@@ -118,9 +118,6 @@ pub fn Progress.new(take whole: Bracket, take entered: Map<Size, Ranking>) -> Pr
 
   var remaining = Bracket.new(), standings = List<Standing>()
   for index, stage in whole.stages {
-    invariant standings.size == index
-      and describe(whole.stages, entered, remaining.stages, standings)
-
     sides = stage.entrants.map(slot => as_left(standings, slot))
     var ranking: Ranking = List.filled(sides.size, none)
     if entered.get(index) is some(given) {
@@ -204,17 +201,13 @@ fn order_for(sides: [Slot], ranking: [Team?]) -> List<Size> {
 
   ranked = Set.of(ranking.filter_map(entry => entry.map(team => Slot.team(team))))
   var waiting = indexes(sides.size), order = List<Size>()
-  for count, entry in ranking {
-    invariant order.size == count and order.size + waiting.size == sides.size
+  for entry in ranking {
     invariant has_no_repeats(order) and has_no_repeats(waiting)
     invariant every entrant: Size {
       (entrant < sides.size) == (order.has(entrant) or waiting.has(entrant))
     }
 
     invariant every entrant in order { not waiting.has(entrant) }
-    invariant every rank in 0..count {
-      if ranking[rank] is some(team) { sides[order[rank]] == :team(team) }
-    }
 
     at = waiting.find_where(entrant => {
       if entry is some(team) {
@@ -290,12 +283,6 @@ pub fn Progress.is_certain(self, first: [Slot], second: [Slot], groups: [BitSet]
 fn Progress.all_as_left(self, slots: [Slot]) -> List<Slot> {
   proved require are_defined(@whole.stages, slots)
   claim are_left_of(self, slots, result) and are_defined(@remaining.stages, result)
-
-  prove every slot in slots {
-    is_defined(@remaining.stages, slot_left(@standings, slot), @remaining.stages.size)
-  } by {
-    slot_left_is_defined(self, slot)
-  }
 
   slots.map(slot => as_left(@standings, slot))
 }

@@ -118,27 +118,6 @@ proof fn one_more_is_described(
   require follows(added, ranking_of(entered, standings.size))
 
   claim describe(whole.stages, entered, after, standings + [added])
-
-  prove every slot: Slot {
-    if depth(slot) <= standings.size {
-      slot_left(standings + [added], slot) == slot_left(standings, slot)
-    }
-  }
-}
-
-proof fn slot_left_is_defined(played: Progress, slot: Slot) {
-  require is_defined(played.whole.stages, slot, played.whole.stages.size)
-
-  claim is_defined(
-    played.remaining.stages,
-    slot_left(played.standings, slot),
-    played.remaining.stages.size,
-  )
-
-  :place(place) = slot else return
-  prove describes(
-    played.whole.stages, played.entered, played.remaining.stages, played.standings, place.stage,
-  )
 }
 
 // `order` gives the settled places to their entrants, and the open ones as `left` does.
@@ -183,11 +162,11 @@ proof fn pair_has_same_team(
   prove describes(
     played.whole.stages, played.entered, played.remaining.stages, played.standings, place.stage,
   )
-  standing = played.standings[place.stage]
-  prove orders_pair(standing, outcome[place.stage], left[place.stage])
   source = played.whole.stages[place.stage].entrants[outcome[place.stage][place.rank]]
   pair_has_same_team(played, outcome, left, source, team)
-  if standing.open_ranks.find(place.rank) is some(at) {
+
+  // An open place goes to the same entrant in both outcomes, and a settled one is its entrant.
+  if played.standings[place.stage].open_ranks.find(place.rank) is some(at) {
     prove played.remaining.stages[place.stage].entrants[left[place.stage][at]]
       == slot_left(played.standings, source)
   } else {
@@ -235,13 +214,6 @@ proof fn whole_order_pairs(standing: Standing, left: [Int]) {
   require is_order(left, standing.open_ranks.size)
 
   claim orders_pair(standing, whole_order(standing, left), left)
-
-  order = whole_order(standing, left)
-  prove every at, rank in standing.open_ranks {
-    order[rank] == standing.order[standing.open_ranks[left[at]]]
-  }
-
-  prove keeps_settled(standing, order)
 }
 
 spec fn whole_outcome(played: Progress, left: [[Int]]) -> [[Int]] {
@@ -265,16 +237,12 @@ proof fn whole_outcome_pairs(played: Progress, left: [[Int]]) {
     whole_order_pairs(standing, left[stage])
   }
 
-  prove outcomes_pair(played, outcome, left)
   prove every place: Place {
     if entered_at(played.entered, place.stage, place.rank) is some(team) {
       fills(played.whole.stages, outcome, :place(place), team)
     }
   } by {
     if entered_at(played.entered, place.stage, place.rank) is some(team) {
-      prove describes(
-        played.whole.stages, played.entered, played.remaining.stages, played.standings, place.stage,
-      )
       pair_has_same_team(played, outcome, left, :place(place), team)
     }
   }
@@ -284,10 +252,6 @@ proof fn sizes_match(played: Progress) {
   claim every stage, standing in played.standings {
     standing.sides.size == played.whole.stages[stage].entrants.size
       and standing.open_ranks.size == played.remaining.stages[stage].entrants.size
-  } by {
-    prove describes(
-      played.whole.stages, played.entered, played.remaining.stages, played.standings, stage,
-    )
   }
 }
 
@@ -312,8 +276,6 @@ proof fn order_left_pairs(standing: Standing, order: [Int]) {
   } by {
     // The entrant's rank in the standing's own order is open too, or it would have two places.
     prove standing.order.has(order[rank])
-    own = standing.order.find(order[rank]) else 0
-    prove standing.open_ranks.has(own)
   }
 }
 
@@ -370,8 +332,6 @@ proof fn entrant_is_unique(
   require fills(stages, outcome, stages[stage].entrants[b], team)
 
   claim a == b
-
-  prove a == b or plays_in(stages, outcome, stages[stage].entrants[..max(a, b)], team)
 }
 
 spec fn outcome_left(played: Progress, outcome: [[Int]]) -> [[Int]] {
@@ -387,7 +347,6 @@ proof fn outcome_left_pairs(played: Progress, outcome: [[Int]]) {
   claim outcomes_pair(played, outcome, outcome_left(played, outcome))
 
   left = outcome_left(played, outcome)
-  sizes_match(played)
   prove every stage, standing in played.standings {
     orders_pair(standing, outcome[stage], left[stage])
   } by {
@@ -419,7 +378,6 @@ proof fn known_slot_has_its_team(played: Progress, slot: Slot) {
     if allows(played, outcome)
         and slot is :place(place)
         and slot_left(played.standings, slot) is :team(team) {
-      sizes_match(played)
       place_stays_settled(played, outcome, place, team)
     }
   }
@@ -432,7 +390,6 @@ proof fn same_teams_reach(played: Progress, slot: Slot) {
   claim every team: Team {
     bracket.may_fill(played.remaining.stages, here, team) == can_fill(played, slot, team)
   } by {
-    slot_left_is_defined(played, slot)
     if bracket.may_fill(played.remaining.stages, here, team) {
       bracket.every_listed_team_can_reach(played.remaining, here, team)
       prove every left: [[Int]] {
@@ -452,7 +409,6 @@ proof fn same_teams_reach(played: Progress, slot: Slot) {
       }
     } by {
       outcome_left_pairs(played, outcome)
-      pair_has_same_team(played, outcome, outcome_left(played, outcome), slot, team)
       bracket.no_team_is_overlooked(played.remaining, outcome_left(played, outcome), here, team)
     }
   }
@@ -489,8 +445,6 @@ proof fn same_games_are_played(
     }
   } by {
     outcome_left_pairs(played, outcome)
-    pair_has_same_teams(played, outcome, outcome_left(played, outcome), first, here)
-    pair_has_same_teams(played, outcome, outcome_left(played, outcome), second, there)
   }
 
   claim every left: [[Int]] {
@@ -501,8 +455,6 @@ proof fn same_games_are_played(
     }
   } by {
     whole_outcome_pairs(played, left)
-    pair_has_same_teams(played, whole_outcome(played, left), left, first, here)
-    pair_has_same_teams(played, whole_outcome(played, left), left, second, there)
   }
 }
 
@@ -520,19 +472,6 @@ proof fn same_goals_are_met(
     == scenario.can_meet(played.remaining.stages, here, there, goal)
 
   same_games_are_played(played, first, second, here, there)
-  prove every outcome: [[Int]] {
-    if allows(played, outcome)
-        and scenario.meets(played.whole.stages, outcome, first, second, goal) {
-      scenario.meets(played.remaining.stages, outcome_left(played, outcome), here, there, goal)
-    }
-  }
-
-  prove every left: [[Int]] {
-    if is_outcome(played.remaining.stages, left)
-        and scenario.meets(played.remaining.stages, left, here, there, goal) {
-      scenario.meets(played.whole.stages, whole_outcome(played, left), first, second, goal)
-    }
-  }
 }
 
 proof fn same_groups_are_joined(
@@ -549,24 +488,6 @@ proof fn same_groups_are_joined(
     == certainty.always_joins(played.remaining.stages, here, there, groups)
 
   same_games_are_played(played, first, second, here, there)
-  prove every outcome: [[Int]] {
-    if allows(played, outcome) {
-      certainty.joins(played.whole.stages, outcome, first, second, groups) == certainty.joins(
-        played.remaining.stages,
-        outcome_left(played, outcome),
-        here,
-        there,
-        groups,
-      )
-    }
-  }
-
-  prove every left: [[Int]] {
-    if is_outcome(played.remaining.stages, left) {
-      certainty.joins(played.remaining.stages, left, here, there, groups)
-        == certainty.joins(played.whole.stages, whole_outcome(played, left), first, second, groups)
-    }
-  }
 }
 
 proof fn consistent_results_come_true(played: Bracket, finishes: [Finish]) {
@@ -658,13 +579,6 @@ proof fn renumbered_is_sound(
     }
   } by {
     whole_outcome_pairs(played, left)
-    same_results_come_true(
-      played,
-      whole_outcome(played, left),
-      left,
-      found_left.results,
-      found.results,
-    )
   }
 
   prove every outcome: [[Int]] {
@@ -679,6 +593,5 @@ proof fn renumbered_is_sound(
     pair_has_same_teams(played, outcome, left, first, here)
     pair_has_same_teams(played, outcome, left, second, there)
     prove plays_in(played.remaining.stages, left, here, found.first)
-    prove plays_in(played.remaining.stages, left, there, found.second)
   }
 }
