@@ -18,11 +18,12 @@ This is one of the possible clashes in [that report](examples/spring-cup.out):
       For example:
       - Bob Ruiz with Owls and Wolves, if Wolves lose SF2
 
-It exits with 0 for no clashes, 1 for any clash, 2 for bad input and 3 if the report was lost. A
-closed pipe, as with `| head`, ends it with 141.
+It exits with 0 for no clashes, 1 for any clash that isn't past, 2 for bad input and 3 if the report
+was lost. A closed pipe, as with `| head`, ends it with 141.
 
 ## What clashes
-A game's *latest finish* is its kickoff, plus its length, plus all its extra time.
+A game's *latest finish* is its kickoff, plus its length, plus all its extra time. Once its real
+finish is given, that takes its place.
 
 | Clash | When |
 |-|-|
@@ -68,49 +69,110 @@ set again. The other lines can be in any order.
 A side is a team, `winner of GAME`, `loser of GAME`, or a standing such as `2nd in POOL`. For the
 best runner-up, write `pool Wild: 2nd in A, 2nd in B, 2nd in C`, and then use `1st in Wild`.
 
+## While it's played
+Add these lines as things happen, anywhere in the schedule and in any order.
+
+| Line | Meaning |
+|-|-|
+| `winner SF1: Lions` | Who won a game that counts toward no pool, and so who lost. |
+| `standings A: Lions, ?, ?, Bears` | Each of a pool's places, best first. `?` is one that's still open. |
+| `ended SF1: 10:25` | When a game really finished, later on the day of its kickoff. |
+| `now: 2027-05-02 11:30` | The time. If the games have no days, it's `now: 11:30`. |
+
+Only the outcomes that agree with the results count, in `--reach` too. A result is refused until all
+the sides of its game or pool are *known*, which is when just one team is left for each. So three
+places of four settle the fourth. To change a line, edit it, since a second one is refused.
+
+A clash is *past* if both its games finish at or before `now`. Those are counted, and not listed.
+Results and finishes aren't checked against `now`, so you can enter one to see what it would do.
+
+Halfway through the Spring Cup, [these lines](examples/spring-cup-midday.txt) have been added:
+
+    now: 2027-05-01 12:25
+    winner SF1: Lions
+    winner SF2: Bears
+    ended P2: 12:00
+    standings U12: ?, ?, Owls
+
+P2's late finish has caused a new clash, and the one above is past. Bob Ruiz's teams are out of both
+finals, and Ann Lee is now sure to be needed at both:
+
+    CERTAIN CLASHES (in every outcome)
+
+    Rest: P2 and P3, 15 minutes short
+      P2  Sat 2027-05-01 10:45-12:00  River  Owls vs Eagles
+      P3  Sat 2027-05-01 12:30-13:30  River  Eagles vs Hawks
+      P3 starts 30 minutes after P2's finish, and rest takes 45 minutes.
+      - Eagles, whatever the results
+
+    Rest: P3 and U12 Final, 15 minutes short
+      P3         Sat 2027-05-01 12:30-13:30  River  Eagles vs Hawks
+      U12 Final  Sat 2027-05-01 14:00-15:20  River  1st in U12 vs 2nd in U12
+      U12 Final starts 30 minutes after P3's latest finish, and rest takes 45 minutes.
+      For example:
+      - Hawks, if Hawks finish 1st in U12
+      - Eagles, if Eagles finish 1st in U12
+
+    Coach: U12 Final and U10 Final, 5 minutes short
+      U12 Final  Sat 2027-05-01 14:00-15:20  River  1st in U12 vs 2nd in U12
+      U10 Final  Sat 2027-05-01 15:30-16:30  North  Lions (winner of SF1) vs Bears (winner of SF2)
+      U10 Final starts 10 minutes after U12 Final's latest finish, and the walk takes 15 minutes.
+      For example:
+      - Ann Lee with Hawks and Lions, if Hawks finish 1st in U12
+
+    Clashes left in 8 games: 3 certain, 0 possible.
+    Results entered: 3. Past clashes: 1.
+
 ## How sure it is
 Apart from the one about pool marks, the proofs start from the schedule once it has been read, with
 its names looked up, and end at the list of clashes that the report is written from. They cover
-schedules of any size, and every run that finishes. [src/clash_rules.stet](src/clash_rules.stet) and
-[src/all_clear.stet](src/all_clear.stet) have the definitions that they use.
+schedules of any size, and every run that finishes. [src/clash_rules.stet](src/clash_rules.stet),
+[src/all_clear.stet](src/all_clear.stet) and [src/progress.stet](src/progress.stet) have the
+definitions that they use. An *outcome* here is one that agrees with every result that was entered,
+and it's proved that there always is one.
 
 **Proved**
 - If no clash is found, then in every outcome each game kicks off with its field free, its teams
   rested, time for its teams and coaches to have walked there, and the games that it waits for over.
-  That's what "No clashes, whatever the results" means.
-- No clash that some outcome would produce is left out, and nor is a team or a coach that it could
-  affect.
+  That's what "No clashes, whatever the results" means. It says nothing about two games that have
+  both finished by `now`.
+- No clash that some outcome would produce is left out unless it's past, and nor is a team or a
+  coach that it could affect. No past clash is listed.
 - A clash is called certain exactly when no outcome avoids it. For a coach clash, that's when one of
   its listed coaches is always due at both games, even if sometimes with the same team.
 - Time is counted in whole minutes from the latest finish. The minutes short are at least 1, and are
   exactly how much later the second game would have to kick off for that rest, walk, field or
-  result.
+  result. Putting a real finish in place of the right game's latest one is only tested.
 - In a schedule that's accepted, no outcome has a team play itself or enter one pool twice, and the
-  winner of a game is never its loser.
+  winner of a game is never its loser. That goes for the outcomes that the results rule out too.
 - In a schedule that's accepted, a game with a side on a pool's line is among that pool's games,
   unless it's marked `not pool` for it. Reading the marks and sides, matching their names, and
   making the standings wait for the pool's games are only tested.
-- The teams that can reach a game are exactly those that some outcome puts in it.
+- The teams that can reach a game are exactly those that some outcome puts in it. A side that's
+  taken as known has that team in every outcome.
 - Results that pass the check below can all happen in one outcome, and then the clash happens to the
-  team or coach that's named, whatever else does. Every possible clash has such results.
+  team or coach that's named, whatever else does. So no example contradicts a result that was
+  entered. Every possible clash has such results.
 
-**Checked on every run:** the results for each rest or coach clash have to be consistent with the
-bracket, and bring one team to both games, or two different teams of the coach. If they don't, the
-program stops with a panic. So no clash is ever invented, and the proofs above rely on that, but
-it's only tested that the panic never comes.
+**Checked on every run:** the results for each rest or coach clash have to be consistent with
+what's left of the bracket, and bring one team to both games, or two different teams of the coach.
+If they don't, the program stops with a panic. So no clash is ever invented, and the proofs above
+rely on that, but it's only tested that the panic never comes.
 
 **Only tested**
-- Reading the schedule into its bracket, times, walks and coaches, which includes working out the
-  games that each one waits for, and refusing its other mistakes.
-- That the results given are the fewest that show each team's way to the games, and that clashes
-  are listed once each and in order.
-- The wording of the report and of `--reach`, and the exit code.
+- Reading the schedule into its bracket, times, walks, coaches and results, which includes working
+  out the games that each one waits for, which results to accept, and refusing its other mistakes.
+- That an example's results are all still open, and are the fewest that show each team's way to the
+  games, and that clashes are listed once each and in order.
+- The wording of the report and of `--reach`, with its known sides and counts, and the exit code.
 - For those three, the whole command is compared with playing out every outcome of small random
   schedules. They have pools, crossovers, wild cards, pools fed by results and a second day, and the
-  printed results are read back and tried. Each mark is also left out in turn, which has to be
-  refused.
+  printed results are read back and tried. They're also tried with random results, real finishes
+  and times. Each mark is left out in turn, which has to be refused.
+- That a schedule without the lines for a tournament under way keeps its report, by examples.
 - That a kickoff from 01:00 to 06:59 needs am or pm, for every minute of the day, and that no list
   may name one thing twice, on random lists. Other mistakes in a schedule are tested by examples.
 - That it finishes, and how fast. 3,500 games in pools and finals, a knockout of 1,024 teams, or 64
-  seeded teams that play off for every place take two seconds or less. It's slowest when one coach
-  has nearly every team of a division that's sorted through many pools, which can take 15 seconds.
+  seeded teams that play off for every place take about three seconds or less, with results or
+  without. It's slowest when one coach has nearly every team of a division that's sorted through
+  many pools, which can take 15 seconds.

@@ -7,6 +7,8 @@ import ./tournament_model
 
 const spring_cup: [u8] = embed "../examples/spring-cup.txt"
 const spring_cup_report: [u8] = embed "../examples/spring-cup.out"
+const midday_lines: [u8] = embed "../examples/spring-cup-midday.txt"
+const midday_report: [u8] = embed "../examples/spring-cup-midday.out"
 
 const opening = """
   fields: North, South
@@ -27,6 +29,13 @@ test "the example's clashes are reported, with exit code 1" with scenarios {
   with_tool(() => {
     expect run_command("cup")
       == CommandResult { exit_code: 1, stdout: spring_cup_report.utf8_lossy() }
+  })
+}
+
+test "halfway through the example, the clashes that are left are reported" with scenarios {
+  with_tool(() => {
+    expect run_command("-", input: spring_cup.utf8_lossy() + midday_lines.utf8_lossy())
+      == CommandResult { exit_code: 1, stdout: midday_report.utf8_lossy() }
   })
 }
 
@@ -558,7 +567,7 @@ test "partway through, what's printed is what the outcomes that are left have" (
 }
 
 test "damaged input is refused or checked, with no panic or hang" (position: u16, new_byte: u8?) {
-  var input = copy spring_cup
+  var input = concat([each(midday_lines[..0], midday_lines), spring_cup])
   index = Int(position) % input.size
   if new_byte is some(byte) { input[index] = byte } else { input.truncate(index) }
   _ = tasks.isolated(limits: tasks.Limits { cpu: :total(5s), memory: 1 << 28 }, () => {
