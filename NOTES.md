@@ -74,3 +74,4 @@
 - "Past clashes" counts the certain and the possible, but none that the results rule out.
 - A game is only over by its time. A result doesn't make its clashes past, and nor does `ended`
   without `now`.
+- Among equally short examples, the one that's given may change once any result is entered.

@@ -536,6 +536,21 @@ test "only its own standings change the row of a pool of one team" with scenario
   })
 }
 
+// "Ann with C and A, if A lose G1 and C win G2" is as short, and the close estimate would pick it.
+test "a schedule with no results keeps its choice among equally short examples" with scenarios {
+  input = opening + """
+    coach Ann: A, C
+    game G2: 11:30, North, loser of G1 vs C
+    game G3: 11:00, South, D vs winner of G2
+
+    """
+
+  with_tool(() => {
+    printed = run_command("-", input: input + each("", "now: 08:00", "ended G1: 09:55")).stdout
+    expect printed.contains("  - Ann with A and C, if A lose G1 and A win G2\n")
+  })
+}
+
 test "what's printed is what playing out every outcome finds" (seed: u64) with scenarios {
   set_time_limit(120s)
   var rng = random.new(seed)
