@@ -1,12 +1,11 @@
 # Notes
 
 ## Open questions
-1. Should an example leave out a result that the others imply? "As few as it can" is taken to mean
-   what it did before results could be entered: the fewest that show each team's way to its side.
-   So with two places open, a game of `2nd in A vs 3rd in A` gets "if Tigers finish 2nd in A",
-   although Tigers play in it either way.
-2. How should a finish after midnight be entered? `ended` is on the kickoff's day, so `00:20` is
-   refused for a game at 23:30, which keeps its latest finish.
+1. May a rest example keep a second result where the last one alone would make it false? The ticket
+   "Shorter examples" asks for one for each team, but rule 1 comes first, so it does. In a double
+   elimination, Lions can win the final without playing in the losers' game before it. So a clash
+   between that game and the replay reads "Lions, if Lions lose Upper and Lions win Final". That goes
+   for a certain clash too, since "if Lions win Final" could send the warning to the wrong team.
 
 ## Rules that must always hold
 1. Every possible clash comes with results that can all happen in the bracket, and that lead to it.
@@ -21,8 +20,11 @@
 8. A `not pool` mark only decides whether a schedule is accepted. It never changes the report.
 9. No example contradicts a result that was entered.
 10. A schedule with no `winner`, `standings`, `ended` or `now` line gets the report that it got
-    before there were such lines.
+    before there were such lines, except that its examples are shortened.
 11. A schedule that's refused without those lines is refused with them.
+12. No example gives a result that it didn't give before examples were shortened.
+13. Shortening changes only the examples' results. The rest of the report, `--reach`, the refusals
+    and the exit code don't depend on it.
 
 ## Other rules
 - A pool's open places may be taken in any order, since tie-breaks can separate any teams. A pool
@@ -74,4 +76,10 @@
 - "Past clashes" counts the certain and the possible, but none that the results rule out.
 - A game is only over by its time. A result doesn't make its clashes past, and nor does `ended`
   without `now`.
-- Among equally short examples, the one that's given may change once any result is entered.
+- An example comes from the fewest open results that show each team's whole way to its side.
+  Examples are listed by that number, and not by how many results they print.
+- Among equally short ways, the one that's used may change once any result is entered.
+- An example gives the last result of each team's way, even if the team would be in that game either
+  way, as with two open places that play each other.
+- If a team could have its last result and still miss the other game of a rest clash, the example
+  also gives the result that puts it in that game, and no other.
