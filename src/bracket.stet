@@ -149,6 +149,14 @@ pub fn Bracket.teams_in(self, slot: Slot) -> BitSet {
   }
 }
 
+// Says whether the team fills the slot in some outcome.
+pub fn Bracket.is_open_to(self, slot: Slot, team: Team) -> Bool {
+  match slot {
+    :team(named) => named == team
+    :place(place) => @stages[place.stage].teams.has(team)
+  }
+}
+
 // The slot is a team, or a place in one of the first `count` stages.
 pub spec fn is_defined(stages: [Stage], slot: Slot, count: Int) -> Bool {
   :place(place) = slot else return true

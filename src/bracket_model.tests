@@ -62,3 +62,11 @@ pub fn random_bracket(edit rng: random.Rng) -> (Bracket, List<Slot>) {
 
   (built, slots)
 }
+
+// A schedule in which a team could meet itself is refused before its results are read.
+pub fn random_valid_bracket(edit rng: random.Rng) -> (Bracket, List<Slot>) {
+  loop {
+    (whole, slots) = random_bracket(edit rng)
+    if whole.stages.all(stage => stage.has_distinct_entrants) { return (whole, slots) }
+  }
+}

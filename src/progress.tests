@@ -1,6 +1,8 @@
 import random
 import ./bracket { loser, winner }
-import ./bracket_model { Outcome, all_outcomes, bracket_of, place, random_bracket, team_count }
+import ./bracket_model {
+  Outcome, all_outcomes, bracket_of, place, random_valid_bracket, team_count,
+}
 
 // Teams 0 to 3 play a pool, and its runner-up meets team 4.
 fn cup() -> Bracket {
@@ -57,14 +59,6 @@ fn random_progress(edit rng: random.Rng, whole: Bracket) -> (Progress, List<Outc
   }
 
   (Progress(whole, entered), outcomes)
-}
-
-// A schedule in which a team could meet itself is refused before its results are read.
-fn random_valid_bracket(edit rng: random.Rng) -> (Bracket, List<Slot>) {
-  loop {
-    (whole, slots) = random_bracket(edit rng)
-    if whole.stages.all(stage => stage.has_distinct_entrants) { return (whole, slots) }
-  }
 }
 
 test "a slot has the teams that the outcomes left put there, and is known if that's one" (
