@@ -16,7 +16,7 @@ pub type Kind =
   | rest   // A team may not get its rest.
   | coach  // A coach may not get from one team's game to another's.
 
-// A team or a coach that a clash could affect, and the fewest open results that would make it.
+// A team or a coach that a clash could affect, and the open results that would make it.
 pub data Case { who: Text, scenario: Scenario }
 
 pub data Clash {
@@ -25,7 +25,7 @@ pub data Clash {
   second: Size,
   needed: Minutes,  // The time that there should be between the games.
   is_certain: Bool = true,
-  cases: List<Case> = [],  // Shortest first. An order or a field clash has none.
+  cases: List<Case> = [],  // Shortest way first. An order or a field clash has none.
 }
 
 // Returns how much later the second game would have to kick off.
@@ -219,7 +219,7 @@ fn confirm(plan: Schedule, take suspected: Clash, candidates: [Candidate]) -> Cl
   }
 
   if cases.is_empty() { return none }
-  cases.sort_by(case => case.scenario.results.size)
+  cases.sort_by(case => case.scenario.way_length)
   is_certain = plan.progress.is_certain(first, second, groups)
   prove is_certain == always_affects_one(plan, early, late, candidates)
   Clash { ..suspected, is_certain, cases }

@@ -89,9 +89,9 @@ test "three cases are listed, or all of them with --all" with scenarios {
   with_tool(() => {
     usual = run_command("-", input: input).stdout
     expect usual.contains("G4 starts at G3's latest finish, and rest takes 30 minutes.")
-    expect usual.contains("  - C, if C win G2 and C lose G3\n  - and 1 more, which --all lists\n")
+    expect usual.contains("  - C, if C lose G3\n  - and 1 more, which --all lists\n")
     full = run_command("--all -", input: input).stdout
-    expect full == usual.replace("and 1 more, which --all lists", "D, if D win G2 and D lose G3")
+    expect full == usual.replace("and 1 more, which --all lists", "D, if D lose G3")
   })
 }
 
@@ -547,7 +547,56 @@ test "a schedule with no results keeps its choice among equally short examples" 
 
   with_tool(() => {
     printed = run_command("-", input: input + each("", "now: 08:00", "ended G1: 09:55")).stdout
-    expect printed.contains("  - Ann with A and C, if A lose G1 and A win G2\n")
+    expect printed.contains("  - Ann with A and C, if A win G2\n")
+  })
+}
+
+test "an earlier result stays if the team could have its last one and miss a game" with scenarios {
+  input = opening + """
+    game Upper: 11:00, North, winner of G1 vs C
+    rest: 200
+    game Lower: 13:00, North, loser of Upper vs D
+    rest: 0
+    game Final: 15:00, North, winner of Upper vs winner of Lower
+    game Replay: 17:00, North, winner of Final vs E
+    """
+
+  with_tool(() => {
+    expect run_command("--all -", input: input).stdout.contains("""
+        Replay starts 180 minutes after Lower's latest finish, and rest takes 200 minutes.
+        For example:
+        - D, if D win Final
+        - C, if C lose Upper and C win Final
+        - A, if A lose Upper and A win Final
+        - B, if B lose Upper and B win Final
+
+      """)
+  })
+}
+
+test "a team that goes on to two games at once keeps a result from each" with scenarios {
+  input = opening + """
+    game Cup: 11:00, North, winner of G1 vs C
+    game Shield: 13:00, North, winner of G1 vs D
+    game Cup Final: 15:00, North, winner of Cup vs E
+    teams: F
+    game Shield Final: 15:00, South, winner of Shield vs F
+    """
+
+  with_tool(() => {
+    printed = run_command("-", input: input + each("", "\nwinner G1: A")).stdout
+    expect printed.contains("  - A, if A win Cup and A win Shield\n")
+  })
+}
+
+test "a refusal still gives a team's whole way" with scenarios {
+  input = opening + """
+    game G2: 11:00, North, winner of G1 vs C
+    game G3: 13:00, North, winner of G2 vs A
+    """
+
+  with_tool(() => {
+    expect_refusal(input, "line 9: A would be in game G3 twice, if A win G1 and A win G2")
   })
 }
 

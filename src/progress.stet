@@ -11,6 +11,7 @@ import ./bracket {
 import ./certainty
 import ./results { Finish }
 import ./scenario { Goal, Scenario }
+import ./shortening { shorten }
 
 part proofs/progress
 
@@ -244,7 +245,8 @@ pub fn Progress.teams_in(self, slot: Slot) -> BitSet {
   @remaining.teams_in(as_left(@standings, slot))
 }
 
-// Returns the fewest open results that meet the goal, if an outcome that's still possible does.
+// Returns the shortest way to meet the goal, if an outcome that's still possible does. It has only
+// the open results that don't go without saying.
 pub fn Progress.find(self, first: [Slot], second: [Slot], goal: Goal) -> Scenario? {
   proved require are_defined(@whole.stages, first) and are_defined(@whole.stages, second)
   claim (result is not none) == can_meet(self, first, second, goal)
@@ -255,7 +257,7 @@ pub fn Progress.find(self, first: [Slot], second: [Slot], goal: Goal) -> Scenari
   // Results put some teams rounds ahead of others, so they call for the close estimate. That would
   // change the examples for a schedule with none, which has to keep its report.
   if @entered.is_empty() {
-    found = try scenario.find(@whole, first, second, goal, :rough)
+    found = shorten(@whole, first, second, try scenario.find(@whole, first, second, goal, :rough))
     proof sound_from_the_start(self, first, second, found)
     return found
   }
@@ -263,7 +265,7 @@ pub fn Progress.find(self, first: [Slot], second: [Slot], goal: Goal) -> Scenari
   here = @all_as_left(first)
   there = @all_as_left(second)
   proof same_goals_are_met(self, first, second, here, there, goal)
-  left = try scenario.find(@remaining, here, there, goal, :close)
+  left = shorten(@remaining, here, there, try scenario.find(@remaining, here, there, goal, :close))
   found = Scenario { ..left, results: left.results.map(finish => @as_whole(finish)) }
   proof renumbered_is_sound(self, first, second, here, there, left, found)
   found

@@ -74,6 +74,38 @@ test "a slot has the teams that the outcomes left put there, and is known if tha
   }
 }
 
+// The open places that take a team to the slot in this outcome.
+fn way_to(whole: Bracket, outcomes: [Outcome], outcome: Outcome, slot: Slot) -> List<Slot> {
+  :place(found) = slot else return []
+  if teams_of(outcomes, slot).size == 1 { return [] }
+  source = whole.stages[found.stage].entrants.first_where(
+    each => outcome.team_in(each) == outcome.team_in(slot)
+  )
+  way_to(whole, outcomes, outcome, source else panic("a place goes to an entrant")) + [slot]
+}
+
+test "a way's length is the fewest open results that take both teams all the way" (
+  seed: u64,
+  is_same: Bool,
+) {
+  var rng = random.new(seed)
+  (whole, slots) = random_valid_bracket(edit rng)
+  (played, outcomes) = random_progress(edit rng, whole)
+  (here, there) = (slots[rng.below(slots.size)], slots[rng.below(slots.size)])
+  group = BitSet.of(rng.sample(List.filled_by(team_count, team => team), rng.between(1, 4)))
+  meeting = outcomes.filter(outcome => {
+    (a, b) = (outcome.team_in(here), outcome.team_in(there))
+    group.has(a) and group.has(b) and (a == b) == is_same
+  })
+
+  lengths = meeting.map(outcome => {
+    Set.of(way_to(whole, outcomes, outcome, here) + way_to(whole, outcomes, outcome, there)).size
+  })
+
+  goal: Goal = if is_same { :same_team(group) } else { :two_teams(group) }
+  expect played.find([here], [there], goal)?.way_length == lengths.min()
+}
+
 test "the searches go by the outcomes left, and give only open results" (seed: u64) {
   var rng = random.new(seed)
   (whole, slots) = random_valid_bracket(edit rng)

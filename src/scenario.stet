@@ -50,7 +50,12 @@ pub spec fn can_meet(stages: [Stage], first: [Slot], second: [Slot], goal: Goal)
 }
 
 // A team in each game, and the results that bring them there, earlier rounds first.
-pub data Scenario { first: Team, second: Team, results: List<Finish> }
+pub data Scenario {
+  first: Team,
+  second: Team,
+  results: List<Finish>,
+  way_length: Size,  // The number of results that it had before any shortening.
+}
 
 // The scenario's results are consistent, and bring its teams to the two games.
 pub spec fn is_sound(stages: [Stage], first: [Slot], second: [Slot], found: Scenario) -> Bool {
@@ -212,7 +217,7 @@ fn search(
     current = visits[lead.visit].left_to_trace()
     if current.first is [:team(one)] and current.second is [:team(other)] {
       results = results_for(bracket, visits, lead.visit)
-      return Scenario { first: one, second: other, results }
+      return Scenario { first: one, second: other, results, way_length: results.size }
     }
 
     if not seen.add(current) { continue }

@@ -30,7 +30,7 @@ test "no team comes out of both halves of a double elimination" {
 test "the scenario with the fewest results is chosen" {
   cup = bracket_of([[:team(0), :team(1)], [place(0, winner), :team(2)]])
   found = find(cup, [place(1, winner)], [:team(3)], :two_teams(everyone()))
-  expect found is some(Scenario { first: 2, second: 3, results: [_] })
+  expect found is some(Scenario { first: 2, second: 3, results: [_], way_length: 1 })
 }
 
 fn meets(outcome: Outcome, first: [Slot], second: [Slot], teams: [Team], is_same: Bool) -> Bool {

@@ -1,5 +1,26 @@
 // Leaves the results that go without saying out of a scenario.
 import ./bracket { Bracket, Place, Slot, Team }
+import ./results { Finish }
+import ./scenario { Scenario }
+
+// Keeps each team's last result. If a team could have that result and still miss one of its games,
+// the result that puts it in that game stays too.
+pub fn shorten(bracket: Bracket, first: [Slot], second: [Slot], found: Scenario) -> Scenario {
+  kept = found.results.filter(finish => {
+    last = found.results.last_where(each => each.team == finish.team) else panic("it's one of them")
+    finish == last
+      or (finish.team == found.first and is_needed(bracket, first, finish, last))
+      or (finish.team == found.second and is_needed(bracket, second, finish, last))
+  })
+
+  Scenario { ..found, results: kept }
+}
+
+// Says whether the result puts its team on one of the sides, and the team's last result might not.
+fn is_needed(bracket: Bracket, sides: [Slot], finish: Finish, last: Finish) -> Bool {
+  sides.has(:place(finish.place))
+    and not slots_that_ensure(bracket, sides, finish.team).has(:place(last.place))
+}
 
 // Returns the slots that the team can't fill without also being on one of these sides, whether
 // that game comes earlier, later or in another branch.

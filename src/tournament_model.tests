@@ -174,17 +174,15 @@ fn Cup.check_entry(self, clash: Clash, lines: [Text]) {
   needs_results = lines.any(line => line.contains(", if "))
   if needs_results { expect lines[4] == "For example:" }
   cases = lines[if needs_results { 5 } else { 4 }..].map(line => read_case(line))
-  expect cases.map(case => case.who).sorted() == clash.affected.map(party => party.who)
-  expect cases.map(case => case.results.size).is_sorted()
+  by_whole_way = clash.affected.sorted_by(party => @shortest_ways(clash, party)[0].length)
+  expect cases.map(case => case.who) == by_whole_way.map(party => party.who)
   for case in cases {
     party = clash.affected.first_where(each => each.who == case.who) else panic("it's listed")
     expect party.pairs.has(case.pair)
-    for outcome in @outcomes_with(case.results) {
-      expect clash.first.sides.any(side => outcome[side] == case.pair.0)
-      expect clash.second.sides.any(side => outcome[side] == case.pair.1)
-    }
-
-    expect case.results.size == @fewest_results(clash, party)
+    expect @lead_to(case.results, clash, case.pair)
+    expect @shortest_ways(clash, party).any(way => {
+      way.pair == case.pair and @short_forms(clash, way).has(case.results)
+    })
   }
 }
 
@@ -215,19 +213,16 @@ fn read_results(condition: Str) -> List<Result> {
   })
 }
 
-// Also checks that the results are open and can happen, and that each team is known to be in each
-// of its stages, or gets there by the results that were listed before it.
-fn Cup.outcomes_with(self, results: [Result]) -> List<Outcome> {
-  for at, each in results {
-    expect @known(each.side) is none
-    expect @origins[each.side].entrants.any(side => {
-      @known(side) == each.team or results[..at].has(Result { team: each.team, side })
-    })
-  }
-
+// Says whether the results always bring the teams to the games, and checks that they're open and
+// can happen.
+fn Cup.lead_to(self, results: [Result], clash: Clash, pair: (Text, Text)) -> Bool {
+  expect results.all(each => @known(each.side) is none)
   matching = @outcomes.filter(outcome => results.all(each => outcome[each.side] == each.team))
   expect not matching.is_empty()
-  matching
+  matching.all(outcome => {
+    clash.first.sides.any(side => outcome[side] == pair.0)
+      and clash.second.sides.any(side => outcome[side] == pair.1)
+  })
 }
 
 // The results that take a team to the side, from the last side that it's known to fill.
@@ -238,18 +233,43 @@ fn Cup.path_to(self, outcome: Outcome, side: Str) -> List<Text> {
   @path_to(outcome, source else panic("a place goes to an entrant")) + [side]
 }
 
-fn Cup.fewest_results(self, clash: Clash, party: Party) -> Int? {
-  var counts = List<Int>()
+// A team for each game, the sides that take each of them there, and how many results that is.
+data Way { pair: (Text, Text), to_first: List<Text>, to_second: List<Text>, length: Int }
+
+fn Cup.shortest_ways(self, clash: Clash, party: Party) -> List<Way> {
+  var ways = Set<Way>()
   for outcome in @outcomes {
     for one in clash.first.sides {
       for other in clash.second.sides {
-        if not party.pairs.has((outcome[one], outcome[other])) { continue }
-        counts.push(Set.of(@path_to(outcome, one) + @path_to(outcome, other)).size)
+        pair = (outcome[one], outcome[other])
+        if not party.pairs.has(pair) { continue }
+        (to_first, to_second) = (@path_to(outcome, one), @path_to(outcome, other))
+        ways.add(Way { pair, to_first, to_second, length: Set.of(to_first + to_second).size })
       }
     }
   }
 
-  counts.min()
+  fewest = ways.map(way => way.length).min()
+  ways.keys().filter(way => way.length == fewest)
+}
+
+// Returns what an example may print for the way: each team's last result, and one more if that
+// wouldn't lead to the clash. A path's end can be last unless the other path goes through it.
+fn Cup.short_forms(self, clash: Clash, way: Way) -> List<List<Result>> {
+  ends = [(way.pair.0, way.to_first), (way.pair.1, way.to_second)].filter_map(
+    ((team, path)) => path.last().map(side => Result { team, side })
+  )
+  [one, other] = ends else return [ends]
+  if one == other { return [[one]] }
+
+  var orders = List<List<Result>>()
+  if not way.to_first.has(other.side) { orders.push([one, other]) }
+  if not way.to_second.has(one.side) { orders.push([other, one]) }
+  for edit order in orders {
+    if one.team == other.team and @lead_to(order[1..], clash, way.pair) { _ = order.remove(0) }
+  }
+
+  orders
 }
 
 // Checks all that --reach prints.
