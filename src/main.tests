@@ -551,6 +551,223 @@ test "a schedule with no results keeps its choice among equally short examples" 
   })
 }
 
+fn expect_report(arguments: Str, input: Str, printed: Str) {
+  with_tool(() => {
+    expect run_command(arguments, input: input) == CommandResult { exit_code: 1, stdout: printed }
+  })
+}
+
+const cup_and_plate = """
+  fields: North, South
+  walk: 10
+  teams: Lions, Tigers, Bears, Wolves, Hawks, Owls, Eagles, Crows
+  coach Ann Lee: Lions, Hawks
+  length: 40
+  extra: 10
+  rest: 30
+  game QF1: 08:00, North, Lions vs Tigers
+  game SF1: 10:00, North, winner of QF1 vs Bears
+  game Cup: 13:00, North, winner of SF1 vs Wolves
+  game QF2: 09:00, South, Hawks vs Owls
+  game SF2: 11:00, South, winner of QF2 vs Eagles
+  game Plate: 13:00, South, loser of SF2 vs Crows
+
+  """
+
+test "an example gives only the last result of each of a coach's teams" with scenarios {
+  printed = """
+    POSSIBLE CLASHES (in some outcomes)
+
+    Coach: Cup and Plate, 60 minutes short
+      Cup    13:00-13:50  North  winner of SF1 vs Wolves
+      Plate  13:00-13:50  South  loser of SF2 vs Crows
+      Plate starts 50 minutes before Cup's latest finish, and the walk takes 10 minutes.
+      For example:
+      - Ann Lee with Lions and Hawks, if Lions win SF1 and Hawks lose SF2
+
+    Clashes in 6 games: 0 certain, 1 possible.
+
+    """
+
+  expect_report("-", cup_and_plate, printed)
+}
+
+test "a team that's already in its game still has no result" with scenarios {
+  printed = """
+    POSSIBLE CLASHES (in some outcomes)
+
+    Coach: Cup and Plate, 60 minutes short
+      Cup    13:00-13:50  North  Lions (winner of SF1) vs Wolves
+      Plate  13:00-13:50  South  loser of SF2 vs Crows
+      Plate starts 50 minutes before Cup's latest finish, and the walk takes 10 minutes.
+      For example:
+      - Ann Lee with Lions and Hawks, if Hawks lose SF2
+
+    Clashes left in 6 games: 0 certain, 1 possible.
+    Results entered: 2. Past clashes: 0.
+
+    """
+
+  expect_report("-", cup_and_plate + "winner QF1: Lions\nwinner SF1: Lions\n", printed)
+}
+
+test "a rest example gives only its team's last result" with scenarios {
+  input = """
+    fields: North, South
+    walk: 10
+    teams: Lions, Tigers, Bears, Wolves, Hawks
+    length: 40
+    extra: 10
+    rest: 30
+    game QF1: 08:00, North, Lions vs Tigers
+    game QF2: 08:00, South, Bears vs Wolves
+    game SF: 10:00, North, winner of QF1 vs winner of QF2
+    game Final: 11:00, North, winner of SF vs Hawks
+    """
+
+  printed = """
+    CERTAIN CLASHES (in every outcome)
+
+    Rest: SF and Final, 20 minutes short
+      SF     10:00-10:50  North  winner of QF1 vs winner of QF2
+      Final  11:00-11:50  North  winner of SF vs Hawks
+      Final starts 10 minutes after SF's latest finish, and rest takes 30 minutes.
+      For example:
+      - Lions, if Lions win SF
+      - Tigers, if Tigers win SF
+      - Bears, if Bears win SF
+      - and 1 more, which --all lists
+
+    Clashes in 4 games: 1 certain, 0 possible.
+
+    """
+
+  expect_report("-", input, printed)
+}
+
+test "examples are in order of their whole ways" with scenarios {
+  input = """
+    fields: North
+    teams: Lions, Tigers, Bears, Wolves, Hawks
+    length: 40
+    extra: 10
+    rest: 30
+    game R1: 08:00, North, Lions vs Tigers
+    game QF: 09:30, North, winner of R1 vs Bears
+    game SF: 11:00, North, winner of QF vs Wolves
+    game Bronze: 12:00, North, loser of SF vs Hawks
+    """
+
+  printed = """
+    CERTAIN CLASHES (in every outcome)
+
+    Rest: SF and Bronze, 20 minutes short
+      SF      11:00-11:50  North  winner of QF vs Wolves
+      Bronze  12:00-12:50  North  loser of SF vs Hawks
+      Bronze starts 10 minutes after SF's latest finish, and rest takes 30 minutes.
+      For example:
+      - Wolves, if Wolves lose SF
+      - Bears, if Bears lose SF
+      - Lions, if Lions lose SF
+      - Tigers, if Tigers lose SF
+
+    Clashes in 4 games: 1 certain, 0 possible.
+
+    """
+
+  expect_report("--all -", input, printed)
+}
+
+test "a team's last result may be a place in a pool" with scenarios {
+  input = """
+    fields: North, South
+    walk: 10
+    teams: Lions, Tigers, Bears, Wolves, Hawks, Owls, Eagles
+    coach Ann Lee: Lions, Hawks
+    pool A: Lions, Tigers
+    pool B: Bears, Wolves
+    pool Wild: 2nd in A, 2nd in B
+    length: 40
+    extra: 10
+    rest: 30
+    game A1: 09:00, North, Lions vs Tigers, pool A
+    game B1: 09:00, South, Bears vs Wolves, pool B
+    game Playoff: 11:00, North, 1st in Wild vs Eagles
+    game Friendly: 11:30, South, Hawks vs Owls
+    """
+
+  printed = """
+    POSSIBLE CLASHES (in some outcomes)
+
+    Coach: Playoff and Friendly, 30 minutes short
+      Playoff   11:00-11:50  North  1st in Wild vs Eagles
+      Friendly  11:30-12:20  South  Hawks vs Owls
+      Friendly starts 20 minutes before Playoff's latest finish, and the walk takes 10 minutes.
+      For example:
+      - Ann Lee with Lions and Hawks, if Lions finish 1st in Wild
+
+    Clashes in 4 games: 0 certain, 1 possible.
+
+    """
+
+  expect_report("-", input, printed)
+}
+
+test "an example is shortened if its team is named in the later game" with scenarios {
+  input = """
+    fields: North
+    teams: Lions, Tigers, Bears, Wolves, Hawks
+    length: 40
+    extra: 10
+    rest: 30
+    game QF: 08:00, North, Lions vs Tigers
+    game SF: 09:30, North, winner of QF vs Bears
+    game Final: 11:00, North, winner of SF vs Wolves
+    game Friendly: 12:00, North, Lions vs Hawks
+    game Show: 13:00, North, Hawks vs Bears
+    """
+
+  printed = """
+    CERTAIN CLASHES (in every outcome)
+
+    Rest: Friendly and Show, 20 minutes short
+      Friendly  12:00-12:50  North  Lions vs Hawks
+      Show      13:00-13:50  North  Hawks vs Bears
+      Show starts 10 minutes after Friendly's latest finish, and rest takes 30 minutes.
+      - Hawks, whatever the results
+
+    POSSIBLE CLASHES (in some outcomes)
+
+    Rest: Final and Friendly, 20 minutes short
+      Final     11:00-11:50  North  winner of SF vs Wolves
+      Friendly  12:00-12:50  North  Lions vs Hawks
+      Friendly starts 10 minutes after Final's latest finish, and rest takes 30 minutes.
+      For example:
+      - Lions, if Lions win SF
+
+    Clashes in 5 games: 1 certain, 1 possible.
+
+    """
+
+  expect_report("-", input, printed)
+}
+
+test "a finish after midnight is refused" with scenarios {
+  input = """
+    fields: North
+    teams: Lions, Tigers
+    length: 40
+    extra: 10
+    rest: 30
+    game Late: 23:30, North, Lions vs Tigers
+    ended Late: 00:20
+    """
+
+  with_tool(() => {
+    expect_refusal(input, "line 7: game Late has to end after its kickoff, and on the same day")
+  })
+}
+
 test "an earlier result stays if the team could have its last one and miss a game" with scenarios {
   input = opening + """
     game Upper: 11:00, North, winner of G1 vs C
