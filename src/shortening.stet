@@ -18,7 +18,10 @@ pub fn shorten(bracket: Bracket, first: [Slot], second: [Slot], found: Scenario)
 
 // Says whether the result puts its team on one of the sides, and the team's last result might not.
 fn is_needed(bracket: Bracket, sides: [Slot], finish: Finish, last: Finish) -> Bool {
-  sides.has(:place(finish.place))
+  if not sides.has(:place(finish.place)) { return false }
+
+  // Usually the last result is from that very game, which is quicker to see.
+  bracket.stages[last.place.stage].entrants != sides
     and not slots_that_ensure(bracket, sides, finish.team).has(:place(last.place))
 }
 
@@ -29,22 +32,19 @@ fn slots_that_ensure(bracket: Bracket, sides: [Slot], team: Team) -> Set<Slot> {
 
   // Entering a stage is enough if every way out of it is.
   for index, stage in reverse bracket.stages {
-    if stage.teams.has(team) and places_of(bracket, index).all(slot => ensuring.has(slot)) {
+    if not stage.teams.has(team) { continue }
+    if every rank in 0..stage.entrants.size { ensuring.has(:place(Place { stage: index, rank })) } {
       ensuring.extend(stage.entrants)
     }
   }
 
   // A place in a stage is enough if each of the team's ways into it is.
   for index, stage in bracket.stages {
-    if stage.teams.has(team)
-        and stage.entrants.all(slot => ensuring.has(slot) or not bracket.is_open_to(slot, team)) {
-      ensuring.extend(places_of(bracket, index))
+    if not stage.teams.has(team) { continue }
+    if stage.entrants.all(slot => ensuring.has(slot) or not bracket.is_open_to(slot, team)) {
+      for rank in 0..stage.entrants.size { ensuring.add(:place(Place { stage: index, rank })) }
     }
   }
 
   ensuring
-}
-
-fn places_of(bracket: Bracket, stage: Size) -> List<Slot> {
-  List.filled_by(bracket.stages[stage].entrants.size, rank => Slot.place(Place { stage, rank }))
 }
