@@ -151,6 +151,8 @@ pub fn Bracket.teams_in(self, slot: Slot) -> BitSet {
 
 // Says whether the team fills the slot in some outcome.
 pub fn Bracket.is_open_to(self, slot: Slot, team: Team) -> Bool {
+  claim result == may_fill(@stages, slot, team)
+
   match slot {
     :team(named) => named == team
     :place(place) => @stages[place.stage].teams.has(team)

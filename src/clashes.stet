@@ -2,7 +2,8 @@
 import bitset { BitSet }
 import ./bracket { Slot, Team, plays_in }
 import ./certainty
-import ./progress { allows, come_true }
+import ./progress { allows }
+import ./results { come_true }
 import ./scenario { Goal, Scenario }
 import ./schedule { Coach, Game, Schedule }
 import ./timing { Minutes, is_too_tight }

@@ -9,7 +9,7 @@ import ./bracket {
   is_defined, is_order, is_outcome, plays_in,
 }
 import ./certainty
-import ./results { Finish }
+import ./results { Finish, come_true }
 import ./scenario { Goal, Scenario }
 import ./shortening { shorten }
 
@@ -56,11 +56,6 @@ pub spec fn allows(played: Progress, outcome: [[Int]]) -> Bool {
       fills(played.whole.stages, outcome, :place(place), team)
     }
   }
-}
-
-// The outcome puts the team of each of these results in its place.
-pub spec fn come_true(stages: [Stage], finishes: [Finish], outcome: [[Int]]) -> Bool {
-  every finish in finishes { fills(stages, outcome, :place(finish.place), finish.team) }
 }
 
 // The scenario's results can happen along with those that were entered, and then its teams are in

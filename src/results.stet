@@ -67,6 +67,11 @@ pub spec fn happen_in(results: [Finish], outcome: [[Int]]) -> Bool {
   }
 }
 
+// The outcome puts the team of each of these results in its place.
+pub spec fn come_true(stages: [Stage], finishes: [Finish], outcome: [[Int]]) -> Bool {
+  every finish in finishes { fills(stages, outcome, :place(finish.place), finish.team) }
+}
+
 // Consistent results can all happen in one outcome of the whole tournament.
 pub proof fn consistent_results_can_happen(bracket: Bracket, results: [Finish]) {
   require fit_bracket(bracket.stages, results)

@@ -490,31 +490,11 @@ proof fn same_groups_are_joined(
   same_games_are_played(played, first, second, here, there)
 }
 
-proof fn consistent_results_come_true(played: Bracket, finishes: [Finish]) {
-  require results.fit_bracket(played.stages, finishes)
-
-  claim any outcome: [[Int]] {
-    is_outcome(played.stages, outcome) and come_true(played.stages, finishes, outcome)
-  }
-
-  results.consistent_results_can_happen(played, finishes)
-  prove every outcome: [[Int]] {
-    every finish in finishes {
-      if results.happen_in(finishes, outcome) {
-        fills(played.stages, outcome, :place(finish.place), finish.team)
-      }
-    }
-  } by {
-    results.consistent_results_decide(played, finishes, outcome, :place(finish.place), finish.team)
-  }
-}
-
 proof fn sound_from_the_start(played: Progress, first: [Slot], second: [Slot], found: Scenario) {
-  require played.entered.is_empty() and scenario.is_sound(played.whole.stages, first, second, found)
+  require played.entered.is_empty()
+    and shortening.is_sound(played.whole.stages, first, second, found)
 
   claim is_sound(played, first, second, found)
-
-  consistent_results_come_true(played.whole, found.results)
 }
 
 // `finish` is the result of the whole bracket that `left` stands for.
@@ -563,14 +543,13 @@ proof fn renumbered_is_sound(
   found: Scenario,
 ) {
   require are_left_of(played, first, here) and are_left_of(played, second, there)
-  require scenario.is_sound(played.remaining.stages, here, there, found_left)
+  require shortening.is_sound(played.remaining.stages, here, there, found_left)
   require found.first == found_left.first and found.second == found_left.second
   require are_renumbered(played, found_left.results, found.results)
 
   claim is_sound(played, first, second, found)
 
   stages = played.whole.stages
-  consistent_results_come_true(played.remaining, found_left.results)
   prove every left: [[Int]] {
     if is_outcome(played.remaining.stages, left)
         and come_true(played.remaining.stages, found_left.results, left) {
