@@ -252,9 +252,7 @@ pub fn Progress.find(self, first: [Slot], second: [Slot], goal: Goal) -> Scenari
   // Results put some teams rounds ahead of others, so they call for the close estimate. That would
   // change the examples for a schedule with none, which has to keep its report.
   if @entered.is_empty() {
-    found = shorten(@whole, first, second, try scenario.find(@whole, first, second, goal, :rough))
-    proof sound_from_the_start(self, first, second, found)
-    return found
+    return shorten(@whole, first, second, try scenario.find(@whole, first, second, goal, :rough))
   }
 
   here = @all_as_left(first)

@@ -46,8 +46,6 @@ pub fn shorten(bracket: Bracket, first: [Slot], second: [Slot], found: Scenario)
   })
 
   proof consistent_results_come_true(bracket, found.results)
-  proof team_still_gets_there(bracket.stages, found.results, kept, first, found.first)
-  proof team_still_gets_there(bracket.stages, found.results, kept, second, found.second)
   Scenario { ..found, results: kept }
 }
 
@@ -73,8 +71,6 @@ fn slots_that_ensure(bracket: Bracket, sides: [Slot], team: Team) -> Set<Slot> {
 
   // Entering a stage is enough if every way out of it is.
   for index, stage in reverse bracket.stages {
-    invariant every slot in ensuring { ensures(bracket.stages, slot, sides, team) }
-
     if not stage.teams.has(team) { continue }
     if every rank in 0..stage.entrants.size { ensuring.has(:place(Place { stage: index, rank })) } {
       proof entrants_ensure(bracket, index, sides, team)

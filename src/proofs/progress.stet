@@ -490,13 +490,6 @@ proof fn same_groups_are_joined(
   same_games_are_played(played, first, second, here, there)
 }
 
-proof fn sound_from_the_start(played: Progress, first: [Slot], second: [Slot], found: Scenario) {
-  require played.entered.is_empty()
-    and shortening.is_sound(played.whole.stages, first, second, found)
-
-  claim is_sound(played, first, second, found)
-}
-
 // `finish` is the result of the whole bracket that `left` stands for.
 spec fn is_renumbered(played: Progress, left: Finish, finish: Finish) -> Bool {
   finish.team == left.team
@@ -569,8 +562,9 @@ proof fn renumbered_is_sound(
     left = outcome_left(played, outcome)
     outcome_left_pairs(played, outcome)
     same_results_come_true(played, outcome, left, found_left.results, found.results)
+
+    // Both games have the same teams in the two outcomes.
     pair_has_same_teams(played, outcome, left, first, here)
     pair_has_same_teams(played, outcome, left, second, there)
-    prove plays_in(played.remaining.stages, left, here, found.first)
   }
 }

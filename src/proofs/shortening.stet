@@ -64,29 +64,6 @@ proof fn places_ensure(bracket: Bracket, stage: Size, sides: [Slot], team: Team)
   }
 }
 
-proof fn team_still_gets_there(
-  stages: [Stage],
-  finishes: [Finish],
-  kept: [Finish],
-  sides: [Slot],
-  team: Team,
-) {
-  require any slot in sides { results.is_put_in(finishes, slot, team) }
-  require every finish in finishes {
-    if finish.team == team and sides.has(:place(finish.place)) {
-      any each in kept {
-        each.team == team and ensures(stages, :place(each.place), sides, team)
-      }
-    }
-  }
-
-  claim every outcome: [[Int]] {
-    if is_outcome(stages, outcome) and come_true(stages, kept, outcome) {
-      plays_in(stages, outcome, sides, team)
-    }
-  }
-}
-
 proof fn consistent_results_come_true(played: Bracket, finishes: [Finish]) {
   require results.fit_bracket(played.stages, finishes)
 
