@@ -76,10 +76,11 @@
 - "Past clashes" counts the certain and the possible, but none that the results rule out.
 - A game is only over by its time. A result doesn't make its clashes past, and nor does `ended`
   without `now`.
-- An example comes from the fewest open results that show each team's whole way to its side.
-  Examples are listed by that number, and not by how many results they print.
+- An example is shortened from the fewest open results that show each team's whole way to its side.
 - Among equally short ways, the one that's used may change once any result is entered.
 - An example gives the last result of each team's way, even if the team would be in that game either
   way, as with two open places that play each other.
 - If a team could have its last result and still miss the other game of a rest clash, the example
-  also gives the result that puts it in that game, and no other.
+  also gives the result that puts it in that game, and no other. That happens when the team has two
+  ways to a game, as it does from a pool, or when one winner is used in two later games.
+- The refusal of a team that could be in a game or a pool twice gives its whole way there.

@@ -32,6 +32,20 @@ finish is given, that takes its place.
 | Coach | Between the games of two of their teams, a coach has less than the walk. |
 | Order | A game kicks off before the latest finish of a game whose result it needs directly, or that counts toward a standing that it needs. |
 
+## Reading an example
+An example gives each team's last result, which may be a win, a loss or a place in a pool. If Lions
+win SF1, it goes without saying that they won their quarterfinal:
+
+    - Ann Lee with Lions and Hawks, if Lions win SF1 and Hawks lose SF2
+
+A rest clash needs one team in both games, and its last result doesn't always say that much. In a
+double elimination, Lions can win the final without playing in the losers' game. So for a clash
+between that game and the replay, the result that puts them in it stays too:
+
+    - Lions, if Lions lose Upper and Lions win Final
+
+The teams and coaches that need the fewest results come first, counting those that go without saying.
+
 ## Writing a schedule
 Start from [examples/spring-cup.txt](examples/spring-cup.txt). Durations are whole minutes.
 
@@ -82,6 +96,9 @@ Add these lines as things happen, anywhere in the schedule and in any order.
 Only the outcomes that agree with the results count, in `--reach` too. A result is refused until all
 the sides of its game or pool are *known*, which is when just one team is left for each. So three
 places of four settle the fourth. To change a line, edit it, since a second one is refused.
+
+A finish at or after midnight can't be entered. `ended Late: 00:20` is refused for a game at 23:30,
+so leave that line out, and the game keeps its latest finish.
 
 A clash is *past* if both its games finish at or before `now`. Those are counted, and not listed.
 Results and finishes aren't checked against `now`, so you can enter one to see what it would do.
@@ -150,26 +167,29 @@ and it's proved that there always is one.
   making the standings wait for the pool's games are only tested.
 - The teams that can reach a game are exactly those that some outcome puts in it. A side that's
   taken as known has that team in every outcome.
-- Results that pass the check below can all happen in one outcome, and then the clash happens to the
-  team or coach that's named, whatever else does. So no example contradicts a result that was
-  entered. Every possible clash has such results.
+- An example's results, as shortened, can all happen in one outcome, and then the clash happens to
+  the team or coach that's named, whatever else does. So no example contradicts a result that was
+  entered. Every possible clash has such results. This rests on the check below.
+- Shortening an example adds no result, and keeps each team's last one.
 
-**Checked on every run:** the results for each rest or coach clash have to be consistent with
-what's left of the bracket, and bring one team to both games, or two different teams of the coach.
-If they don't, the program stops with a panic. So no clash is ever invented, and the proofs above
-rely on that, but it's only tested that the panic never comes.
+**Checked on every run:** before they're shortened, the results for each rest or coach clash have to
+be consistent with what's left of the bracket, and bring one team to both games, or two different
+teams of the coach. If they don't, the program stops with a panic. So no clash is ever invented, and
+the proofs above rely on that, but it's only tested that the panic never comes.
 
 **Only tested**
 - Reading the schedule into its bracket, times, walks, coaches and results, which includes working
   out the games that each one waits for, which results to accept, and refusing its other mistakes.
-- That an example's results are all still open, and are the fewest that show each team's way to the
-  games, and that clashes are listed once each and in order.
+- That an example's results are all still open and come from a shortest way to the games, that an
+  earlier result only stays where it's needed, and that clashes, examples and their results are
+  listed once each and in order.
 - The wording of the report and of `--reach`, with its known sides and counts, and the exit code.
 - For those three, the whole command is compared with playing out every outcome of small random
   schedules. They have pools, crossovers, wild cards, pools fed by results and a second day, and the
   printed results are read back and tried. They're also tried with random results, real finishes
   and times. Each mark is left out in turn, which has to be refused.
-- That a schedule without the lines for a tournament under way keeps its report, by examples.
+- That a schedule without the lines for a tournament under way keeps its report, apart from the
+  shorter examples. That's tested by examples.
 - That a kickoff from 01:00 to 06:59 needs am or pm, for every minute of the day, and that no list
   may name one thing twice, on random lists. Other mistakes in a schedule are tested by examples.
 - That it finishes, and how fast. 3,500 games in pools and finals, a knockout of 1,024 teams, or 64
