@@ -141,12 +141,11 @@ finals, and Ann Lee is now sure to be needed at both:
     Results entered: 3. Past clashes: 1.
 
 ## How sure it is
-Apart from the one about pool marks, the proofs start from the schedule once it has been read, with
-its names looked up, and end at the list of clashes that the report is written from. They cover
-schedules of any size, and every run that finishes. [src/clash_rules.stet](src/clash_rules.stet),
-[src/all_clear.stet](src/all_clear.stet) and [src/progress.stet](src/progress.stet) have the
-definitions that they use. An *outcome* here is one that agrees with every result that was entered,
-and it's proved that there always is one.
+Finding the clashes is proved, for schedules of any size and every run that finishes. Reading the
+schedule and printing the report are only tested. An *outcome* here is a way for the tournament to go
+that agrees with every result that was entered, and it's proved that there always is one. The exact
+definitions are in [src/clash_rules.stet](src/clash_rules.stet),
+[src/all_clear.stet](src/all_clear.stet) and [src/progress.stet](src/progress.stet).
 
 **Proved**
 - If no clash is found, then in every outcome each game kicks off with its field free, its teams
@@ -155,22 +154,25 @@ and it's proved that there always is one.
   both finished by `now`.
 - No clash that some outcome would produce is left out unless it's past, and nor is a team or a
   coach that it could affect. No past clash is listed.
-- A clash is called certain exactly when no outcome avoids it. For a coach clash, that's when one of
-  its listed coaches is always due at both games, even if sometimes with the same team.
+- A clash is called certain exactly when no outcome avoids it, though it may not always hit the same
+  team or coach. For a coach clash, that's when every outcome has one of its listed coaches due at
+  both games, even if with the same team.
 - Time is counted in whole minutes from the latest finish. The minutes short are at least 1, and are
   exactly how much later the second game would have to kick off for that rest, walk, field or
   result. Putting a real finish in place of the right game's latest one is only tested.
 - In a schedule that's accepted, no outcome has a team play itself or enter one pool twice, and the
   winner of a game is never its loser. That goes for the outcomes that the results rule out too.
 - In a schedule that's accepted, a game with a side on a pool's line is among that pool's games,
-  unless it's marked `not pool` for it. Reading the marks and sides, matching their names, and
-  making the standings wait for the pool's games are only tested.
+  unless it's marked `not pool` for it. The side has to be written as the pool has it: a game that
+  says `Lions` is missed by a pool that says `winner of S1`, even if Lions won S1. Making the
+  standings wait for the pool's games is only tested.
 - The teams that can reach a game are exactly those that some outcome puts in it. A side that's
   taken as known has that team in every outcome.
 - An example's results, as shortened, can all happen in one outcome, and then the clash happens to
   the team or coach that's named, whatever else does. So no example contradicts a result that was
   entered. Every possible clash has such results. This rests on the check below.
-- Shortening an example adds no result, and keeps each team's last one.
+- Shortening an example adds no result, and keeps the last one that it lists for each team. That
+  they're listed in the order of the rounds, and that the others are dropped, is only tested.
 
 **Checked on every run:** before they're shortened, the results for each rest or coach clash have to
 be consistent with what's left of the bracket, and bring one team to both games, or two different
@@ -178,13 +180,14 @@ teams of the coach. If they don't, the program stops with a panic. So no clash i
 the proofs above rely on that, but it's only tested that the panic never comes.
 
 **Only tested**
-- Reading the schedule into its bracket, times, walks, coaches and results, which includes working
-  out the games that each one waits for, which results to accept, and refusing its other mistakes.
+- Reading the schedule's bracket, pool marks, times, walks, coaches and results. That includes
+  matching names, working out which games each game waits for, deciding which results to accept, and
+  refusing other mistakes.
 - That an example's results are all still open and come from a shortest way to the games, that an
   earlier result only stays where it's needed, and that clashes, examples and their results are
   listed once each and in order.
 - The wording of the report and of `--reach`, with its known sides and counts, and the exit code.
-- For those three, the whole command is compared with playing out every outcome of small random
+- To test all of the above, the command is compared with playing out every outcome of small random
   schedules. They have pools, crossovers, wild cards, pools fed by results and a second day, and the
   printed results are read back and tried. They're also tried with random results, real finishes
   and times. Each mark is left out in turn, which has to be refused.
@@ -194,5 +197,5 @@ the proofs above rely on that, but it's only tested that the panic never comes.
   may name one thing twice, on random lists. Other mistakes in a schedule are tested by examples.
 - That it finishes, and how fast. 3,500 games in pools and finals, a knockout of 1,024 teams, or 64
   seeded teams that play off for every place take about three seconds or less, with results or
-  without. It's slowest when one coach has nearly every team of a division that's sorted through
-  many pools, which can take 15 seconds.
+  without. It can be far slower when one coach has nearly every team of a division. With 31 of 32
+  teams that play off for every place, it gave no answer in nine minutes ([REVIEWS.md](REVIEWS.md)).
