@@ -78,3 +78,62 @@ These look deliberate, but could hurt. I saw each one.
 7. **A rest example may give two results for one team,** though the ticket asks for one (the open
    question in NOTES.md). In the random schedules it never gave more than two, and the example was
    always false without the earlier one.
+
+## 2027-01-08, at 15186c3
+The code is the same as above, so those findings stand. I looked where that review didn't.
+
+Tried, with no wrong answer and no panic:
+- 1,000 tournaments of 8 to 32 teams, each checked at five points from the first result to the last.
+  They had double eliminations, plates, Swiss rounds and second pool stages, and ran over midnight,
+  New Year and a leap day. A separate model sampled outcomes, and matched the whole list of clashes
+  once all results were in. It also checked their order, the dates and times in the rows, and the
+  minutes in the sentence under them.
+- The same schedules with no results, on the build from before there were results (5fc9a69). Only
+  the examples were shorter, as rule 10 in NOTES.md says.
+- 60,000 damaged copies of the given cases, huge numbers, odd arguments and closed streams.
+- The speed of about 2,300 tournaments of 16 to 256 teams, with byes, long rests and many coaches.
+  A week of 6,360 games in 20 divisions takes under two seconds.
+
+### Bugs
+**3. Entering one result can turn a check of 0.1 seconds into nearly six minutes.** This looks like
+another way into bug 1, but from a schedule that's fast before the tournament starts. Run bug 1's
+script with `coached` at 30, and add the line that this prints, which puts a guest team last:
+
+```python
+print("standings P: " + "?, " * 31 + "T0")
+```
+
+- Right: `Clashes left in 96 games: 395 certain, 310 possible.`, in seconds. Without the line it
+  takes 0.1, and the line only rules outcomes out.
+- Seen: that answer, after 346 seconds with nothing printed, while one other check was running.
+
+**4. A name with an invisible direction mark is refused.** (Minor.) Such marks come along with names
+that are pasted from a phone's contacts, or from Hebrew or Arabic text.
+
+```python
+print("fields: N\nlength: 40\nextra: 10\nrest: 30")
+print("teams: Lions\u200e, Bears\ngame X: 09:00, N, Lions vs Bears")
+```
+
+- Right: `No clashes in 1 game, whatever the results.`, as with U+200B. NOTES.md says that names match
+  whatever their "invisible characters", and neither it nor README.md gives an exception.
+- Seen: `line 5: this line has a hidden control character`, and exit code 2. The same goes for U+200F
+  and U+202C, and for a mark in a comment. It doesn't say which character, or where on the line.
+
+### For the owner to decide
+I saw each of these too.
+
+8. **A team with no game isn't noticed,** unless it's in a pool. If Ann coaches `Lions 2` and `C`, and
+   the one game of Lions 2 says `Lions 1` by mistake, her clash gets "No clashes". That's much like
+   the third of the "Three slips". A file that's lost its last games passes in the same way.
+9. **`07:30` for an evening game is read as the morning.** With `7:00pm` and `07:30` on one field,
+   the report is "No clashes". Only 01:00 to 06:59 needs am or pm.
+10. **A wrong year in one `day` line hides clashes.** Games at 09:00 on one field on 2027-05-01 and
+    2026-05-01 get "No clashes", and that report shows no dates.
+11. **A pool that's fed by results needs no games at all.** That's meant for wild cards, but a second
+    pool stage whose games were all left out gets "No clashes" too.
+12. **A game may be named `East vs West`, but its winner can only be a second side.**
+    `winner of East vs West vs C` is refused with `there's no game named "East"`.
+13. **A very large division is slow with ordinary coaches too,** if its pools feed one overall ranking.
+    With pools of four, a knockout of every team and two teams to each coach, 64 teams take 0.8
+    seconds, 128 take 10 and 256 take 105. README.md only warns of a coach with nearly every team.
