@@ -3,7 +3,7 @@ const opening = """
   fields: North, South, Far
   walk North, South: 10
   walk: 40
-  teams: Lions, Tigers, Hawks, Owls, Bears
+  teams: Lions, Tigers
   length: 50
   extra: 10
   rest: 30
@@ -11,8 +11,11 @@ const opening = """
 
   """
 
+// Hawks, Owls and Bears take part if the lines name them.
 fn clashes_with(lines: [Str]) -> List<Text> {
-  plan = schedule.parse(opening + lines.join("\n"))
+  more = lines.join("\n")
+  others = ["Hawks", "Owls", "Bears"].filter(team => more.contains(team))
+  plan = schedule.parse(opening + others.map(team => "teams: {team}\n").join("") + more)
   find_all(plan).map(clash => {
     chance = if clash.is_certain { "certain" } else { "possible" }
     games = "{plan.games[clash.first].name} {plan.games[clash.second].name}"
@@ -85,7 +88,8 @@ test "a standing isn't known until the pool's last game is over" {
 }
 
 test "rest is counted across midnight" {
-  days = "day: 2027-12-31\n{opening}game G2: 23:30, North, Hawks vs Owls\nday: 2028-01-01\n"
+  days = "day: 2027-12-31\n{opening}teams: Hawks, Owls\n"
+    + "game G2: 23:30, North, Hawks vs Owls\nday: 2028-01-01\n"
   expect find_all(schedule.parse("{days}game G3: 00:59, North, Hawks vs Lions")).size == 1
   expect find_all(schedule.parse("{days}game G3: 01:00am, North, Hawks vs Lions")).is_empty()
   expect find_all(schedule.parse("{days}game G3: 09:00, North, Hawks vs Lions")).is_empty()

@@ -106,6 +106,7 @@ pub fn random_cup(edit rng: random.Rng) -> (Cup, List<Text>) {
     }
   }
 
+  cup.add_friendlies(copy rng)
   (cup, invalid)
 }
 
@@ -158,7 +159,7 @@ fn Cup.end_games(edit self, edit rng: random.Rng) -> List<Text> {
 
 // May set the time to about the finish of some game, and returns the line that says so.
 fn Cup.set_now(edit self, edit rng: random.Rng) -> List<Text> {
-  if @games.is_empty() or rng.chance(0.5) { return [] }
+  if rng.chance(0.5) { return [] }
   now = @games[rng.below(@games.size)].kickoff + rng.below(8)
   @now = now
   ["now: {@days.get(now / minutes_in_day) else ""} {clock(now)}"]
@@ -197,6 +198,15 @@ fn Cup.add_later_stage(edit self, edit rng: random.Rng, number: Int) -> List<Tex
   @add_game(edit rng, name, sides, [])
   @play(["winner of {name}", "loser of {name}"], Origin { entrants: sides, deciders: [name] })
   sides
+}
+
+// Gives a game to each team that has none. Nothing depends on these, so they add no outcomes.
+fn Cup.add_friendlies(edit self, take rng: random.Rng) {
+  for team in teams {
+    if @games.any(game => game.sides.has(team)) { continue }
+    others = teams.filter(other => other != team)
+    @add_game(edit rng, "F{team}", [team, others[rng.below(others.size)]], [])
+  }
 }
 
 // Half of the time, the sides are chosen from those of the latest stages, to make longer paths.

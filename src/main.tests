@@ -10,16 +10,18 @@ const spring_cup_report: [u8] = embed "../examples/spring-cup.out"
 const midday_lines: [u8] = embed "../examples/spring-cup-midday.txt"
 const midday_report: [u8] = embed "../examples/spring-cup-midday.out"
 
-const opening = """
-  fields: North, South
-  walk: 0
-  teams: A, B, C, D, E
-  length: 50
-  extra: 10
-  rest: 30
-  game G1: 09:00, North, A vs B
-
+fn opening(teams: Str) -> Text {
   """
+    fields: North, South
+    walk: 0
+    teams: {teams}
+    length: 50
+    extra: 10
+    rest: 30
+    game G1: 09:00, North, A vs B
+
+    """
+}
 
 fn with_tool(scene: fn()) {
   scenarios.run(main, autostart: false, files: [("cup", spring_cup.utf8_lossy())], scene)
@@ -41,7 +43,7 @@ test "halfway through the example, the clashes that are left are reported" with 
 
 test "a schedule with no clashes exits with 0" with scenarios {
   with_tool(() => {
-    expect run_command("-", input: opening)
+    expect run_command("-", input: opening("A, B"))
       == CommandResult { stdout: "No clashes in 1 game, whatever the results.\n" }
   })
 }
@@ -50,14 +52,15 @@ test "bad input exits with 2, and gets no report" with scenarios {
   with_tool(() => {
     expect run_command("x")
       == CommandResult { exit_code: 2, stderr: "clashes: \"x\": no such file or folder\n" }
-    expect run_command("-", input: opening + "coach Ann: Z")
+    expect run_command("-", input: opening("A, B") + "coach Ann: Z")
       == CommandResult { exit_code: 2, stderr: "clashes: line 8: there's no team named \"Z\"\n" }
     expect run_command("").exit_code == 2
   })
 }
 
 test "clashes that need no results say so" with scenarios {
-  input = opening + "game G2: 23:30, North, A vs B\ngame G3: 23:45, North, C vs D\ncoach Ann: A, C"
+  input = opening("A, B, C, D")
+    + "game G2: 23:30, North, A vs B\ngame G3: 23:45, North, C vs D\ncoach Ann: A, C"
   with_tool(() => {
     expect run_command("-", input: input).stdout == """
       CERTAIN CLASHES (in every outcome)
@@ -80,7 +83,7 @@ test "clashes that need no results say so" with scenarios {
 }
 
 test "three cases are listed, or all of them with --all" with scenarios {
-  input = opening + """
+  input = opening("A, B, C, D, E") + """
     game G2: 09:00, South, C vs D
     game G3: 11:00, North, winner of G1 vs winner of G2
     game G4: 12:00, North, loser of G3 vs E
@@ -96,7 +99,7 @@ test "three cases are listed, or all of them with --all" with scenarios {
 }
 
 test "--reach lists the teams that can reach each game" with scenarios {
-  input = opening + """
+  input = opening("A, B, C, D") + """
     game Final: 13:00, North, loser of G2 vs D
     game G2: 10:00, South, C vs winner of G1
     """
@@ -516,7 +519,7 @@ test "--reach shows a known side in its row, and gives it no line" with scenario
 }
 
 test "only its own standings change the row of a pool of one team" with scenarios {
-  input = opening + """
+  input = opening("A, B, C, D, E") + """
     pool P: C
     game G2: 09:00, South, C vs D, pool P
     game G3: 10:15, South, 1st in P vs E
@@ -538,7 +541,7 @@ test "only its own standings change the row of a pool of one team" with scenario
 
 // "Ann with C and A, if A lose G1 and C win G2" is as short, and the close estimate would pick it.
 test "a schedule with no results keeps its choice among equally short examples" with scenarios {
-  input = opening + """
+  input = opening("A, B, C, D") + """
     coach Ann: A, C
     game G2: 11:30, North, loser of G1 vs C
     game G3: 11:00, South, D vs winner of G2
@@ -769,7 +772,7 @@ test "a finish after midnight is refused" with scenarios {
 }
 
 test "an earlier result stays if the team could have its last one and miss a game" with scenarios {
-  input = opening + """
+  input = opening("A, B, C, D, E") + """
     game Upper: 11:00, North, winner of G1 vs C
     rest: 200
     game Lower: 13:00, North, loser of Upper vs D
@@ -792,11 +795,10 @@ test "an earlier result stays if the team could have its last one and miss a gam
 }
 
 test "a team that goes on to two games at once keeps a result from each" with scenarios {
-  input = opening + """
+  input = opening("A, B, C, D, E, F") + """
     game Cup: 11:00, North, winner of G1 vs C
     game Shield: 13:00, North, winner of G1 vs D
     game Cup Final: 15:00, North, winner of Cup vs E
-    teams: F
     game Shield Final: 15:00, South, winner of Shield vs F
     """
 
@@ -807,7 +809,7 @@ test "a team that goes on to two games at once keeps a result from each" with sc
 }
 
 test "a refusal still gives a team's whole way" with scenarios {
-  input = opening + """
+  input = opening("A, B, C") + """
     game G2: 11:00, North, winner of G1 vs C
     game G3: 13:00, North, winner of G2 vs A
     """

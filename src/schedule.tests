@@ -12,6 +12,8 @@ const opening = """
 
   """
 
+fn game_for(team: Str) -> Text { "game Lions and {team}: 20:00, North, Lions vs {team}\n" }
+
 fn refusal(more: Str) -> Text { refusal_of(opening + more) }
 
 fn refusal_of(text: Str) -> Text {
@@ -36,7 +38,8 @@ test "a team that could meet itself is refused, with the results that lead there
 }
 
 test "the winner of a game may play its loser" {
-  expect refusal("game G2: 12:00, North, winner of G1 vs loser of G1") == "accepted"
+  expect refusal("{game_for("Bears")}game G2: 12:00, North, winner of G1 vs loser of G1")
+    == "accepted"
 }
 
 test "coaches and fields are checked" {
@@ -113,7 +116,7 @@ test "names that read differently are different names" {
   (one, other) =
     each(("U1 12", "U11 2"), ("1 1", "11"), ("A+", "A-"), ("1-1", "11"), ("Pena", "Peña"))
   lines = lines_naming(one) + lines_naming(other)
-  expect refusal("walk: 5\n{lines.join("\n")}") == "accepted"
+  expect refusal("walk: 5\n{game_for(one)}{game_for(other)}{lines.join("\n")}") == "accepted"
 }
 
 // Returns what's said of the schedule once the line with this index is rewritten.
@@ -148,13 +151,14 @@ test "no list may name one thing twice, however it's typed and wherever it comes
   listed = rng.sample(names, rng.between(1, names.size))
   teams = "teams: {listed.join(", ")}\n"
   games = listed.map(name => "game {name}: 12:00, North, {name} vs Bears, pool P\n").join("")
+  friendlies = (listed + ["Bears"]).map(name => game_for(name)).join("")
   pools = listed.map(name => "pool {name}: winner of G1\n").join("")
 
   // The lines that a list needs, followed by its start, and then the words before each name.
   (start, prefix) = each(
-    ("walk: 5\nfields: ", ""),
-    ("teams: ", ""),
-    ("{teams}coach Ann: ", ""),
+    ("walk: 5\n{game_for("Bears")}fields: ", ""),
+    ("{friendlies}teams: ", ""),
+    ("{teams}{friendlies}coach Ann: ", ""),
     ("{teams}{games}pool P: ", ""),
     ("{pools}game G2: 12:00, North, winner of G1 vs Bears, ", "pool "),
     ("{pools}game G2: 12:00, North, winner of G1 vs Bears, ", "not pool "),
