@@ -288,6 +288,39 @@ test "a coach's line that names a team twice is refused" with scenarios {
   })
 }
 
+// The next line is line 6.
+const two_fields = """
+  fields: North, South
+  walk: 10
+  length: 40
+  extra: 10
+  rest: 30
+
+  """
+
+test "a team with no game is refused" with scenarios {
+  input = two_fields + """
+    teams: Lions 1, Lions 2, Tigers, Bears, Hawks, Owls
+    coach Ann Lee: Lions 2, Bears
+    game G1: 09:00, North, Lions 1 vs Tigers
+    game G2: 09:00, South, Bears vs Hawks
+    game G3: 13:00, North, Lions 1 vs Owls
+    """
+
+  with_tool(() => {
+    expect_refusal(input, "line 6: Lions 2 have no game")
+    mended = input.replace("Lions 1 vs Tigers", "Lions 2 vs Tigers")
+    expect run_command("-", input: mended).stdout.contains("Coach: G1 and G2")
+
+    // These say more about what's wrong.
+    expect_refusal(mended.replace("2 vs", "3 vs"), `line 8: there's no team named "Lions 3"`)
+    expect_refusal(
+      input + "\npool A: Lions 2",
+      `line 11: Lions 2 have no game that ends with ", pool A"`,
+    )
+  })
+}
+
 test "a real finish replaces the latest one, earlier or later" with scenarios {
   input = """
     fields: North, South
