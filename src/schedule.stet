@@ -38,10 +38,22 @@ pub type Schedule {
   claim entrants_differ(@draw.bracket.stages)
   claim is_by_kickoff(@games)
   claim identical(@progress.whole, @draw.bracket)
+  claim every_team_plays(@draw, @games)
 
 spec fn is_by_kickoff(games: [Game]) -> Bool {
   every later, game in games {
     every earlier in 0..later { games[earlier].period.kickoff <= game.period.kickoff }
+  }
+}
+
+spec fn every_team_plays(cup: Draw, games: [Game]) -> Bool {
+  every team in 0..cup.teams.list.size { has_game(cup.bracket.stages, games, team) }
+}
+
+// The team is named as a side of one of the games.
+spec fn has_game(stages: [Stage], games: [Game], team: Team) -> Bool {
+  any game in games {
+    stages.get(game.stage) is some(stage) and stage.entrants.has(:team(team))
   }
 }
 

@@ -144,6 +144,22 @@ test "a schedule that lacks any one of its marks is refused, and told how to men
   }
 }
 
+test "the first team with no game is refused, wherever it's listed" (seed: u64) {
+  set_time_limit(120s)
+  var rng = random.new(seed)
+  (planned, _) = random_cup(edit rng)
+  (_, text) = planned.under_way(edit rng)
+  var lines = text.lines()
+  for line in ["teams: Idle, Spare", "teams: Late", "coach Ann: A, Spare"] {
+    lines.insert(rng.below(lines.size + 1), line)
+  }
+
+  at = lines.find_where(line => line.starts_with("teams: ") and not line.contains(" A, "))
+    else panic("it's written")
+  first = if lines[at] == "teams: Late" { "Late" } else { "Idle" }
+  expect refusal_of(lines.join("\n")) == "{at + 1}: {first} have no game"
+}
+
 // A repeat is likely to stand for something that was left out, so no list may drop it silently.
 test "no list may name one thing twice, however it's typed and wherever it comes" (seed: u64) {
   var rng = random.new(seed)
