@@ -25,6 +25,7 @@
 12. No example gives a result that it didn't give before examples were shortened.
 13. Shortening changes only the examples' results. The rest of the report, `--reach`, the refusals
     and the exit code don't depend on it.
+14. In a schedule that's accepted, every team is named as a side of some game.
 
 ## Other rules
 - A pool's open places may be taken in any order, since tie-breaks can separate any teams. A pool

@@ -55,7 +55,7 @@ Start from [examples/spring-cup.txt](examples/spring-cup.txt). Durations are who
 | `fields: North, South` | Some fields. There may be several such lines. |
 | `walk North, South: 5` | The walk between two fields, either way. Every two fields need one. |
 | `walk: 15` | The walk between any two fields that have none of their own. |
-| `teams: Lions, Tigers, Bears` | Some teams. There may be several such lines. |
+| `teams: Lions, Tigers, Bears` | Some teams. There may be several such lines. Each team needs a game that names it. |
 | `coach Ann Lee: Lions, Bears` | A coach, and all their teams, once each. A team may have any number of coaches. |
 | `pool A: Lions, Tigers, Bears` | Sides that are ranked together. Each team that it names needs a pool game. |
 | `day: 2027-05-01` | The day of the games below. A one-day tournament can leave it out. |

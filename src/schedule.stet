@@ -76,6 +76,7 @@ pub fn parse(input: [u8]) -> Schedule {
   coaches = coaches_of(written, cup.teams)
   played = updates.progress_of(written, cup)
   now = updates.time_now(written)
+  check_every_team_plays(cup, games)
   Schedule { venue: grounds, coaches, draw: cup, games, progress: played, now }
 }
 
@@ -119,6 +120,18 @@ fn team_entered_twice(played: Bracket, index: Size) -> Scenario? {
 
   proof bracket.players_are_listed(played, index)
   none
+}
+
+// A team with no game was probably mistyped as another, and its clashes would be missed.
+fn check_every_team_plays(cup: Draw, games: [Game]) {
+  claim succeeds == every_team_plays(cup, games)
+
+  sides = Set.of(games.flat_map(game => copy cup.bracket.stages[game.stage].entrants))
+  for team, name in cup.teams.list {
+    if not sides.has(:team(team)) {
+      fail Mistake { line: name.line, message: "{name.text} have no game" }
+    }
+  }
 }
 
 fn games_by_kickoff(written: Draft, grounds: Venue, cup: Draw) -> List<Game> {
