@@ -321,6 +321,27 @@ test "a team with no game is refused" with scenarios {
   })
 }
 
+test "12:15am is refused, wherever it's written" with scenarios {
+  input = two_fields + """
+    teams: Lions, Tigers, Bears, Hawks
+    game G1: 12:00pm, North, Lions vs Tigers
+    game G2: 12:15am, North, Bears vs Hawks
+    """
+
+  message = `"12:15am" could be night or day, so write 00:15 or 12:15pm`
+  with_tool(() => {
+    expect_refusal(input, "line 8: {message}")
+    expect run_command("-", input: input.replace("12:15am", "12:15pm")).stdout
+      .contains("Field: G1 and G2")
+
+    at_night = input.replace("12:15am", "00:15")
+    expect run_command("--reach -", input: at_night).stdout.starts_with("G2  00:15-01:05 ")
+    for line in ["ended G1: 12:15am", "now: 12:15am", "now: 2027-05-01 12:15am"] {
+      expect_refusal("{at_night}\n{line}", "line 9: {message}")
+    }
+  })
+}
+
 test "a real finish replaces the latest one, earlier or later" with scenarios {
   input = """
     fields: North, South
