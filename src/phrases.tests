@@ -1,7 +1,7 @@
 test "times are read on either clock" {
   expect time_of_day("00:00") == 0 and time_of_day("23:59") == 1439
   expect time_of_day("9:05am") == 545 and time_of_day("1:30 PM") == 810
-  expect time_of_day("12:10am") == 10 and time_of_day("12:10pm") == 730
+  expect time_of_day("00:10") == 10 and time_of_day("12:10pm") == 730
 }
 
 test "an ambiguous or impossible time is refused" {
@@ -12,7 +12,7 @@ test "an ambiguous or impossible time is refused" {
 // Returns the minute that's read, or else the reason why not.
 fn reading_of(text: Str) -> Text { "{time_of_day(text) catch e { return e.message }}" }
 
-test "every minute of the day can be written, but from 1:00 to 6:59 only with am or pm" {
+test "every minute of the day can be written, but not in a way that's easily 12 hours out" {
   for hour in 0..24 {
     for minute in 0..60 {
       meant = "{hour * 60 + minute}"
@@ -23,7 +23,15 @@ test "every minute of the day can be written, but from 1:00 to 6:59 only with am
 
       on_dial = (hour + 11) % 12 + 1
       for bare in ["{on_dial.zero_pad(2)}:{minutes_text}", "{on_dial}:{minutes_text}"] {
-        expect reading_of(bare + if hour < 12 { "am" } else { "pm" }) == meant
+        for ending in if hour < 12 { ["am", " AM"] } else { ["pm", " PM"] } {
+          reading = reading_of(bare + ending)
+          if hour == 0 {
+            expect reading.ends_with("write 00:{minutes_text} or 12:{minutes_text}pm")
+          } else {
+            expect reading == meant
+          }
+        }
+
         if on_dial <= 6 {
           expect reading_of(bare).ends_with("write {bare}am or {bare}pm")
         }
