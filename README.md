@@ -76,6 +76,8 @@ Put all of a coach's teams on one line. A misspelled coach can't be noticed: `An
 `Anne Lee` are taken for two people, and the clashes between their teams would be missed.
 
 A kickoff from `01:00` to `06:59` needs am or pm, so that an afternoon game isn't read as the night.
+`12:00am` to `12:59am` are refused, so write `12:15pm` for the day or `00:15` for the night. Both
+rules go for `ended` and `now` too.
 
 `length`, `extra` and `rest` have to be set above the first game. They and `day` last until they're
 set again. The other lines can be in any order.
@@ -193,8 +195,9 @@ the proofs above rely on that, but it's only tested that the panic never comes.
   and times. Each mark is left out in turn, which has to be refused.
 - That a schedule without the lines for a tournament under way keeps its report, apart from the
   shorter examples. That's tested by examples.
-- That a kickoff from 01:00 to 06:59 needs am or pm, for every minute of the day, and that no list
-  may name one thing twice, on random lists. Other mistakes in a schedule are tested by examples.
+- That a kickoff from 01:00 to 06:59 needs am or pm and that 12:00am to 12:59am are refused, for
+  every minute of the day, and that no list may name one thing twice, on random lists. Other mistakes
+  in a schedule are tested by examples.
 - That it finishes, and how fast. 3,500 games in pools and finals, a knockout of 1,024 teams, or 64
   seeded teams that play off for every place take about three seconds or less, with results or
   without. It can be far slower when one coach has nearly every team of a division. With 31 of 32

@@ -47,10 +47,22 @@ fn is_small_hours(minute: MinuteOfDay) -> Bool { 1 * 60 <= minute < 7 * 60 }
 pub fn time_of_day(text: Str) -> MinuteOfDay {
   // Adding "am" only makes a time of text that has no am or pm already.
   if clock_reading("{text}am") is some(minute) and is_small_hours(minute) {
-    fail BadPhrase { message: "\"{text}\" could be night or day, so write {text}am or {text}pm" }
+    fail night_or_day(text, "{text}am", "{text}pm")
   }
 
-  clock_reading(text.lower_ascii()) else fail expected("a time such as 09:00 or 1:30pm", text)
+  lower = text.lower_ascii()
+  minute = clock_reading(lower) else fail expected("a time such as 09:00 or 1:30pm", text)
+
+  // "12:15am" is often written for a quarter past noon.
+  if minute < 60 and lower.ends_with("am") {
+    fail night_or_day(text, "00:{minute.zero_pad(2)}", "12:{minute.zero_pad(2)}pm")
+  }
+
+  minute
+}
+
+fn night_or_day(text: Str, at_night: Str, by_day: Str) -> BadPhrase {
+  BadPhrase { message: "\"{text}\" could be night or day, so write {at_night} or {by_day}" }
 }
 
 fn clock_reading(text: Str) -> MinuteOfDay? {
