@@ -427,6 +427,54 @@ test "a clash is past once both its games have finished" with scenarios {
   })
 }
 
+test "a time now that leaves nothing to check is refused" with scenarios {
+  games = """
+    teams: Lions, Tigers, Bears, Hawks
+    game G1: 10:00, North, Lions vs Tigers
+    game G2: 10:15, North, Bears vs Hawks
+
+    """
+
+  dated = "{two_fields}day: 2027-05-01\n{games}"
+  message = "every game is over by then, so there's nothing to check: the last finish is"
+  with_tool(() => {
+    expect_refusal("{two_fields}now: 9:00pm\n{games}", "line 6: {message} 11:05")
+    expect run_command("-", input: "{two_fields}now: 9:00am\n{games}").stdout
+      .contains("Field: G1 and G2")
+    expect_refusal("{dated}now: 2028-05-01 09:00", "line 10: {message} Sat 2027-05-01 11:05")
+    expect_refusal(
+      "{dated}ended G2: 10:55\nnow: 2027-05-01 10:55",
+      "line 11: {message} Sat 2027-05-01 10:55",
+    )
+  })
+}
+
+test "a minute before the last finish, there's still something to check" with scenarios {
+  input = two_fields + """
+    teams: Lions, Tigers, Bears, Hawks
+    day: 2027-05-01
+    game G1: 23:45, North, Lions vs Tigers
+    day: 2027-05-02
+    game G2: 00:15, North, Bears vs Hawks
+    now: 2027-05-02 1:04am
+    """
+
+  printed = """
+    CERTAIN CLASHES (in every outcome)
+
+    Field: G1 and G2, 20 minutes short
+      G1  Sat 2027-05-01 23:45-00:35 (+1 day)  North  Lions vs Tigers
+      G2  Sun 2027-05-02 00:15-01:05           North  Bears vs Hawks
+      G2 starts 20 minutes before G1's latest finish, and needs its field.
+
+    Clashes left in 2 games: 1 certain, 0 possible.
+    Results entered: 0. Past clashes: 0.
+
+    """
+
+  expect_report("-", input, printed)
+}
+
 // The next line is line 13.
 const semifinals = """
   fields: North, South
