@@ -22,6 +22,10 @@ pub data Game {
   ended: Int? = none,
 }
 
+pub fn latest_finish(game: Game) -> Int {
+  game.ended else (game.kickoff + game.length + game.extra)
+}
+
 pub data Pool { name: Text, members: List<Text> }
 
 // The team that each side, such as "winner of K1", turns out to be.
@@ -58,6 +62,19 @@ pub fn Cup.known(self, side: Str) -> Text? {
 
 pub fn clock(minutes: Int) -> Text {
   "{(minutes / 60 % 24).zero_pad(2)}:{(minutes % 60).zero_pad(2)}"
+}
+
+pub fn Cup.as_reported(self, time: Int) -> Text {
+  day = time / minutes_in_day
+  if @days.is_empty() { clock(time) } else { "{["Fri", "Sat"][day]} {@days[day]} {clock(time)}" }
+}
+
+pub fn Cup.now_line(self, now: Int) -> Text {
+  "now: {@days.get(now / minutes_in_day) else ""} {clock(now)}"
+}
+
+pub fn Cup.last_finish(self) -> Int {
+  @games.map(game => latest_finish(game)).max() else panic("every team has a game")
 }
 
 // A game says whether it counts toward each pool that has one of its sides. The order varies.
@@ -157,12 +174,13 @@ fn Cup.end_games(edit self, edit rng: random.Rng) -> List<Text> {
   lines
 }
 
-// May set the time to about the finish of some game, and returns the line that says so.
+// May set the time to about the finish of some game, though before the last finish, and returns the
+// line that says so.
 fn Cup.set_now(edit self, edit rng: random.Rng) -> List<Text> {
   if rng.chance(0.5) { return [] }
-  now = @games[rng.below(@games.size)].kickoff + rng.below(8)
+  now = min(@games[rng.below(@games.size)].kickoff + rng.below(8), @last_finish() - 1)
   @now = now
-  ["now: {@days.get(now / minutes_in_day) else ""} {clock(now)}"]
+  [@now_line(now)]
 }
 
 // Adds up to two pools of named teams, which may have a crossover game.

@@ -418,8 +418,9 @@ test "a clash is past once both its games have finished" with scenarios {
 
   with_tool(() => {
     expect run_command("-", input: input) == CommandResult { exit_code: 1, stdout: printed }
-    expect run_command("-", input: input.replace("10:50", "11:41")) == CommandResult {
-      stdout: "No clashes left in 5 games, whatever the results.\n"
+    later = input.replace("10:50", "11:41") + "\ngame G6: 15:00, North, Lions vs Tigers"
+    expect run_command("-", input: later) == CommandResult {
+      stdout: "No clashes left in 6 games, whatever the results.\n"
         + "Results entered: 0. Past clashes: 3.\n",
     }
 

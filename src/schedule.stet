@@ -39,6 +39,7 @@ pub type Schedule {
   claim is_by_kickoff(@games)
   claim identical(@progress.whole, @draw.bracket)
   claim every_team_plays(@draw, @games)
+  claim if @now is some(now) { has_game_left(@games, now) }
 
 spec fn is_by_kickoff(games: [Game]) -> Bool {
   every later, game in games {
@@ -54,6 +55,12 @@ spec fn every_team_plays(cup: Draw, games: [Game]) -> Bool {
 spec fn has_game(stages: [Stage], games: [Game], team: Team) -> Bool {
   any game in games {
     stages.get(game.stage) is some(stage) and stage.entrants.has(:team(team))
+  }
+}
+
+spec fn has_game_left(games: [Game], now: Time) -> Bool {
+  any game in games {
+    game.period.kickoff + game.period.length + game.period.extra > now
   }
 }
 

@@ -1,6 +1,6 @@
 // Checks a printed report against playing out every outcome of its schedule. It reads the report as
 // an organizer would, and uses none of the program's code.
-import ./cup_model { Cup, Game, Outcome, clock, minutes_in_day, teams }
+import ./cup_model { Cup, Game, Outcome, clock, latest_finish, minutes_in_day, teams }
 
 // A team or a coach, and the teams that make a clash theirs if one is in each game.
 data Party { who: Text, pairs: List<(Text, Text)> }
@@ -14,8 +14,6 @@ data Clash {
   is_certain: Bool = true,
   affected: List<Party> = [],
 }
-
-fn latest_finish(game: Game) -> Int { game.ended else (game.kickoff + game.length + game.extra) }
 
 fn Cup.is_over(self, game: Game) -> Bool { @now is some(now) and latest_finish(game) <= now }
 
@@ -107,9 +105,8 @@ fn reason_for(activity: Str, needed: Int) -> Text {
 // A game's row in a table, with one space between the columns.
 fn Cup.row(self, game: Game) -> Text {
   day = game.kickoff / minutes_in_day
-  date = if @days.is_empty() { "" } else { "{["Fri", "Sat"][day]} {@days[day]} " }
   overnight = if latest_finish(game) / minutes_in_day > day { " (+1 day)" } else { "" }
-  times = "{date}{clock(game.kickoff)}-{clock(latest_finish(game))}{overnight}"
+  times = "{@as_reported(game.kickoff)}-{clock(latest_finish(game))}{overnight}"
   sides = game.sides.map(side => {
     if not teams.has(side) and @known(side) is some(team) { "{team} ({side})" } else { side }
   })

@@ -1,5 +1,5 @@
 import random
-import ./cup_model { random_cup, teams }
+import ./cup_model { latest_finish, random_cup, teams }
 import ./schedule
 
 // The lines that a test adds start at line 12.
@@ -46,7 +46,8 @@ test "the time now has a date exactly when the games have days" {
   dated = "day: 2027-05-01\n{opening}"
   time = each("13:30", "1:30pm", "1:30 PM")
   expect schedule.parse("{opening}Now: {time}").now == 13 * 60 + 30
-  plan = schedule.parse("{dated}now: 2027-05-02 {time}")
+  second_day = "day: 2027-05-02\ngame Last: 18:00, North, Hawks vs Owls\n"
+  plan = schedule.parse("{dated}{second_day}now: 2027-05-02 {time}")
   expect plan.now == plan.games[0].period.kickoff + (24 + 5) * 60 + 30
   expect refusal("now: 2027-05-02 {time}").starts_with("12: the games have no days")
   expect refusal_of("now: {time}\n{dated}").starts_with("1: the games have days")
@@ -56,6 +57,25 @@ test "the time now is written as a kickoff is" {
   expect refusal("now: 01:30").starts_with(`12: "01:30" could be night or day`)
   expect refusal(each("now: 9:30", "now:", "now: 2027-05-02")).starts_with("12: expected a time")
   expect refusal("now: 2027-02-29 11:30").starts_with("12: expected a date")
+}
+
+test "the time now is accepted exactly when some game finishes after it" (seed: u64) {
+  set_time_limit(120s)
+  var rng = random.new(seed)
+  (planned, _) = random_cup(edit rng)
+  (cup, text) = planned.under_way(edit rng)
+  others = text.lines().filter(line => not line.starts_with("now:")).join("\n")
+  for game in cup.games {
+    for now in latest_finish(game) - 1..=latest_finish(game) + 1 {
+      said = refusal_of("{cup.now_line(now)}\n{others}")
+      if now < cup.last_finish() {
+        expect said == "accepted"
+      } else {
+        expect said.starts_with("1: ")
+        expect said.ends_with("the last finish is {cup.as_reported(cup.last_finish())}")
+      }
+    }
+  }
 }
 
 test "a setting with only updates below it is still refused" {
