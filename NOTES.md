@@ -26,6 +26,8 @@
 13. Shortening changes only the examples' results. The rest of the report, `--reach`, the refusals
     and the exit code don't depend on it.
 14. In a schedule that's accepted, every team is named as a side of some game.
+15. In a schedule that's accepted, some game finishes after `now`, by its real or else its latest
+    finish.
 
 ## Other rules
 - A pool's open places may be taken in any order, since tie-breaks can separate any teams. A pool
@@ -77,6 +79,8 @@
 - "Past clashes" counts the certain and the possible, but none that the results rule out.
 - A game is only over by its time. A result doesn't make its clashes past, and nor does `ended`
   without `now`.
+- The refusal of `now` gives the last finish with its own date, even if that game kicked off the day
+  before.
 - An example is shortened from the fewest open results that show each team's whole way to its side.
 - Among equally short ways, the one that's used may change once any result is entered.
 - An example gives the last result of each team's way, even if the team would be in that game either

@@ -103,6 +103,7 @@ A finish at or after midnight can't be entered. `ended Late: 00:20` is refused f
 so leave that line out, and the game keeps its latest finish.
 
 A clash is *past* if both its games finish at or before `now`. Those are counted, and not listed.
+If every game finishes at or before `now`, there's nothing left to check, so that line is refused.
 Results and finishes aren't checked against `now`, so you can enter one to see what it would do.
 
 Halfway through the Spring Cup, [these lines](examples/spring-cup-midday.txt) have been added:

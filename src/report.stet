@@ -7,7 +7,6 @@ import ./timing { minutes_per_day }
 import ./wording
 
 const usual_case_count = 3
-const weekdays = ["Mon", "Tue", "Wed", "Thu", "Fri", "Sat", "Sun"]
 
 pub fn of_clashes(plan: Schedule, found: Findings, lists_all_cases: Bool) -> Text {
   proved require clashes.leaves_only_past_out(plan, found.left)
@@ -142,12 +141,11 @@ fn revealed_team(plan: Schedule, slot: Slot) -> Str? {
 fn times(game: Game) -> Text {
   kickoff = game.period.kickoff.floor_mod(minutes_per_day)
   finish = kickoff + (game.period.latest_finish() - game.period.kickoff)
-  var text = "{clock(kickoff)}-{clock(finish % minutes_per_day)}"
+  start = wording.moment(game.period.kickoff, with_date: game.day is not none)
+  var text = "{start}-{wording.clock(finish % minutes_per_day)}"
   if finish >= minutes_per_day {
     text.add(" (+{(finish / minutes_per_day).with_noun("day")})")
   }
 
-  if game.day is some(date) { "{weekdays[date.weekday() - 1]} {date} {text}" } else { text }
+  text
 }
-
-fn clock(minute: Int) -> Text { "{(minute / 60).zero_pad(2)}:{(minute % 60).zero_pad(2)}" }

@@ -5,7 +5,7 @@ import ./bracket {
   Bracket, Place, Slot, Stage, Team, always_differ, entrants_differ, fills, is_outcome, loser,
   plays_in, winner,
 }
-import ./draft { Draft, Mistake }
+import ./draft { Draft, Mistake, Now }
 import ./draw { Draw }
 import ./names { Names }
 import ./progress { Progress }
@@ -84,6 +84,7 @@ pub fn parse(input: [u8]) -> Schedule {
   played = updates.progress_of(written, cup)
   now = updates.time_now(written)
   check_every_team_plays(cup, games)
+  if written.now is some(given) { check_game_is_left(games, given) }
   Schedule { venue: grounds, coaches, draw: cup, games, progress: played, now }
 }
 
@@ -139,6 +140,17 @@ fn check_every_team_plays(cup: Draw, games: [Game]) {
       fail Mistake { line: name.line, message: "{name.text} have no game" }
     }
   }
+}
+
+// A time after every game is probably a slip, and would make every clash past.
+fn check_game_is_left(games: [Game], now: Now) {
+  claim succeeds == has_game_left(games, now.time)
+
+  last = games.map(game => game.period.latest_finish()).max() else panic("a schedule has a game")
+  if last > now.time { return }
+  message = "every game is over by then, so there's nothing to check: the last finish is "
+    + wording.moment(last, with_date: now.has_date)
+  fail Mistake { line: now.line, message }
 }
 
 fn games_by_kickoff(written: Draft, grounds: Venue, cup: Draw) -> List<Game> {
