@@ -342,6 +342,50 @@ test "12:15am is refused, wherever it's written" with scenarios {
   })
 }
 
+test "a style of quote or dash doesn't make two people of one coach" with scenarios {
+  (one, other) = each(
+    (`Robert "Bo" Lee`, "Robert 'Bo' Lee"),
+    (`Robert "Bo" Lee`, "Robert «Bo» Lee"),
+    ("O'Neil", "O\u{2032}Neil"),
+    ("O'Neil", "O\u{2bb}Neil"),
+    ("Ann-Lee", "Ann\u{2212}Lee"),
+  )
+
+  input = two_fields + """
+    teams: Lions, Tigers, Bears, Hawks
+    coach {one}: Lions
+    coach {other}: Bears
+    game G1: 09:00, North, Lions vs Tigers
+    game G2: 09:00, South, Bears vs Hawks
+    """
+
+  with_tool(() => expect_refusal(input, "line 8: line 7 already has a coach named \"{other}\""))
+}
+
+test "a team is found with any style of quote or dash, and printed as it's listed" with scenarios {
+  input = two_fields + """
+    teams: O'Neil FC, Tigers, Red-Sox, Hawks "B"
+    coach Ann Lee: O\u{2032}Neil FC, Red\u{2212}Sox
+    game G1: 09:00, North, O\u{2bb}Neil FC vs Tigers
+    game G2: 09:00, South, Red-Sox vs Hawks «B»
+    """
+
+  printed = """
+    CERTAIN CLASHES (in every outcome)
+
+    Coach: G1 and G2, 60 minutes short
+      G1  09:00-09:50  North  O'Neil FC vs Tigers
+      G2  09:00-09:50  South  Red-Sox vs Hawks "B"
+      G2 starts 50 minutes before G1's latest finish, and the walk takes 10 minutes.
+      - Ann Lee with O'Neil FC and Red-Sox, whatever the results
+
+    Clashes in 2 games: 1 certain, 0 possible.
+
+    """
+
+  expect_report("-", input, printed)
+}
+
 test "a real finish replaces the latest one, earlier or later" with scenarios {
   input = """
     fields: North, South
