@@ -75,9 +75,8 @@ fn retyped(edit rng: random.Rng, name: Str) -> Text {
   for c in name.chars {
     ways: List<Text> = match c {
       ' ' => ["", " ", "  ", "\u{a0}"]
-      '\'' => ["'", "`", "\u{b4}", "\u{2bc}", "\u{2018}", "\u{2019}"]
-      '"' => ["\"", "\u{201c}", "\u{201d}", "\u{201e}"]
-      '-' => ["-", " - ", "\u{2010}", "\u{2011}", "\u{2013}", "\u{2014}"]
+      '\'' | '"' => "'`\u{b4}\u{2bb}\u{2bc}‘’′\"“”„«»\u{2033}".char_list().map(quote => "{quote}")
+      '-' => ["-", " - ", "\u{2010}", "\u{2011}", "\u{2013}", "\u{2014}", "\u{2212}"]
       else => ["{c}", unicode.upper("{c}"), unicode.lower("{c}"), unicode.nfd("{c}")]
     }
 
@@ -113,8 +112,15 @@ test "a name is the same name however it's typed" (seed: u64) {
 }
 
 test "names that read differently are different names" {
-  (one, other) =
-    each(("U1 12", "U11 2"), ("1 1", "11"), ("A+", "A-"), ("1-1", "11"), ("Pena", "Peña"))
+  (one, other) = each(
+    ("U1 12", "U11 2"),
+    ("1 1", "11"),
+    ("A+", "A-"),
+    ("1-1", "11"),
+    ("Pena", "Peña"),
+    ("Ann-Lee", "Ann Lee"),
+    ("A'", "A''"),
+  )
   lines = lines_naming(one) + lines_naming(other)
   expect refusal("walk: 5\n{game_for(one)}{game_for(other)}{lines.join("\n")}") == "accepted"
 }
