@@ -28,6 +28,7 @@
 14. In a schedule that's accepted, every team is named as a side of some game.
 15. In a schedule that's accepted, some game finishes after `now`, by its real or else its latest
     finish.
+16. Two names that differ only in their style of quote or dash are one name.
 
 ## Other rules
 - A pool's open places may be taken in any order, since tie-breaks can separate any teams. A pool
@@ -61,8 +62,10 @@
 - A kickoff that's refused for being from 1:00 to 6:59 is shown with am and with pm, whether its
   hour has one digit or two. The report prints every time on the 24-hour clock.
 - A duration is at most 525,600 minutes, which is a year, and a game's length is at least 1.
-- Names match whatever their case, spacing, invisible characters, and style of quote or dash. A
-  space only counts between two digits, so `U1 12` isn't `U11 2`.
+- Names match whatever their case, spacing and invisible characters. A space only counts between two
+  digits, so `U1 12` isn't `U11 2`.
+- Quotes and dashes match one for one, so `A''` isn't `A"`, and `Ann--Lee` isn't `Ann—Lee`. An accent
+  that's typed by itself, as in `O´Neil`, is a quote. A soft hyphen is invisible, and isn't a dash.
 - Names have no commas or colons. Two teams, fields, coaches, pools or games can't share one, and a
   team's can't read as a result or contain "vs".
 - A schedule is refused if it has no games, a setting with no game below it, a game that depends on

@@ -72,6 +72,9 @@ goes for any kind of side, so `winner of S1` needs a mark if a pool's line says 
 final between `1st in A` and `2nd in A` needs none for A. A standing only waits for the games that
 count, and only a game that counts toward no pool has a winner and a loser.
 
+In any name, a quotation mark, an apostrophe or a prime matches any other, single or double, and so
+does a dash, a hyphen or a minus. `Ann-Lee` and `Ann Lee` are still different names.
+
 Put all of a coach's teams on one line. A misspelled coach can't be noticed: `Ann Lee` and
 `Anne Lee` are taken for two people, and the clashes between their teams would be missed.
 

@@ -37,7 +37,7 @@ pub fn Names.name_of(self, number: Size) -> Str { @list[number].text }
 fn key_of(name: Str) -> Text {
   var visible = ""
   for c in name.chars {
-    if not unicode.is_default_ignorable(c) { visible.push_char(plain_form(c)) }
+    if not unicode.is_default_ignorable(c) { visible.push_char(c) }
   }
 
   var key = ""
@@ -46,17 +46,40 @@ fn key_of(name: Str) -> Text {
     key.add(word)
   }
 
-  unicode.name_key(key)
+  var plain = ""
+  for c in unicode.name_key(key).chars { plain.push_char(plain_form(c)) }
+  plain
 }
 
-// Phones and word processors replace quotes and hyphens as they're typed.
+// Phones and word processors replace quotes and hyphens as they're typed, and keyboards differ.
 fn plain_form(c: Char) -> Char {
+  if is_quote(c) { '\'' } else if is_dash(c) { '-' } else { c }
+}
+
+fn is_quote(c: Char) -> Bool {
   match c {
-    '`' | '\u{b4}' | '\u{2bc}' | '\u{2018}'..='\u{201b}' => '\''
-    '\u{201c}'..='\u{201f}' => '"'
-    '\u{2010}'..='\u{2015}' => '-'
-    else => c
+    // Quotation marks, and then their East Asian and ornamental forms.
+    '\'' | '"' | '«' | '»' | '‹' | '›' | '\u{2018}'..='\u{201f}' | '\u{2e42}' => true
+    '\u{300c}'..='\u{300f}' | '\u{301d}'..='\u{301f}' | '\u{fe41}'..='\u{fe44}' => true
+    '\u{ff02}' | '\u{ff07}' | '\u{ff62}' | '\u{ff63}' => true
+    '\u{275b}'..='\u{2760}' | '\u{276e}' | '\u{276f}' | '\u{1f676}'..='\u{1f678}' => true
+
+    // Primes, and the apostrophes of other alphabets.
+    '\u{2032}'..='\u{2037}' | '\u{2057}' | '\u{2b9}'..='\u{2bf}' | '\u{2ee}' => true
+    '\u{55a}' | '\u{5f3}' | '\u{5f4}' | '\u{7f4}' | '\u{7f5}' | '\u{a78c}' => true
+
+    // Accents by themselves, which are typed as apostrophes.
+    '`' | '\u{b4}' | '\u{2ca}' | '\u{2cb}' | '\u{ff40}' => true
+    '\u{384}' | '\u{1fbd}' | '\u{1fbf}' | '\u{1ffe}' => true
+    else => false
   }
+}
+
+// Unicode's category leaves out the minus signs and a few rare dashes.
+fn is_dash(c: Char) -> Bool {
+  unicode.category(c) is :dash_punctuation
+    or c is '\u{2212}' | '\u{2d7}' | '\u{2052}' | '\u{207b}' | '\u{208b}' | '\u{2796}'
+    or c is '\u{2043}' | '\u{2053}' | '\u{2e43}'
 }
 
 test "a name is found whatever its case, and keeps its spelling" {
