@@ -26,10 +26,11 @@ test "a clash is certain exactly when every outcome has it" (seed: u64) {
   (cup, slots) = random_bracket(edit rng)
   outcomes = all_outcomes(cup)
   teams = BitSet.new().complement(team_count).list()
+  largest_group = each(3, team_count)
   for _ in 0..10 {
     first = rng.sample(slots, 2)
     second = rng.sample(slots, 2)
-    groups = List.filled_by(rng.below(5), _ => rng.sample(teams, rng.between(1, 3)))
+    groups = List.filled_by(rng.below(5), _ => rng.sample(teams, rng.between(1, largest_group)))
     always_clashes = outcomes.all(outcome => groups.any(group => {
       first.any(slot => group.has(outcome.team_in(slot)))
         and second.any(slot => group.has(outcome.team_in(slot)))

@@ -96,12 +96,28 @@ expect_summary_partway() {
   fi
 }
 
+# A director coaches every team but the first few, and there may be standings for the first pool.
+expect_summary_with_director() {
+  schedule "$1" "$2" 10 0 > cup
+  echo "coach Director: $(awk -v t="$3" 'BEGIN { while (t < 63) printf "T%d, ", t++ }')T63" >> cup
+  if [ -n "$4" ]; then echo "standings P0: $4" >> cup; fi
+  summary=$(ulimit -t 15; "$PROGRAM" cup | grep '^Clashes' || true)
+  if [ "$summary" != "$5" ]; then
+    echo "$1 $2 with a director and $3 other teams: expected '$5' in time, but got '$summary'"
+    exit 1
+  fi
+}
+
 # Every team is ranked again with all the others, so it can still reach every game.
 expect_summary_partway overall 'Clashes left in 224 games: 336 certain, 4,000 possible.'
 
 for seeding in table overall tiers lower; do
   for playoff in places ladder; do
     expect_summary $seeding $playoff 10 0 'No clashes in 224 games, whatever the results.'
+
+    # With one other team, the director is due at all 32 games of each round (7 * 496).
+    expect_summary_with_director $seeding $playoff 1 '' \
+      'Clashes in 224 games: 3,472 certain, 0 possible.'
 
     # Now every team is a minute short of rest, and 16 coaches have two teams each. That's certain
     # to hurt 5 * 64 times between rounds of the playoff, and each coach in the opening round. It
@@ -112,3 +128,12 @@ for seeding in table overall tiers lower; do
     expect_summary $seeding $playoff 11 16 "Clashes in 224 games: 336 certain, $possible possible."
   done
 done
+
+# Two other teams meet in the opening round, which leaves 465 clashes there, and T0 finishes last.
+# Later, a clash can only be avoided if T0 can reach one of its games. From a table that's 1, 2, 4,
+# 8, 16 and then 32 games of each round, and from an overall ranking it's all of them.
+last_of_64=$(awk 'BEGIN { for (i = 1; i < 64; i++) printf "?, "; print "T0" }')
+expect_summary_with_director table places 2 "$last_of_64" \
+  'Clashes left in 224 games: 2,139 certain, 1,302 possible.'
+expect_summary_with_director overall places 2 '?, ?, ?, T0' \
+  'Clashes left in 224 games: 465 certain, 2,976 possible.'
