@@ -4,8 +4,8 @@
 // pair of sides is sure to cause it.
 import bitset { BitSet }
 import ./bracket {
-  Bracket, Place, Slot, Stage, Team, are_defined, fills, is_defined, is_outcome, may_fill, plays_in,
-  slot_is_filled, as_entered, no_team_is_overlooked, with_result,
+  Bracket, Place, Slot, Stage, Team, are_defined, are_never_same, fills, is_defined, is_outcome,
+  may_fill, plays_in, slot_is_filled, as_entered, no_team_is_overlooked, with_result,
 }
 import ./tracing { Step, Trace }
 
@@ -72,30 +72,33 @@ pub fn is_certain(bracket: Bracket, first: [Slot], second: [Slot], groups: [BitS
   true
 }
 
-// For each team that's in a group, the teams that share a group with it, including itself.
-type Links { partners: Map<Team, BitSet> }
+type Links {
+  members: BitSet,              // The teams that are in a group.
+  partners: Map<Team, BitSet>,  // For each, the teams that share a group with it, including itself.
+}
 
 fn Links.new(groups: [BitSet]) -> Links {
   claim stands_for(result, groups)
 
-  var partners = Map<Team, BitSet>()
+  var links = Links { members: BitSet.new(), partners: Map() }
   for index, group in groups {
-    invariant stands_for(Links { partners }, groups[..index])
+    invariant stands_for(links, groups[..index])
 
+    links.members.add_all(group)
     members = group.list()
     for count, team in members {
       invariant every a: Team {
         every b: Team {
-          are_linked(Links { partners }, a, b)
+          are_linked(links, a, b)
             == (share_group(groups[..index], a, b) or (members[..count].has(a) and group.has(b)))
         }
       }
 
-      partners.get_or_insert(team, BitSet.new()).add_all(group)
+      links.partners.get_or_insert(team, BitSet.new()).add_all(group)
     }
   }
 
-  Links { partners }
+  links
 }
 
 // Stops following the slots that can't cause the clash.
@@ -116,6 +119,8 @@ fn Links.ways_out(self, bracket: Bracket, path: Trace) -> List<Trace> {
     proof no_outcome_escapes(bracket, self, path)
     return []
   }
+
+  if @has_too_few_others(bracket, path) { return [] }
 
   steps = path.steps(bracket, _ => true)
   proof some_step_escapes(bracket, self, path, steps)
@@ -141,4 +146,39 @@ fn Links.must_join(self, bracket: Bracket, here: Slot, there: Slot) -> Bool {
     @partners.get(team) is some(linked)
       and (if here == there { linked.has(team) } else { linked.has_all(others) })
   })
+}
+
+// If this is true, too few other teams can reach the games to keep linked teams out of them. A game
+// takes two teams, so a coach with all but one is sure to be at each, though on no side for sure.
+fn Links.has_too_few_others(self, bracket: Bracket, path: Trace) -> Bool {
+  claim if result { always_clashes(bracket.stages, self, path) }
+
+  // This settles most traces, without going through the teams.
+  if not must_have_one_of(bracket, path.first, @members)
+      or not must_have_one_of(bracket, path.second, @members) {
+    return false
+  }
+
+  var sure_to_clash = BitSet.new()
+  for team, linked in @partners {
+    invariant always_meet_partner(bracket.stages, self, sure_to_clash, path.second)
+
+    if must_have_one_of(bracket, path.second, linked) { sure_to_clash.add(team) }
+  }
+
+  must_have_one_of(bracket, path.first, sure_to_clash)
+}
+
+// If this is true, every outcome puts one of the teams on one of the sides.
+fn must_have_one_of(bracket: Bracket, sides: [Slot], teams: BitSet) -> Bool {
+  claim if result { always_has_one_of(bracket.stages, sides, teams) }
+
+  proof every_slot_is_filled(bracket)
+  if sides.any(slot => teams.has_all(bracket.teams_in(slot))) { return true }
+  [one, other] = sides else return false
+  var others = bracket.teams_in(one)
+  others.add_all(bracket.teams_in(other))
+  others.remove_all(teams)
+  proof two_teams_take_two_sides(bracket, one, other, teams, others.list())
+  others.list().size < 2 and bracket.are_apart(one, other)
 }

@@ -119,12 +119,38 @@ spec fn has_sure_link(stages: [Stage], links: Links, path: Trace) -> Bool {
   }
 }
 
+// The sides have one of the teams in every outcome.
+spec fn always_has_one_of(stages: [Stage], sides: [Slot], teams: BitSet) -> Bool {
+  every outcome: [[Int]] {
+    if is_outcome(stages, outcome) and are_defined(stages, sides) {
+      any team: Team { plays_in(stages, outcome, sides, team) and teams.has(team) }
+    }
+  }
+}
+
+// Every outcome gives the sides a team that's linked to each of these.
+spec fn always_meet_partner(stages: [Stage], links: Links, teams: BitSet, sides: [Slot]) -> Bool {
+  every team: Team {
+    if teams.has(team) {
+      links.partners.get(team) is some(linked) and always_has_one_of(stages, sides, linked)
+    }
+  }
+}
+
+spec fn always_clashes(stages: [Stage], links: Links, path: Trace) -> Bool {
+  every outcome: [[Int]] { not escapes(stages, outcome, links, path) }
+}
+
 proof fn no_outcome_escapes(bracket: Bracket, links: Links, path: Trace) {
   require has_sure_link(bracket.stages, links, path)
 
   claim every outcome: [[Int]] { not escapes(bracket.stages, outcome, links, path) }
 
-  prove every outcome: [[Int]] {
+  every_slot_is_filled(bracket)
+}
+
+proof fn every_slot_is_filled(bracket: Bracket) {
+  claim every outcome: [[Int]] {
     every slot: Slot {
       if is_outcome(bracket.stages, outcome)
           and is_defined(bracket.stages, slot, bracket.stages.size) {
@@ -136,6 +162,27 @@ proof fn no_outcome_escapes(bracket: Bracket, links: Links, path: Trace) {
   } by {
     slot_is_filled(bracket, outcome, slot)
   }
+}
+
+proof fn two_teams_take_two_sides(
+  bracket: Bracket,
+  one: Slot,
+  other: Slot,
+  teams: BitSet,
+  others: [Team],
+) {
+  require every team: Team {
+    if (may_fill(bracket.stages, one, team) or may_fill(bracket.stages, other, team))
+        and not teams.has(team) {
+      others.has(team)
+    }
+  }
+
+  claim if others.size < 2 and are_never_same(bracket.stages, one, other) {
+    always_has_one_of(bracket.stages, [one, other], teams)
+  }
+
+  every_slot_is_filled(bracket)
 }
 
 proof fn some_step_escapes(bracket: Bracket, links: Links, path: Trace, steps: [Step]) {
