@@ -563,8 +563,10 @@ proof fn renumbered_is_sound(
     outcome_left_pairs(played, outcome)
     same_results_come_true(played, outcome, left, found_left.results, found.results)
 
-    // Both games have the same teams in the two outcomes.
+    // The first game has the same teams in the two outcomes.
     pair_has_same_teams(played, outcome, left, first, here)
+
+    // So does the second.
     pair_has_same_teams(played, outcome, left, second, there)
   }
 }
