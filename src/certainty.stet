@@ -72,33 +72,30 @@ pub fn is_certain(bracket: Bracket, first: [Slot], second: [Slot], groups: [BitS
   true
 }
 
-type Links {
-  members: BitSet,              // The teams that are in a group.
-  partners: Map<Team, BitSet>,  // For each, the teams that share a group with it, including itself.
-}
+// For each team that's in a group, the teams that share a group with it, including itself.
+type Links { partners: Map<Team, BitSet> }
 
 fn Links.new(groups: [BitSet]) -> Links {
   claim stands_for(result, groups)
 
-  var links = Links { members: BitSet.new(), partners: Map() }
+  var partners = Map<Team, BitSet>()
   for index, group in groups {
-    invariant stands_for(links, groups[..index])
+    invariant stands_for(Links { partners }, groups[..index])
 
-    links.members.add_all(group)
     members = group.list()
     for count, team in members {
       invariant every a: Team {
         every b: Team {
-          are_linked(links, a, b)
+          are_linked(Links { partners }, a, b)
             == (share_group(groups[..index], a, b) or (members[..count].has(a) and group.has(b)))
         }
       }
 
-      links.partners.get_or_insert(team, BitSet.new()).add_all(group)
+      partners.get_or_insert(team, BitSet.new()).add_all(group)
     }
   }
 
-  links
+  Links { partners }
 }
 
 // Stops following the slots that can't cause the clash.
@@ -153,20 +150,23 @@ fn Links.must_join(self, bracket: Bracket, here: Slot, there: Slot) -> Bool {
 fn Links.has_too_few_others(self, bracket: Bracket, path: Trace) -> Bool {
   claim if result { always_clashes(bracket.stages, self, path) }
 
-  // This settles most traces, without going through the teams.
-  if not must_have_one_of(bracket, path.first, @members)
-      or not must_have_one_of(bracket, path.second, @members) {
-    return false
-  }
-
-  var sure_to_clash = BitSet.new()
+  // A team is cleared if the second game may have none of its partners. Two are often enough.
+  var suspects = BitSet.of(@partners.keys())
   for team, linked in @partners {
-    invariant always_meet_partner(bracket.stages, self, sure_to_clash, path.second)
+    invariant every suspect: Team {
+      if suspects.has(suspect) {
+        _rest.has(suspect) or always_meets_partner(bracket.stages, self, path, suspect)
+      }
+    }
 
-    if must_have_one_of(bracket, path.second, linked) { sure_to_clash.add(team) }
+    if not path.first.any(slot => bracket.is_open_to(slot, team)) { continue }
+    if must_have_one_of(bracket, path.second, linked) { continue }
+    suspects.remove(team)
+    if not must_have_one_of(bracket, path.first, suspects) { return false }
   }
 
-  must_have_one_of(bracket, path.first, sure_to_clash)
+  proof suspects_bring_clash(bracket, self, path, suspects)
+  must_have_one_of(bracket, path.first, suspects)
 }
 
 // If this is true, every outcome puts one of the teams on one of the sides.

@@ -128,13 +128,11 @@ spec fn always_has_one_of(stages: [Stage], sides: [Slot], teams: BitSet) -> Bool
   }
 }
 
-// Every outcome gives the sides a team that's linked to each of these.
-spec fn always_meet_partner(stages: [Stage], links: Links, teams: BitSet, sides: [Slot]) -> Bool {
-  every team: Team {
-    if teams.has(team) {
-      links.partners.get(team) is some(linked) and always_has_one_of(stages, sides, linked)
-    }
-  }
+// If the team can reach the first game, every outcome gives the second a team that's linked to it.
+spec fn always_meets_partner(stages: [Stage], links: Links, path: Trace, team: Team) -> Bool {
+  linked = links.partners.get(team) else return false
+  (every slot in path.first { not may_fill(stages, slot, team) })
+    or always_has_one_of(stages, path.second, linked)
 }
 
 spec fn always_clashes(stages: [Stage], links: Links, path: Trace) -> Bool {
@@ -183,6 +181,26 @@ proof fn two_teams_take_two_sides(
   }
 
   every_slot_is_filled(bracket)
+}
+
+proof fn suspects_bring_clash(bracket: Bracket, links: Links, path: Trace, suspects: BitSet) {
+  require every team: Team {
+    if suspects.has(team) { always_meets_partner(bracket.stages, links, path, team) }
+  }
+
+  claim if always_has_one_of(bracket.stages, path.first, suspects) {
+    always_clashes(bracket.stages, links, path)
+  }
+
+  prove every outcome: [[Int]] {
+    every slot: Slot {
+      every team: Team {
+        if fills(bracket.stages, outcome, slot, team) { may_fill(bracket.stages, slot, team) }
+      }
+    }
+  } by {
+    no_team_is_overlooked(bracket, outcome, slot, team)
+  }
 }
 
 proof fn some_step_escapes(bracket: Bracket, links: Links, path: Trace, steps: [Step]) {
