@@ -1,11 +1,7 @@
 # Notes
 
 ## Open questions
-1. May a rest example keep a second result where the last one alone would make it false? The ticket
-   "Shorter examples" asks for one for each team, but rule 1 comes first, so it does. In a double
-   elimination, Lions can win the final without playing in the losers' game before it. So a clash
-   between that game and the replay reads "Lions, if Lions lose Upper and Lions win Final". That goes
-   for a certain clash too, since "if Lions win Final" could send the warning to the wrong team.
+None.
 
 ## Rules that must always hold
 1. Every possible clash comes with results that can all happen in the bracket, and that lead to it.
@@ -19,8 +15,8 @@
    unless the schedule says so.
 8. A `not pool` mark only decides whether a schedule is accepted. It never changes the report.
 9. No example contradicts a result that was entered.
-10. A schedule with no `winner`, `standings`, `ended` or `now` line gets the report that it got
-    before there were such lines, except that its examples are shortened.
+10. An accepted schedule with no `winner`, `standings`, `ended` or `now` line gets the report that
+    it got before there were such lines, except that its examples are shortened.
 11. A schedule that's refused without those lines is refused with them.
 12. No example gives a result that it didn't give before examples were shortened.
 13. Shortening changes only the examples' results. The rest of the report, `--reach`, the refusals
@@ -63,14 +59,18 @@
   hour has one digit or two. The report prints every time on the 24-hour clock.
 - A duration is at most 525,600 minutes, which is a year, and a game's length is at least 1.
 - Names match whatever their case, spacing and invisible characters. A space only counts between two
-  digits, so `U1 12` isn't `U11 2`.
-- Quotes and dashes match one for one, so `A''` isn't `A"`, and `Ann--Lee` isn't `Ann—Lee`. An accent
-  that's typed by itself, as in `O´Neil`, is a quote. A soft hyphen is invisible, and isn't a dash.
+  digits, so `U1 12` isn't `U11 2`. But a line with a direction mark or a hidden control character
+  is refused, even if it's a comment.
+- Quotes and dashes match one for one, so `A''` isn't `A"`, and `Ann--Lee` isn't `Ann—Lee`. An
+  accent that's typed by itself, as in `O´Neil`, is a quote. A soft hyphen is invisible, and isn't a
+  dash.
 - Names have no commas or colons. Two teams, fields, coaches, pools or games can't share one, and a
   team's can't read as a result or contain "vs".
 - A schedule is refused if it has no games, a setting with no game below it, a game that depends on
   itself, or an outcome in which a team plays itself or is in one pool twice, even one that
   the results rule out. One mistake is reported at a time.
+- A team with no game, and then a `now` with no game left, are only reported if there's no other
+  mistake.
 - `--reach` looks for no clashes, and exits with 0 for any schedule that isn't refused.
 - A result isn't inferred from a later one. The final's winner is refused until both semifinals
   have theirs.
@@ -90,5 +90,6 @@
   way, as with two open places that play each other.
 - If a team could have its last result and still miss the other game of a rest clash, the example
   also gives the result that puts it in that game, and no other. That happens when the team has two
-  ways to a game, as it does from a pool, or when one winner is used in two later games.
+  ways to a game, as it does from a pool, or when one winner is used in two later games. It goes for
+  a certain clash too.
 - The refusal of a team that could be in a game or a pool twice gives its whole way there.

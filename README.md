@@ -73,7 +73,9 @@ final between `1st in A` and `2nd in A` needs none for A. A standing only waits 
 count, and only a game that counts toward no pool has a winner and a loser.
 
 In any name, a quotation mark, an apostrophe or a prime matches any other, single or double, and so
-does a dash, a hyphen or a minus. `Ann-Lee` and `Ann Lee` are still different names.
+does a dash, a hyphen or a minus. `Ann-Lee` and `Ann Lee` are still different names. A line with a
+direction mark or a hidden control character is refused, though other invisible characters in a name
+are ignored.
 
 Put all of a coach's teams on one line. A misspelled coach can't be noticed: `Ann Lee` and
 `Anne Lee` are taken for two people, and the clashes between their teams would be missed.
@@ -172,6 +174,8 @@ definitions are in [src/clash_rules.stet](src/clash_rules.stet),
   unless it's marked `not pool` for it. The side has to be written as the pool has it: a game that
   says `Lions` is missed by a pool that says `winner of S1`, even if Lions won S1. Making the
   standings wait for the pool's games is only tested.
+- In a schedule that's accepted, every team is named as a side of some game, and some game finishes
+  after `now`, if that's given.
 - The teams that can reach a game are exactly those that some outcome puts in it. A side that's
   taken as known has that team in every outcome.
 - An example's results, as shortened, can all happen in one outcome, and then the clash happens to
@@ -200,9 +204,24 @@ the proofs above rely on that, but it's only tested that the panic never comes.
 - That a schedule without the lines for a tournament under way keeps its report, apart from the
   shorter examples. That's tested by examples.
 - That a kickoff from 01:00 to 06:59 needs am or pm and that 12:00am to 12:59am are refused, for
-  every minute of the day, and that no list may name one thing twice, on random lists. Other mistakes
-  in a schedule are tested by examples.
+  every minute of the day. That quotes match quotes and dashes match dashes, for every character.
+  That no list may name one thing twice, and what's said of a team with no game or a `now` that's
+  too late, on random schedules. Other mistakes are tested by examples.
 - That it finishes, and how fast. 3,500 games in pools and finals, a knockout of 1,024 teams, or 64
   seeded teams that play off for every place take about three seconds or less, with results or
-  without. It can be far slower when one coach has nearly every team of a division. With 31 of 32
-  teams that play off for every place, it gave no answer in nine minutes ([REVIEWS.md](REVIEWS.md)).
+  without. So does that playoff if one coach has all its teams but one.
+
+## What it can't notice
+- `07:30` is the morning, and `00:15` is the start of its `day`. A game after midnight needs a new
+  `day` above it.
+- A wrong date in `day` can't be noticed, and nor can a wrong `now` that's before the last finish.
+- Nor can a game that's left out, if its teams have others.
+
+## What's still slow
+Nothing is printed until the whole report is ready.
+- 128 or more teams whose pools feed one overall ranking. With a knockout and two teams to each
+  coach, 128 take about 10 seconds, and 256 about two minutes.
+- One coach with all but two or a few of 64 or more teams. That can take 10 seconds in a playoff for
+  every place, and minutes on a ladder. With 32 teams it takes about a second or less.
+- Three or more coaches who each have half or more of one division. That can take minutes with 32
+  teams.

@@ -79,6 +79,8 @@ test "a line that can't be read is refused" {
   expect refusal("{settings}{opener.trim()}, A")
     == `4: expected pool NAME or not pool NAME, but found "A"`
   expect refusal("teams: \u{1b}[2J") == "1: this line has a hidden control character"
+  expect refusal("{each("teams: Lions", "# Note")}{each("\u{200e}", "\u{200f}", "\u{202c}")}")
+    == "1: this line has a hidden control character"
   expect refusal("# Note\r{opener}") == "1: this line has a hidden control character"
   expect refusal(['\n', 0xff]) == "2: this line isn't UTF-8 text"
 }

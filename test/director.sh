@@ -1,10 +1,10 @@
 #!/bin/sh
-# Runs the built program on 32 teams that play off for every place, nearly all with one coach. No one
+# Runs the built program on 32 teams that play off for every place, nearly all with one coach. No
 # side is sure to have a team of theirs, so a search that tries every route takes minutes.
 set -eu
 
-# Prints the schedule, given how many teams the coach doesn't have, and which games are played at the
-# same time: those of each round, or just those for the first eight places.
+# Prints the schedule, given how many teams the coach doesn't have, and which games are played at
+# the same time: those of each round, or just those for the first eight places.
 schedule() {
   awk -v guests="$1" -v together="$2" '
     function ordinal(n) {
