@@ -153,6 +153,7 @@ fn Links.has_too_few_others(self, bracket: Bracket, path: Trace) -> Bool {
   // A team is cleared if the second game may have none of its partners. Two are often enough.
   var suspects = BitSet.of(@partners.keys())
   for team, linked in @partners {
+    // A team that's been tried and not cleared would bring the clash, if it played the first game.
     invariant every suspect: Team {
       if suspects.has(suspect) {
         _rest.has(suspect) or always_meets_partner(bracket.stages, self, path, suspect)

@@ -561,6 +561,8 @@ proof fn renumbered_is_sound(
   } by {
     left = outcome_left(played, outcome)
     outcome_left_pairs(played, outcome)
+
+    // The results come true in what's left of the outcome too.
     same_results_come_true(played, outcome, left, found_left.results, found.results)
 
     // The first game has the same teams in the two outcomes.
