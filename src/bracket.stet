@@ -63,6 +63,21 @@ pub fn Bracket.add_stage(edit self, take entrants: List<Slot>) {
   @stages.push(stage)
 }
 
+// Returns a bracket whose stages have these entrants. Adding stages is slow, so this one is copied
+// if it already has them.
+pub fn Bracket.with_entrants(self, wanted: [List<Slot>]) -> Bracket {
+  claim result.stages.size == wanted.size
+  claim every index, stage in result.stages { stage.entrants == wanted[index] }
+
+  if wanted.size == @stages.size and every at, stage in @stages { stage.entrants == wanted[at] } {
+    return self
+  }
+
+  var built = Bracket.new()
+  for entrants in wanted { built.add_stage(entrants) }
+  built
+}
+
 fn Bracket.teams_among(self, entrants: [Slot]) -> BitSet {
   claim every team: Team {
     result.has(team) == any slot in entrants { may_fill(@stages, slot, team) }

@@ -686,8 +686,131 @@ test "only its own standings change the row of a pool of one team" with scenario
   })
 }
 
+test "the place in a pool of one team is open until any result is entered" with scenarios {
+  input = """
+    fields: North, South
+    walk: 10
+    teams: Lions, Tigers, Bears, Wolves
+    pool A: Lions
+    pool B: Tigers
+    length: 50
+    extra: 0
+    rest: 30
+    game X: 09:00, North, Lions vs Tigers, pool A, pool B
+    game Cup: 10:00, North, 1st in A vs Bears
+    game Plate: 10:10, South, 1st in B vs Wolves
+
+    """
+
+  before = """
+    CERTAIN CLASHES (in every outcome)
+
+    Rest: X and Cup, 20 minutes short
+      X    09:00-09:50  North  Lions vs Tigers
+      Cup  10:00-10:50  North  1st in A vs Bears
+      Cup starts 10 minutes after X's latest finish, and rest takes 30 minutes.
+      For example:
+      - Lions, if Lions finish 1st in A
+
+    Rest: X and Plate, 10 minutes short
+      X      09:00-09:50  North  Lions vs Tigers
+      Plate  10:10-11:00  South  1st in B vs Wolves
+      Plate starts 20 minutes after X's latest finish, and rest takes 30 minutes.
+      For example:
+      - Tigers, if Tigers finish 1st in B
+
+    Clashes in 3 games: 2 certain, 0 possible.
+
+    """
+
+  after = """
+    CERTAIN CLASHES (in every outcome)
+
+    Rest: X and Cup, 20 minutes short
+      X    09:00-09:50  North  Lions vs Tigers
+      Cup  10:00-10:50  North  Lions (1st in A) vs Bears
+      Cup starts 10 minutes after X's latest finish, and rest takes 30 minutes.
+      - Lions, whatever the results
+
+    Rest: X and Plate, 10 minutes short
+      X      09:00-09:50  North  Lions vs Tigers
+      Plate  10:10-11:00  South  1st in B vs Wolves
+      Plate starts 20 minutes after X's latest finish, and rest takes 30 minutes.
+      - Tigers, whatever the results
+
+    Clashes left in 3 games: 2 certain, 0 possible.
+    Results entered: 1. Past clashes: 0.
+
+    """
+
+  expect_report("-", input, before)
+  expect_report("-", input + "standings A: Lions\n", after)
+}
+
+test "any result can change the choice among equally short examples" with scenarios {
+  input = """
+    fields: North, South
+    walk: 10
+    teams: Lions, Tigers, Bears, Wolves, Hawks, Owls
+    coach Ann Lee: Lions, Bears
+    length: 50
+    extra: 10
+    rest: 30
+    game G1: 09:00, North, Lions vs Tigers
+    game Friendly: 09:00, South, Hawks vs Owls
+    game G2: 11:30, North, loser of G1 vs Bears
+    game G3: 11:00, South, Wolves vs winner of G2
+
+    """
+
+  opening_lines = """
+    CERTAIN CLASHES (in every outcome)
+
+    Rest: G3 and G2, 60 minutes short
+      G3  11:00-12:00  South  Wolves vs winner of G2
+      G2  11:30-12:30  North  loser of G1 vs Bears
+      G2 starts 30 minutes before G3's latest finish, and rest takes 30 minutes.
+      For example:
+      - Bears, if Bears win G2
+      - Lions, if Lions win G2
+      - Tigers, if Tigers win G2
+
+    Order: G2 and G3, 90 minutes short
+      G2  11:30-12:30  North  loser of G1 vs Bears
+      G3  11:00-12:00  South  Wolves vs winner of G2
+      G3 starts 90 minutes before G2's latest finish, and needs its result.
+
+    POSSIBLE CLASHES (in some outcomes)
+
+    Coach: G3 and G2, 40 minutes short
+      G3  11:00-12:00  South  Wolves vs winner of G2
+      G2  11:30-12:30  North  loser of G1 vs Bears
+      G2 starts 30 minutes before G3's latest finish, and the walk takes 10 minutes.
+      For example:
+
+    """
+
+  before = """
+      - Ann Lee with Lions and Bears, if Lions win G2
+
+    Clashes in 4 games: 2 certain, 1 possible.
+
+    """
+
+  after = """
+      - Ann Lee with Bears and Lions, if Lions lose G1 and Bears win G2
+
+    Clashes left in 4 games: 2 certain, 1 possible.
+    Results entered: 1. Past clashes: 0.
+
+    """
+
+  expect_report("-", input, opening_lines + before)
+  expect_report("-", input + "winner Friendly: Hawks\n", opening_lines + after)
+}
+
 // "Ann with C and A, if A lose G1 and C win G2" is as short, and the close estimate would pick it.
-test "a schedule with no results keeps its choice among equally short examples" with scenarios {
+test "a time or a finish doesn't change the choice among equally short examples" with scenarios {
   input = opening("A, B, C, D") + """
     coach Ann: A, C
     game G2: 11:30, North, loser of G1 vs C

@@ -10,7 +10,7 @@ import ./bracket {
 }
 import ./certainty
 import ./results { Finish, come_true }
-import ./scenario { Goal, Scenario }
+import ./scenario { Estimate, Goal, Scenario }
 import ./shortening { shorten }
 
 part proofs/progress
@@ -21,16 +21,26 @@ pub type Ranking = List<Team?>
 pub type Fault = unknown_side(Slot) | not_entered(Team) | placed_twice(Team)
 pub data BadResult { stage: Size, fault: Fault }
 
+// What becomes of a place once there's only one team left for it.
+type Settling =
+  | stays_open  // It's still a result to come, so an example may give it.
+  | unshown     // It's settled, but the report has it as it's written.
+  | shown       // It's settled, and the report gives its team.
+
 // What the results say of one stage.
 type Standing {
   sides: List<Slot>,       // Its entrants, as slots of the remaining bracket.
   order: List<Size>,       // A finishing order that agrees with them, as the entrant at each rank.
   open_ranks: List<Size>,  // The rank that each place of the remaining stage stands for.
+  settling: Settling,
 }
   claim is_shuffle(@order, @sides.size)
   claim every rank in @open_ranks { rank < @sides.size }
   claim has_no_repeats(@open_ranks)
   claim every rank, entrant in @order { @open_ranks.has(rank) or @sides[entrant] is :team(_) }
+
+// Returns the entrants that have no place yet.
+fn Standing.unplaced(self) -> List<Slot> { @open_ranks.map(rank => @sides[@order[rank]]) }
 
 pub type Progress {
   pub readonly whole: Bracket,
@@ -41,7 +51,8 @@ pub type Progress {
   claim entrants_differ(@whole.stages)
   claim every stage, _ in @entered { stage < @whole.stages.size }
   claim @standings.size == @whole.stages.size
-  claim describe(@whole.stages, @entered, @remaining.stages, @standings)
+  claim describe(@whole.stages, @entered, @standings)
+  claim ranks_the_unplaced(@remaining.stages, @standings)
 
 // Returns the team that a result gives this rank in this stage.
 spec fn entered_at(entered: Map<Size, Ranking>, stage: Size, rank: Int) -> Team? {
@@ -110,9 +121,7 @@ pub fn Progress.new(take whole: Bracket, take entered: Map<Size, Ranking>) -> Pr
     identical(result.whole, old whole) and result.entered == old entered
   }
 
-  if entered.is_empty() { return at_start(whole) }
-
-  var remaining = Bracket.new(), standings = List<Standing>()
+  var standings = List<Standing>()
   for index, stage in whole.stages {
     sides = stage.entrants.map(slot => as_left(standings, slot))
     var ranking: Ranking = List.filled(sides.size, none)
@@ -124,29 +133,22 @@ pub fn Progress.new(take whole: Bracket, take entered: Map<Size, Ranking>) -> Pr
       ranking = given
     }
 
-    standing = standing_of(sides, ranking)
-    spec before = remaining.stages
-    remaining.add_stage(standing.open_ranks.map(rank => sides[standing.order[rank]]))
-    proof one_more_is_described(whole, entered, before, remaining.stages, standings, standing)
+    standing = standing_of(sides, ranking, settling_of(whole, entered, index))
+    proof one_more_is_described(whole, entered, standings, standing)
     standings.push(standing)
   }
 
+  remaining = whole.with_entrants(standings.map(standing => standing.unplaced()))
   Progress { whole, entered, remaining, standings }
 }
 
-// With no results, every place is open, even in a pool of one team.
-fn at_start(take whole: Bracket) -> Progress {
-  proved require entrants_differ(whole.stages)
-  claim identical(result.whole, old whole) and result.entered.is_empty()
-
-  standings = whole.stages.map(stage => all_open(stage.entrants))
-  Progress { remaining: whole, whole, entered: Map(), standings }
-}
-
-fn all_open(sides: [Slot]) -> Standing {
-  claim is_all_open(result, sides)
-
-  Standing { sides, order: indexes(sides.size), open_ranks: indexes(sides.size) }
+// The place in a pool of one team needs no result to decide it. Until any result is entered, the
+// report is about the schedule as it's written, so that place is as open as the others. After that
+// it's settled, which lets a game that uses it have a winner. But only the pool's own standings put
+// the team in that game's row, since no other result has anything to do with it.
+fn settling_of(whole: Bracket, entered: Map<Size, Ranking>, stage: Size) -> Settling {
+  if whole.stages[stage].teams.count() > 1 or entered.has(stage) { return :shown }
+  if entered.is_empty() { :stays_open } else { :unshown }
 }
 
 fn indexes(count: Size) -> List<Size> { List.filled_by(count, index => index) }
@@ -173,7 +175,7 @@ fn fault_in(ranking: [Team?], entrants: [Slot], sides: [Slot]) -> Fault? {
   none
 }
 
-fn standing_of(sides: [Slot], ranking: [Team?]) -> Standing {
+fn standing_of(sides: [Slot], ranking: [Team?], settling: Settling) -> Standing {
   require ranking.size == sides.size
   claim result.sides == sides and follows(result, ranking)
 
@@ -181,9 +183,11 @@ fn standing_of(sides: [Slot], ranking: [Team?]) -> Standing {
   var open_ranks = indexes(ranking.size).filter(rank => ranking[rank] is none)
 
   // The last open place goes to the last entrant.
-  if open_ranks is [last] and sides[order[last]] is :team(_) { open_ranks.clear() }
+  if open_ranks is [last] and sides[order[last]] is :team(_) and settling is not :stays_open {
+    open_ranks.clear()
+  }
 
-  Standing { sides, order, open_ranks }
+  Standing { sides, order, open_ranks, settling }
 }
 
 // Gives each ranked team its place, and the open places to the others in the order that they
@@ -220,7 +224,7 @@ fn order_for(sides: [Slot], ranking: [Team?]) -> List<Size> {
 }
 
 // Returns the slot's team, if the results have settled it.
-pub fn Progress.known_team(self, slot: Slot) -> Team? {
+fn Progress.known_team(self, slot: Slot) -> Team? {
   claim if result is some(team) {
     every outcome: [[Int]] {
       if allows(self, outcome) { fills(@whole.stages, outcome, slot, team) }
@@ -229,6 +233,12 @@ pub fn Progress.known_team(self, slot: Slot) -> Team? {
 
   proof known_slot_has_its_team(self, slot)
   if as_left(@standings, slot) is :team(team) { team } else { none }
+}
+
+// Returns the team that the report gives for a side that's written as a place.
+pub fn Progress.shown_team(self, slot: Slot) -> Team? {
+  :place(place) = slot else return none
+  if @standings[place.stage].settling is :shown { @known_team(slot) } else { none }
 }
 
 // Returns the teams that can still fill the slot.
@@ -249,19 +259,21 @@ pub fn Progress.find(self, first: [Slot], second: [Slot], goal: Goal) -> Scenari
     is_sound(self, first, second, found) and scenario.is_met_by(goal, found.first, found.second)
   }
 
-  // Results put some teams rounds ahead of others, so they call for the close estimate. That would
-  // change the examples for a schedule with none, which has to keep its report.
-  if @entered.is_empty() {
-    return shorten(@whole, first, second, try scenario.find(@whole, first, second, goal, :rough))
-  }
-
   here = @all_as_left(first)
   there = @all_as_left(second)
   proof same_goals_are_met(self, first, second, here, there, goal)
-  left = shorten(@remaining, here, there, try scenario.find(@remaining, here, there, goal, :close))
+  way = try scenario.find(@remaining, here, there, goal, @estimate())
+  left = shorten(@remaining, here, there, way)
   found = Scenario { ..left, results: left.results.map(finish => @as_whole(finish)) }
   proof renumbered_is_sound(self, first, second, here, there, left, found)
   found
+}
+
+// Results put some teams rounds ahead of others, and then only the close estimate is fast enough.
+// Before any result, the rough one is. They break ties in different ways, so this also chooses
+// among equally short examples, and using one of them throughout would change some reports.
+fn Progress.estimate(self) -> Estimate {
+  if @entered.is_empty() { :rough } else { :close }
 }
 
 // Says whether every outcome that's still possible gives one of the groups a team in both games.

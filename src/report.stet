@@ -108,7 +108,7 @@ pub fn of_reach(plan: Schedule) -> Text {
   for index, row in rows.lines() {
     text.add("{row}\n")
     for slot in plan.sides(plan.games[index]) {
-      if slot is :team(_) or revealed_team(plan, slot) is not none { continue }
+      if slot is :team(_) or plan.progress.shown_team(slot) is not none { continue }
       teams = plan.progress.teams_in(slot).list().map(team => plan.draw.teams.name_of(team))
       text.add("  {wording.side(plan.draw, slot).text()}: {teams.join(", ")}\n")
     }
@@ -124,17 +124,8 @@ fn game_row(plan: Schedule, game: Game) -> List<Text> {
 
 fn side_text(plan: Schedule, slot: Slot) -> Text {
   written = wording.side(plan.draw, slot).text()
-  if revealed_team(plan, slot) is some(team) { "{team} ({written})" } else { written }
-}
-
-// Returns the team of a side that the results made known. The place in a pool of one team is known
-// without them, so it stays as it's written until that pool has standings.
-fn revealed_team(plan: Schedule, slot: Slot) -> Str? {
-  :place(place) = slot else return none
-  team = try plan.progress.known_team(slot)
-  was_open = plan.draw.bracket.teams_in(slot).count() > 1
-  if not was_open and not plan.progress.entered.has(place.stage) { return none }
-  plan.draw.teams.name_of(team)
+  team = plan.progress.shown_team(slot) else return written
+  "{plan.draw.teams.name_of(team)} ({written})"
 }
 
 // Gives the day if there is one, the kickoff, and the real or else the latest finish.

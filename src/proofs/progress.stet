@@ -35,12 +35,6 @@ spec fn are_left_of(played: Progress, slots: [Slot], left: [Slot]) -> Bool {
     and every at, slot in slots { left[at] == slot_left(played.standings, slot) }
 }
 
-spec fn is_all_open(standing: Standing, sides: [Slot]) -> Bool {
-  standing.sides == sides
-    and standing.open_ranks == standing.order
-    and every rank, entrant in standing.order { entrant == rank }
-}
-
 // A place is settled exactly as the ranking says, or else because it's the only one left.
 spec fn follows(standing: Standing, ranking: [Team?]) -> Bool {
   every rank: Size {
@@ -65,59 +59,49 @@ spec fn ranking_of(entered: Map<Size, Ranking>, stage: Size) -> [Team?] {
 spec fn describes(
   stages: [Stage],
   entered: Map<Size, Ranking>,
-  remaining: [Stage],
   standings: [Standing],
   index: Size,
 ) -> Bool {
   opaque
   stage = stages.get(index) else return false
-  left = remaining.get(index) else return false
   standing = standings.get(index) else return false
   standing.sides.size == stage.entrants.size
     and (every at, slot in stage.entrants { standing.sides[at] == slot_left(standings, slot) })
-    and left.entrants.size == standing.open_ranks.size
-    and (every at, rank in standing.open_ranks {
-      left.entrants[at] == standing.sides[standing.order[rank]]
-    })
     and follows(standing, ranking_of(entered, index))
 }
 
-// The standings and the remaining stages are what the results leave of the first few stages.
-spec fn describe(
-  stages: [Stage],
-  entered: Map<Size, Ranking>,
-  remaining: [Stage],
-  standings: [Standing],
-) -> Bool {
-  remaining.size == standings.size and every index: Size {
-    if index < standings.size { describes(stages, entered, remaining, standings, index) }
+// The standings are what the results leave of the first few stages.
+spec fn describe(stages: [Stage], entered: Map<Size, Ranking>, standings: [Standing]) -> Bool {
+  every index: Size {
+    if index < standings.size { describes(stages, entered, standings, index) }
+  }
+}
+
+// Each remaining stage is entered by the sides that have no place yet.
+spec fn ranks_the_unplaced(remaining: [Stage], standings: [Standing]) -> Bool {
+  remaining.size == standings.size and every index, standing in standings {
+    remaining[index].entrants.size == standing.open_ranks.size
+      and every at, rank in standing.open_ranks {
+        remaining[index].entrants[at] == standing.sides[standing.order[rank]]
+      }
   }
 }
 
 proof fn one_more_is_described(
   whole: Bracket,
   entered: Map<Size, Ranking>,
-  before: [Stage],
-  after: [Stage],
   standings: [Standing],
   added: Standing,
 ) {
-  require describe(whole.stages, entered, before, standings) and standings.size < whole.stages.size
-  require after.size == before.size + 1
-    and every at, stage in before { after[at].entrants == stage.entrants }
+  require describe(whole.stages, entered, standings) and standings.size < whole.stages.size
   require added.sides.size == whole.stages[standings.size].entrants.size
   require every at, slot in whole.stages[standings.size].entrants {
     added.sides[at] == slot_left(standings, slot)
   }
 
-  require after[before.size].entrants.size == added.open_ranks.size
-  require every at, rank in added.open_ranks {
-    after[before.size].entrants[at] == added.sides[added.order[rank]]
-  }
-
   require follows(added, ranking_of(entered, standings.size))
 
-  claim describe(whole.stages, entered, after, standings + [added])
+  claim describe(whole.stages, entered, standings + [added])
 }
 
 // `order` gives the settled places to their entrants, and the open ones as `left` does.
@@ -159,9 +143,7 @@ proof fn pair_has_same_team(
     == fills(played.remaining.stages, left, slot_left(played.standings, slot), team)
 
   :place(place) = slot else return
-  prove describes(
-    played.whole.stages, played.entered, played.remaining.stages, played.standings, place.stage,
-  )
+  prove describes(played.whole.stages, played.entered, played.standings, place.stage)
   source = played.whole.stages[place.stage].entrants[outcome[place.stage][place.rank]]
   pair_has_same_team(played, outcome, left, source, team)
 
@@ -292,7 +274,7 @@ proof fn place_stays_settled(played: Progress, outcome: [[Int]], place: Place, t
     and outcome[place.stage][place.rank] == entrant
 
   stages = played.whole.stages
-  prove describes(stages, played.entered, played.remaining.stages, played.standings, place.stage)
+  prove describes(stages, played.entered, played.standings, place.stage)
   standing = played.standings[place.stage]
   entrants = stages[place.stage].entrants
   expected = standing.order[place.rank]
