@@ -93,7 +93,8 @@ fn Bracket.results_needed_for(self, entrants: [Slot]) -> Map<Team, Int> {
   for slot in entrants {
     for team in @teams_in(slot).list() {
       count = @results_to_fill(slot, team)
-      needed[team] = min(count, needed.get(team) else count)
+      edit fewest = needed.get_or_insert(team, count)
+      fewest = min(fewest, count)
     }
   }
 

@@ -114,12 +114,15 @@ fn Goal.teams_for(self, bracket: Bracket, slot: Slot) -> BitSet {
 fn Goal.is_in_reach(self, bracket: Bracket, first: Slot, second: Slot) -> Bool {
   claim if may_meet(bracket.stages, first, second, self) { result }
 
-  here = @teams_for(bracket, first)
-  there = @teams_for(bracket, second)
   match self {
-    :same_team(_) => here.has_any(there) and not bracket.are_apart(first, second)
+    :same_team(_) => {
+      not bracket.are_apart(first, second)
+        and @teams_for(bracket, first).has_any(bracket.teams_in(second))
+    }
     :two_teams(_) => {
       if first == second { return false }
+      here = @teams_for(bracket, first)
+      there = @teams_for(bracket, second)
       one = here.first_from(0) else return false
       other = there.first_from(0) else return false
       one != other
