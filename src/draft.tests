@@ -1,12 +1,10 @@
+import ./refusals { refusal_by }
+
 const settings = "length: 50\nextra: 10\nrest: 45\n"
 const opener = "game G1: 09:00, North, Lions vs Tigers\n"
 
 fn refusal(input: [u8]) -> Text {
-  _ = parse(input) catch e {
-    return if e.line is some(n) { "{n}: {e.message}" } else { e.message }
-  }
-
-  "accepted"
+  refusal_by(() => { _ = parse(input) })
 }
 
 test "each kind of line is read" {

@@ -1,11 +1,12 @@
+import ./refusals { refusal_by }
+
 // The given lines start at line 5.
 fn draw_of(lines: [Str]) -> Draw {
   Draw(draft.parse("length: 50\nextra: 0\nrest: 0\nteams: A, B, C, D\n" + lines.join("\n")))
 }
 
 fn refusal(lines: [Str]) -> Text {
-  _ = draw_of(lines) catch e { return "{e.line else 0}: {e.message}" }
-  "accepted"
+  refusal_by(() => { _ = draw_of(lines) })
 }
 
 fn awaited_by(cup: Draw, game: Size) -> List<Text> {

@@ -1,6 +1,7 @@
 import random
 import unicode
 import ./cup_model { random_cup }
+import ./refusals { refusal_of }
 
 const opening = """
   fields: North
@@ -15,11 +16,6 @@ const opening = """
 fn game_for(team: Str) -> Text { "game Lions and {team}: 20:00, North, Lions vs {team}\n" }
 
 fn refusal(more: Str) -> Text { refusal_of(opening + more) }
-
-fn refusal_of(text: Str) -> Text {
-  _ = parse(text) catch e { return "{e.line else 0}: {e.message}" }
-  "accepted"
-}
 
 test "games are put in order of kickoff, and coaches get their teams" {
   plan = parse(opening + "game G0: 08:00, north, Bears vs Lions\ncoach Ann: bears, LIONS")

@@ -1,5 +1,6 @@
 import random
 import ./cup_model { latest_finish, random_cup, teams }
+import ./refusals { refusal_of }
 import ./schedule
 
 // The lines that a test adds start at line 12.
@@ -19,11 +20,6 @@ const opening = """
   """
 
 fn refusal(more: Str) -> Text { refusal_of(opening + more) }
-
-fn refusal_of(text: Str) -> Text {
-  _ = schedule.parse(text) catch e { return "{e.line else 0}: {e.message}" }
-  "accepted"
-}
 
 test "a finish comes after the kickoff, on its day" {
   expect refusal(each("ended A1: 08:01", "Ended final: 2:01 pm", "ended Late: 23:59")) == "accepted"

@@ -1,3 +1,5 @@
+import ./refusals { refusal_by }
+
 fn park(walks: [Walk]) -> Venue {
   Venue(["North", "South", "East"].map(text => Name { line: 1, text }), walks)
 }
@@ -9,8 +11,7 @@ fn path(from: Str, to: Str, minutes: Minutes) -> Walk {
 const elsewhere = Walk { line: 3, ends: none, minutes: 12 }
 
 fn refusal(walks: [Walk]) -> Text {
-  _ = park(walks) catch e { return e.message }
-  "accepted"
+  refusal_by(() => { _ = park(walks) })
 }
 
 test "a walk takes as long both ways, and the general one covers the rest" {
@@ -21,14 +22,14 @@ test "a walk takes as long both ways, and the general one covers the rest" {
 
 test "a walking time is never guessed" {
   two = [path("North", "South", 5), path("South", "East", 5)]
-  expect refusal(two) == "there's no walking time between North and East"
+  expect refusal(two) == "1: there's no walking time between North and East"
   expect refusal(two + [path("East", "North", 9)]) == "accepted"
 }
 
 test "a walk that's repeated or goes nowhere is refused" {
   repeated = "this walk already has a time"
-  expect refusal([path("North", "South", 5), path("South", "North", 6)]) == repeated
-  expect refusal([elsewhere, elsewhere]) == repeated
-  expect refusal([path("North", "north", 5)]) == "a walk needs two different fields"
-  expect refusal([path("North", "West", 5)]) == `there's no field named "West"`
+  expect refusal([path("North", "South", 5), path("South", "North", 6)]) == "2: {repeated}"
+  expect refusal([elsewhere, elsewhere]) == "3: {repeated}"
+  expect refusal([path("North", "north", 5)]) == "2: a walk needs two different fields"
+  expect refusal([path("North", "West", 5)]) == `2: there's no field named "West"`
 }
