@@ -1,11 +1,11 @@
 // These tests run the real main on a simulated machine.
 import random
 import tasks
-import server/scenarios { CommandResult, run_command, start_command }
+import server/scenarios { CommandResult, start_command }
+import ./command/helpers { expect_refusal, expect_report, report_of, run, spring_cup, with_tool }
 import ./cup_model { random_cup }
 import ./tournament_model
 
-const spring_cup: [u8] = embed "../examples/spring-cup.txt"
 const spring_cup_report: [u8] = embed "../examples/spring-cup.out"
 const midday_lines: [u8] = embed "../examples/spring-cup-midday.txt"
 const midday_report: [u8] = embed "../examples/spring-cup-midday.out"
@@ -23,63 +23,47 @@ fn opening(teams: Str) -> Text {
     """
 }
 
-fn with_tool(scene: fn()) {
-  scenarios.run(main, autostart: false, files: [("cup", spring_cup.utf8_lossy())], scene)
-}
-
 test "the example's clashes are reported, with exit code 1" with scenarios {
-  with_tool(() => {
-    expect run_command("cup")
-      == CommandResult { exit_code: 1, stdout: spring_cup_report.utf8_lossy() }
-  })
+  expect run("cup") == CommandResult { exit_code: 1, stdout: spring_cup_report.utf8_lossy() }
 }
 
 test "halfway through the example, the clashes that are left are reported" with scenarios {
-  with_tool(() => {
-    expect run_command("-", input: spring_cup.utf8_lossy() + midday_lines.utf8_lossy())
-      == CommandResult { exit_code: 1, stdout: midday_report.utf8_lossy() }
-  })
+  expect_report(spring_cup.utf8_lossy() + midday_lines.utf8_lossy(), midday_report.utf8_lossy())
 }
 
 test "a schedule with no clashes exits with 0" with scenarios {
-  with_tool(() => {
-    expect run_command("-", input: opening("A, B"))
-      == CommandResult { stdout: "No clashes in 1 game, whatever the results.\n" }
-  })
+  expect_report(opening("A, B"), "No clashes in 1 game, whatever the results.\n", exit_code: 0)
 }
 
 test "bad input exits with 2, and gets no report" with scenarios {
-  with_tool(() => {
-    expect run_command("x")
-      == CommandResult { exit_code: 2, stderr: "clashes: \"x\": no such file or folder\n" }
-    expect run_command("-", input: opening("A, B") + "coach Ann: Z")
-      == CommandResult { exit_code: 2, stderr: "clashes: line 8: there's no team named \"Z\"\n" }
-    expect run_command("").exit_code == 2
-  })
+  expect run("x")
+    == CommandResult { exit_code: 2, stderr: "clashes: \"x\": no such file or folder\n" }
+  expect_refusal(opening("A, B") + "coach Ann: Z", `line 8: there's no team named "Z"`)
+  expect run("").exit_code == 2
 }
 
 test "clashes that need no results say so" with scenarios {
   input = opening("A, B, C, D")
     + "game G2: 23:30, North, A vs B\ngame G3: 23:45, North, C vs D\ncoach Ann: A, C"
-  with_tool(() => {
-    expect run_command("-", input: input).stdout == """
-      CERTAIN CLASHES (in every outcome)
+  printed = """
+    CERTAIN CLASHES (in every outcome)
 
-      Field: G2 and G3, 45 minutes short
-        G2  23:30-00:30 (+1 day)  North  A vs B
-        G3  23:45-00:45 (+1 day)  North  C vs D
-        G3 starts 45 minutes before G2's latest finish, and needs its field.
+    Field: G2 and G3, 45 minutes short
+      G2  23:30-00:30 (+1 day)  North  A vs B
+      G3  23:45-00:45 (+1 day)  North  C vs D
+      G3 starts 45 minutes before G2's latest finish, and needs its field.
 
-      Coach: G2 and G3, 45 minutes short
-        G2  23:30-00:30 (+1 day)  North  A vs B
-        G3  23:45-00:45 (+1 day)  North  C vs D
-        G3 starts 45 minutes before G2's latest finish, and nobody can be at both.
-        - Ann with A and C, whatever the results
+    Coach: G2 and G3, 45 minutes short
+      G2  23:30-00:30 (+1 day)  North  A vs B
+      G3  23:45-00:45 (+1 day)  North  C vs D
+      G3 starts 45 minutes before G2's latest finish, and nobody can be at both.
+      - Ann with A and C, whatever the results
 
-      Clashes in 3 games: 2 certain, 0 possible.
+    Clashes in 3 games: 2 certain, 0 possible.
 
-      """
-  })
+    """
+
+  expect_report(input, printed)
 }
 
 test "three cases are listed, or all of them with --all" with scenarios {
@@ -89,13 +73,11 @@ test "three cases are listed, or all of them with --all" with scenarios {
     game G4: 12:00, North, loser of G3 vs E
     """
 
-  with_tool(() => {
-    usual = run_command("-", input: input).stdout
-    expect usual.contains("G4 starts at G3's latest finish, and rest takes 30 minutes.")
-    expect usual.contains("  - C, if C lose G3\n  - and 1 more, which --all lists\n")
-    full = run_command("--all -", input: input).stdout
-    expect full == usual.replace("and 1 more, which --all lists", "D, if D lose G3")
-  })
+  usual = report_of(input)
+  expect usual.contains("G4 starts at G3's latest finish, and rest takes 30 minutes.")
+  expect usual.contains("  - C, if C lose G3\n  - and 1 more, which --all lists\n")
+  full = report_of(input, "--all -")
+  expect full == usual.replace("and 1 more, which --all lists", "D, if D lose G3")
 }
 
 test "--reach lists the teams that can reach each game" with scenarios {
@@ -113,10 +95,8 @@ test "--reach lists the teams that can reach each game" with scenarios {
 
     """
 
-  with_tool(() => {
-    expect run_command("--reach -", input: input) == CommandResult { stdout: listing }
-    expect run_command("--reach --all cup").exit_code == 2
-  })
+  expect_report(input, listing, "--reach -", exit_code: 0)
+  expect run("--reach --all cup").exit_code == 2
 }
 
 // The final is on line 10, and the next game goes on line 11.
@@ -134,32 +114,23 @@ const pool_of_three = """
 
   """
 
-// A schedule is refused in the same way with --reach as without.
-fn expect_refusal(input: Str, message: Str) {
-  for arguments in ["-", "--reach -"] {
-    expect run_command(arguments, input: input)
-      == CommandResult { exit_code: 2, stderr: "clashes: {message}\n" }
-  }
-}
-
 test "a final only waits for a later game if it counts toward the pool" with scenarios {
   input = pool_of_three + "game A3: 14:00, North, Bears vs Lions"
-  with_tool(() => {
-    expect run_command("-", input: input + ", pool A").stdout.contains("Order: A3 and Final")
-    expect run_command("-", input: input + ", not pool A")
-      == CommandResult { stdout: "No clashes in 4 games, whatever the results.\n" }
-    expect_refusal(input + ", pool A, not pool A", "line 11: this game names pool A twice")
-  })
+  expect report_of(input + ", pool A").contains("Order: A3 and Final")
+  expect_report(
+    input + ", not pool A",
+    "No clashes in 4 games, whatever the results.\n",
+    exit_code: 0,
+  )
+  expect_refusal(input + ", pool A, not pool A", "line 11: this game names pool A twice")
 }
 
 test "a pool game whose mark was forgotten is refused" with scenarios {
-  with_tool(() => {
-    expect_refusal(
-      pool_of_three + "game A3: 14:00, North, Bears vs Lions",
-      `line 11: pool A has Bears, so end this game with ", pool A" if it counts toward that pool, `
-        + `or ", not pool A" if it doesn't`,
-    )
-  })
+  expect_refusal(
+    pool_of_three + "game A3: 14:00, North, Bears vs Lions",
+    `line 11: pool A has Bears, so end this game with ", pool A" if it counts toward that pool, `
+      + `or ", not pool A" if it doesn't`,
+  )
 }
 
 test "a crossover that names one of its pools is refused" with scenarios {
@@ -178,13 +149,11 @@ test "a crossover that names one of its pools is refused" with scenarios {
     game X1: 12:00, North, Lions vs Bears, pool A
     """
 
-  with_tool(() => {
-    expect_refusal(
-      input,
-      `line 12: pool B has Bears, so end this game with ", pool B" if it counts toward that pool, `
-        + `or ", not pool B" if it doesn't`,
-    )
-  })
+  expect_refusal(
+    input,
+    `line 12: pool B has Bears, so end this game with ", pool B" if it counts toward that pool, `
+      + `or ", not pool B" if it doesn't`,
+  )
 }
 
 test "an unmarked game is refused if its pool's sides come from results" with scenarios {
@@ -202,13 +171,11 @@ test "an unmarked game is refused if its pool's sides come from results" with sc
     game G1: 14:00, North, winner of S1 vs winner of S2
     """
 
-  with_tool(() => {
-    expect_refusal(
-      input,
-      `line 11: pool Gold has winner of S1, so end this game with ", pool Gold" if it counts `
-        + `toward that pool, or ", not pool Gold" if it doesn't`,
-    )
-  })
+  expect_refusal(
+    input,
+    `line 11: pool Gold has winner of S1, so end this game with ", pool Gold" if it counts `
+      + `toward that pool, or ", not pool Gold" if it doesn't`,
+  )
 }
 
 test "a friendly between two pools has a winner" with scenarios {
@@ -242,9 +209,7 @@ test "a friendly between two pools has a winner" with scenarios {
 
     """
 
-  with_tool(() => {
-    expect run_command("-", input: input) == CommandResult { exit_code: 1, stdout: printed }
-  })
+  expect_report(input, printed)
 }
 
 test "an afternoon kickoff without its pm is refused" with scenarios {
@@ -259,13 +224,9 @@ test "an afternoon kickoff without its pm is refused" with scenarios {
     game B: 01:30, North, Lions vs Tigers
     """
 
-  with_tool(() => {
-    expect_refusal(input, `line 8: "01:30" could be night or day, so write 01:30am or 01:30pm`)
-    expect run_command("-", input: input.replace("01:30", "01:30pm")).stdout
-      .contains("Field: A and B")
-    expect run_command("--reach -", input: input.replace("01:30", "01:30am")).stdout
-      .starts_with("B  01:30-02:20 ")
-  })
+  expect_refusal(input, `line 8: "01:30" could be night or day, so write 01:30am or 01:30pm`)
+  expect report_of(input.replace("01:30", "01:30pm")).contains("Field: A and B")
+  expect report_of(input.replace("01:30", "01:30am"), "--reach -").starts_with("B  01:30-02:20 ")
 }
 
 test "a coach's line that names a team twice is refused" with scenarios {
@@ -281,11 +242,9 @@ test "a coach's line that names a team twice is refused" with scenarios {
     game B: 09:00, South, Lions 2 vs Wolves
     """
 
-  with_tool(() => {
-    expect_refusal(input, "line 7: coach Ann Lee has Lions 1 twice")
-    mended = input.replace("lions 1", "lions 2")
-    expect run_command("-", input: mended).stdout.contains("Coach: A and B")
-  })
+  expect_refusal(input, "line 7: coach Ann Lee has Lions 1 twice")
+  mended = input.replace("lions 1", "lions 2")
+  expect report_of(mended).contains("Coach: A and B")
 }
 
 // The next line is line 6.
@@ -307,18 +266,16 @@ test "a team with no game is refused" with scenarios {
     game G3: 13:00, North, Lions 1 vs Owls
     """
 
-  with_tool(() => {
-    expect_refusal(input, "line 6: Lions 2 have no game")
-    mended = input.replace("Lions 1 vs Tigers", "Lions 2 vs Tigers")
-    expect run_command("-", input: mended).stdout.contains("Coach: G1 and G2")
+  expect_refusal(input, "line 6: Lions 2 have no game")
+  mended = input.replace("Lions 1 vs Tigers", "Lions 2 vs Tigers")
+  expect report_of(mended).contains("Coach: G1 and G2")
 
-    // These say more about what's wrong.
-    expect_refusal(mended.replace("2 vs", "3 vs"), `line 8: there's no team named "Lions 3"`)
-    expect_refusal(
-      input + "\npool A: Lions 2",
-      `line 11: Lions 2 have no game that ends with ", pool A"`,
-    )
-  })
+  // These say more about what's wrong.
+  expect_refusal(mended.replace("2 vs", "3 vs"), `line 8: there's no team named "Lions 3"`)
+  expect_refusal(
+    input + "\npool A: Lions 2",
+    `line 11: Lions 2 have no game that ends with ", pool A"`,
+  )
 }
 
 test "12:15am is refused, wherever it's written" with scenarios {
@@ -329,17 +286,14 @@ test "12:15am is refused, wherever it's written" with scenarios {
     """
 
   message = `"12:15am" could be night or day, so write 00:15 or 12:15pm`
-  with_tool(() => {
-    expect_refusal(input, "line 8: {message}")
-    expect run_command("-", input: input.replace("12:15am", "12:15pm")).stdout
-      .contains("Field: G1 and G2")
+  expect_refusal(input, "line 8: {message}")
+  expect report_of(input.replace("12:15am", "12:15pm")).contains("Field: G1 and G2")
 
-    at_night = input.replace("12:15am", "00:15")
-    expect run_command("--reach -", input: at_night).stdout.starts_with("G2  00:15-01:05 ")
-    for line in ["ended G1: 12:15am", "now: 12:15am", "now: 2027-05-01 12:15am"] {
-      expect_refusal("{at_night}\n{line}", "line 9: {message}")
-    }
-  })
+  at_night = input.replace("12:15am", "00:15")
+  expect report_of(at_night, "--reach -").starts_with("G2  00:15-01:05 ")
+  for line in ["ended G1: 12:15am", "now: 12:15am", "now: 2027-05-01 12:15am"] {
+    expect_refusal("{at_night}\n{line}", "line 9: {message}")
+  }
 }
 
 test "a style of quote or dash doesn't make two people of one coach" with scenarios {
@@ -359,7 +313,7 @@ test "a style of quote or dash doesn't make two people of one coach" with scenar
     game G2: 09:00, South, Bears vs Hawks
     """
 
-  with_tool(() => expect_refusal(input, "line 8: line 7 already has a coach named \"{other}\""))
+  expect_refusal(input, "line 8: line 7 already has a coach named \"{other}\"")
 }
 
 test "a team is found with any style of quote or dash, and printed as it's listed" with scenarios {
@@ -383,7 +337,7 @@ test "a team is found with any style of quote or dash, and printed as it's liste
 
     """
 
-  expect_report("-", input, printed)
+  expect_report(input, printed)
 }
 
 test "a real finish replaces the latest one, earlier or later" with scenarios {
@@ -423,10 +377,8 @@ test "a real finish replaces the latest one, earlier or later" with scenarios {
 
     """
 
-  with_tool(() => {
-    expect run_command("-", input: input) == CommandResult { exit_code: 1, stdout: printed }
-    expect_refusal(input + "\nended sf1: 09:55", "line 13: game SF1 already has a finish")
-  })
+  expect_report(input, printed)
+  expect_refusal(input + "\nended sf1: 09:55", "line 13: game SF1 already has a finish")
 }
 
 test "a clash is past once both its games have finished" with scenarios {
@@ -460,16 +412,16 @@ test "a clash is past once both its games have finished" with scenarios {
 
     """
 
-  with_tool(() => {
-    expect run_command("-", input: input) == CommandResult { exit_code: 1, stdout: printed }
-    later = input.replace("10:50", "11:41") + "\ngame G6: 15:00, North, Lions vs Tigers"
-    expect run_command("-", input: later) == CommandResult {
-      stdout: "No clashes left in 6 games, whatever the results.\n"
-        + "Results entered: 0. Past clashes: 3.\n",
-    }
+  expect_report(input, printed)
+  later = input.replace("10:50", "11:41") + "\ngame G6: 15:00, North, Lions vs Tigers"
+  expect_report(
+    later,
+    "No clashes left in 6 games, whatever the results.\n"
+      + "Results entered: 0. Past clashes: 3.\n",
+    exit_code: 0,
+  )
 
-    expect_refusal(input + "\nnow: 2027-05-02 10:50", "line 14: line 13 already gives the time now")
-  })
+  expect_refusal(input + "\nnow: 2027-05-02 10:50", "line 14: line 13 already gives the time now")
 }
 
 test "a time now that leaves nothing to check is refused" with scenarios {
@@ -482,16 +434,13 @@ test "a time now that leaves nothing to check is refused" with scenarios {
 
   dated = "{two_fields}day: 2027-05-01\n{games}"
   message = "every game is over by then, so there's nothing to check: the last finish is"
-  with_tool(() => {
-    expect_refusal("{two_fields}now: 9:00pm\n{games}", "line 6: {message} 11:05")
-    expect run_command("-", input: "{two_fields}now: 9:00am\n{games}").stdout
-      .contains("Field: G1 and G2")
-    expect_refusal("{dated}now: 2028-05-01 09:00", "line 10: {message} Sat 2027-05-01 11:05")
-    expect_refusal(
-      "{dated}ended G2: 10:55\nnow: 2027-05-01 10:55",
-      "line 11: {message} Sat 2027-05-01 10:55",
-    )
-  })
+  expect_refusal("{two_fields}now: 9:00pm\n{games}", "line 6: {message} 11:05")
+  expect report_of("{two_fields}now: 9:00am\n{games}").contains("Field: G1 and G2")
+  expect_refusal("{dated}now: 2028-05-01 09:00", "line 10: {message} Sat 2027-05-01 11:05")
+  expect_refusal(
+    "{dated}ended G2: 10:55\nnow: 2027-05-01 10:55",
+    "line 11: {message} Sat 2027-05-01 10:55",
+  )
 }
 
 test "a minute before the last finish, there's still something to check" with scenarios {
@@ -517,7 +466,7 @@ test "a minute before the last finish, there's still something to check" with sc
 
     """
 
-  expect_report("-", input, printed)
+  expect_report(input, printed)
 }
 
 // The next line is line 13.
@@ -555,32 +504,27 @@ test "a result can make a possible clash certain" with scenarios {
 
     """
 
-  with_tool(() => {
-    expect run_command("-", input: input) == CommandResult { exit_code: 1, stdout: printed }
-  })
+  expect_report(input, printed)
 }
 
 test "results can rule every clash out, wherever they're written" with scenarios {
-  with_tool(() => {
-    expect run_command("-", input: "winner SF2: Bears\n{semifinals}winner SF1: Tigers")
-      == CommandResult {
-        stdout: "No clashes left in 4 games, whatever the results.\n"
-          + "Results entered: 2. Past clashes: 0.\n",
-      }
-  })
+  expect_report(
+    "winner SF2: Bears\n{semifinals}winner SF1: Tigers",
+    "No clashes left in 4 games, whatever the results.\n"
+      + "Results entered: 2. Past clashes: 0.\n",
+    exit_code: 0,
+  )
 }
 
 test "a winner has to be one of two known sides" with scenarios {
-  with_tool(() => {
-    expect_refusal(
-      semifinals + "winner SF1: Lions\nwinner Final: Lions",
-      "line 14: game Final can't have a result until winner of SF2 is known",
-    )
-    expect_refusal(
-      semifinals + "winner SF1: Lions\nwinner SF2: Bears\nwinner Final: Tigers",
-      "line 15: Tigers aren't in game Final",
-    )
-  })
+  expect_refusal(
+    semifinals + "winner SF1: Lions\nwinner Final: Lions",
+    "line 14: game Final can't have a result until winner of SF2 is known",
+  )
+  expect_refusal(
+    semifinals + "winner SF1: Lions\nwinner SF2: Bears\nwinner Final: Tigers",
+    "line 15: Tigers aren't in game Final",
+  )
 }
 
 test "the teams that the standings leave out share the open places" with scenarios {
@@ -626,9 +570,7 @@ test "the teams that the standings leave out share the open places" with scenari
 
     """
 
-  with_tool(() => {
-    expect run_command("-", input: input) == CommandResult { exit_code: 1, stdout: printed }
-  })
+  expect_report(input, printed)
 }
 
 test "--reach shows a known side in its row, and gives it no line" with scenarios {
@@ -660,9 +602,7 @@ test "--reach shows a known side in its row, and gives it no line" with scenario
 
     """
 
-  with_tool(() => {
-    expect run_command("--reach -", input: input) == CommandResult { stdout: printed }
-  })
+  expect_report(input, printed, "--reach -", exit_code: 0)
 }
 
 test "only its own standings change the row of a pool of one team" with scenarios {
@@ -673,17 +613,15 @@ test "only its own standings change the row of a pool of one team" with scenario
 
     """
 
-  with_tool(() => {
-    for (more, row, example) in [
-      ("", "1st in P vs E", "C, if C finish 1st in P"),
-      ("now: 08:00", "1st in P vs E", "C, if C finish 1st in P"),
-      ("winner G3: C", "1st in P vs E", "C, whatever the results"),
-      ("standings P: C", "C (1st in P) vs E", "C, whatever the results"),
-    ] {
-      printed = run_command("-", input: input + more).stdout
-      expect printed.contains("South  {row}\n") and printed.contains("  - {example}\n")
-    }
-  })
+  for (more, row, example) in [
+    ("", "1st in P vs E", "C, if C finish 1st in P"),
+    ("now: 08:00", "1st in P vs E", "C, if C finish 1st in P"),
+    ("winner G3: C", "1st in P vs E", "C, whatever the results"),
+    ("standings P: C", "C (1st in P) vs E", "C, whatever the results"),
+  ] {
+    printed = report_of(input + more)
+    expect printed.contains("South  {row}\n") and printed.contains("  - {example}\n")
+  }
 }
 
 test "the place in a pool of one team is open until any result is entered" with scenarios {
@@ -743,8 +681,8 @@ test "the place in a pool of one team is open until any result is entered" with 
 
     """
 
-  expect_report("-", input, before)
-  expect_report("-", input + "standings A: Lions\n", after)
+  expect_report(input, before)
+  expect_report(input + "standings A: Lions\n", after)
 }
 
 test "any result can change the choice among equally short examples" with scenarios {
@@ -805,8 +743,8 @@ test "any result can change the choice among equally short examples" with scenar
 
     """
 
-  expect_report("-", input, opening_lines + before)
-  expect_report("-", input + "winner Friendly: Hawks\n", opening_lines + after)
+  expect_report(input, opening_lines + before)
+  expect_report(input + "winner Friendly: Hawks\n", opening_lines + after)
 }
 
 // "Ann with C and A, if A lose G1 and C win G2" is as short, and the close estimate would pick it.
@@ -818,16 +756,8 @@ test "a time or a finish doesn't change the choice among equally short examples"
 
     """
 
-  with_tool(() => {
-    printed = run_command("-", input: input + each("", "now: 08:00", "ended G1: 09:55")).stdout
-    expect printed.contains("  - Ann with A and C, if A win G2\n")
-  })
-}
-
-fn expect_report(arguments: Str, input: Str, printed: Str) {
-  with_tool(() => {
-    expect run_command(arguments, input: input) == CommandResult { exit_code: 1, stdout: printed }
-  })
+  printed = report_of(input + each("", "now: 08:00", "ended G1: 09:55"))
+  expect printed.contains("  - Ann with A and C, if A win G2\n")
 }
 
 const cup_and_plate = """
@@ -862,7 +792,7 @@ test "an example gives only the last result of each of a coach's teams" with sce
 
     """
 
-  expect_report("-", cup_and_plate, printed)
+  expect_report(cup_and_plate, printed)
 }
 
 test "a team that's already in its game still has no result" with scenarios {
@@ -881,7 +811,7 @@ test "a team that's already in its game still has no result" with scenarios {
 
     """
 
-  expect_report("-", cup_and_plate + "winner QF1: Lions\nwinner SF1: Lions\n", printed)
+  expect_report(cup_and_plate + "winner QF1: Lions\nwinner SF1: Lions\n", printed)
 }
 
 test "a rest example gives only its team's last result" with scenarios {
@@ -915,7 +845,7 @@ test "a rest example gives only its team's last result" with scenarios {
 
     """
 
-  expect_report("-", input, printed)
+  expect_report(input, printed)
 }
 
 test "examples are in order of their whole ways" with scenarios {
@@ -948,7 +878,7 @@ test "examples are in order of their whole ways" with scenarios {
 
     """
 
-  expect_report("--all -", input, printed)
+  expect_report(input, printed, "--all -")
 }
 
 test "a team's last result may be a place in a pool" with scenarios {
@@ -983,7 +913,7 @@ test "a team's last result may be a place in a pool" with scenarios {
 
     """
 
-  expect_report("-", input, printed)
+  expect_report(input, printed)
 }
 
 test "an example is shortened if its team is named in the later game" with scenarios {
@@ -1022,7 +952,7 @@ test "an example is shortened if its team is named in the later game" with scena
 
     """
 
-  expect_report("-", input, printed)
+  expect_report(input, printed)
 }
 
 test "a finish after midnight is refused" with scenarios {
@@ -1036,9 +966,7 @@ test "a finish after midnight is refused" with scenarios {
     ended Late: 00:20
     """
 
-  with_tool(() => {
-    expect_refusal(input, "line 7: game Late has to end after its kickoff, and on the same day")
-  })
+  expect_refusal(input, "line 7: game Late has to end after its kickoff, and on the same day")
 }
 
 test "an earlier result stays if the team could have its last one and miss a game" with scenarios {
@@ -1051,17 +979,15 @@ test "an earlier result stays if the team could have its last one and miss a gam
     game Replay: 17:00, North, winner of Final vs E
     """
 
-  with_tool(() => {
-    expect run_command("--all -", input: input).stdout.contains("""
-        Replay starts 180 minutes after Lower's latest finish, and rest takes 200 minutes.
-        For example:
-        - D, if D win Final
-        - C, if C lose Upper and C win Final
-        - A, if A lose Upper and A win Final
-        - B, if B lose Upper and B win Final
+  expect report_of(input, "--all -").contains("""
+      Replay starts 180 minutes after Lower's latest finish, and rest takes 200 minutes.
+      For example:
+      - D, if D win Final
+      - C, if C lose Upper and C win Final
+      - A, if A lose Upper and A win Final
+      - B, if B lose Upper and B win Final
 
-      """)
-  })
+    """)
 }
 
 test "a team that goes on to two games at once keeps a result from each" with scenarios {
@@ -1072,10 +998,8 @@ test "a team that goes on to two games at once keeps a result from each" with sc
     game Shield Final: 15:00, South, winner of Shield vs F
     """
 
-  with_tool(() => {
-    printed = run_command("-", input: input + each("", "\nwinner G1: A")).stdout
-    expect printed.contains("  - A, if A win Cup and A win Shield\n")
-  })
+  printed = report_of(input + each("", "\nwinner G1: A"))
+  expect printed.contains("  - A, if A win Cup and A win Shield\n")
 }
 
 test "a refusal still gives a team's whole way" with scenarios {
@@ -1084,25 +1008,21 @@ test "a refusal still gives a team's whole way" with scenarios {
     game G3: 13:00, North, winner of G2 vs A
     """
 
-  with_tool(() => {
-    expect_refusal(input, "line 9: A would be in game G3 twice, if A win G1 and A win G2")
-  })
+  expect_refusal(input, "line 9: A would be in game G3 twice, if A win G1 and A win G2")
 }
 
 test "what's printed is what playing out every outcome finds" (seed: u64) with scenarios {
   set_time_limit(120s)
   var rng = random.new(seed)
   (cup, invalid) = random_cup(edit rng)
-  with_tool(() => {
-    run = run_command("--all -", input: cup.text())
-    count = tournament_model.check_report(cup, run.stdout)
-    expect run.exit_code == if count == 0 { 0 } else { 1 }
-    tournament_model.check_reach(cup, run_command("--reach -", input: cup.text()).stdout)
-    for text in invalid {
-      refusal = run_command("-", input: text)
-      expect refusal.exit_code == 2 and refusal.stdout == "" and refusal.stderr.contains(" twice, ")
-    }
-  })
+  checked = run("--all -", cup.text())
+  count = tournament_model.check_report(cup, checked.stdout)
+  expect checked.exit_code == if count == 0 { 0 } else { 1 }
+  tournament_model.check_reach(cup, report_of(cup.text(), "--reach -"))
+  for text in invalid {
+    refusal = run("-", text)
+    expect refusal.exit_code == 2 and refusal.stdout == "" and refusal.stderr.contains(" twice, ")
+  }
 }
 
 test "partway through, what's printed is what the outcomes that are left have" (seed: u64)
@@ -1111,12 +1031,10 @@ test "partway through, what's printed is what the outcomes that are left have" (
   var rng = random.new(seed)
   (planned, _) = random_cup(edit rng)
   (cup, input) = planned.under_way(edit rng)
-  with_tool(() => {
-    run = run_command("--all -", input: input)
-    count = tournament_model.check_report(cup, run.stdout)
-    expect run.exit_code == if count == 0 { 0 } else { 1 }
-    tournament_model.check_reach(cup, run_command("--reach -", input: input).stdout)
-  })
+  checked = run("--all -", input)
+  count = tournament_model.check_report(cup, checked.stdout)
+  expect checked.exit_code == if count == 0 { 0 } else { 1 }
+  tournament_model.check_reach(cup, report_of(input, "--reach -"))
 }
 
 test "damaged input is refused or checked, with no panic or hang" (position: u16, new_byte: u8?) {
