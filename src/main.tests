@@ -2,26 +2,16 @@
 import random
 import tasks
 import server/scenarios { CommandResult, start_command }
-import ./command/helpers { expect_refusal, expect_report, report_of, run, spring_cup, with_tool }
+import ./command/helpers {
+  expect_refusal, expect_report, one_field, report_of, run, spring_cup, two_fields, with_first_game,
+  with_tool,
+}
 import ./cup_model { random_cup }
 import ./tournament_model
 
 const spring_cup_report: [u8] = embed "../examples/spring-cup.out"
 const midday_lines: [u8] = embed "../examples/spring-cup-midday.txt"
 const midday_report: [u8] = embed "../examples/spring-cup-midday.out"
-
-fn opening(teams: Str) -> Text {
-  """
-    fields: North, South
-    walk: 0
-    teams: {teams}
-    length: 50
-    extra: 10
-    rest: 30
-    game G1: 09:00, North, A vs B
-
-    """
-}
 
 test "the example's clashes are reported, with exit code 1" with scenarios {
   expect run("cup") == CommandResult { exit_code: 1, stdout: spring_cup_report.utf8_lossy() }
@@ -32,18 +22,22 @@ test "halfway through the example, the clashes that are left are reported" with 
 }
 
 test "a schedule with no clashes exits with 0" with scenarios {
-  expect_report(opening("A, B"), "No clashes in 1 game, whatever the results.\n", exit_code: 0)
+  expect_report(
+    with_first_game("A, B"),
+    "No clashes in 1 game, whatever the results.\n",
+    exit_code: 0,
+  )
 }
 
 test "bad input exits with 2, and gets no report" with scenarios {
   expect run("x")
     == CommandResult { exit_code: 2, stderr: "clashes: \"x\": no such file or folder\n" }
-  expect_refusal(opening("A, B") + "coach Ann: Z", `line 8: there's no team named "Z"`)
+  expect_refusal(with_first_game("A, B") + "coach Ann: Z", `line 8: there's no team named "Z"`)
   expect run("").exit_code == 2
 }
 
 test "clashes that need no results say so" with scenarios {
-  input = opening("A, B, C, D")
+  input = with_first_game("A, B, C, D")
     + "game G2: 23:30, North, A vs B\ngame G3: 23:45, North, C vs D\ncoach Ann: A, C"
   printed = """
     CERTAIN CLASHES (in every outcome)
@@ -67,7 +61,7 @@ test "clashes that need no results say so" with scenarios {
 }
 
 test "three cases are listed, or all of them with --all" with scenarios {
-  input = opening("A, B, C, D, E") + """
+  input = with_first_game("A, B, C, D, E") + """
     game G2: 09:00, South, C vs D
     game G3: 11:00, North, winner of G1 vs winner of G2
     game G4: 12:00, North, loser of G3 vs E
@@ -81,7 +75,7 @@ test "three cases are listed, or all of them with --all" with scenarios {
 }
 
 test "--reach lists the teams that can reach each game" with scenarios {
-  input = opening("A, B, C, D") + """
+  input = with_first_game("A, B, C, D") + """
     game Final: 13:00, North, loser of G2 vs D
     game G2: 10:00, South, C vs winner of G1
     """
@@ -100,12 +94,7 @@ test "--reach lists the teams that can reach each game" with scenarios {
 }
 
 // The final is on line 10, and the next game goes on line 11.
-const pool_of_three = """
-  fields: North, South
-  walk: 10
-  length: 50
-  extra: 0
-  rest: 30
+const pool_of_three = two_fields(length: 50, extra: 0, rest: 30) + """
   teams: Lions, Tigers, Bears
   pool A: Lions, Tigers, Bears
   game A1: 09:00, North, Lions vs Tigers, pool A
@@ -134,12 +123,7 @@ test "a pool game whose mark was forgotten is refused" with scenarios {
 }
 
 test "a crossover that names one of its pools is refused" with scenarios {
-  input = """
-    fields: North, South
-    walk: 10
-    length: 50
-    extra: 0
-    rest: 30
+  input = two_fields(length: 50, extra: 0, rest: 30) + """
     teams: Lions, Tigers, Bears, Wolves
     pool A: Lions, Tigers
     pool B: Bears, Wolves
@@ -157,12 +141,7 @@ test "a crossover that names one of its pools is refused" with scenarios {
 }
 
 test "an unmarked game is refused if its pool's sides come from results" with scenarios {
-  input = """
-    fields: North, South
-    walk: 10
-    length: 50
-    extra: 0
-    rest: 30
+  input = two_fields(length: 50, extra: 0, rest: 30) + """
     teams: Lions, Tigers, Bears, Wolves, Hawks
     game S1: 09:00, North, Lions vs Tigers
     game S2: 09:00, South, Bears vs Wolves
@@ -179,12 +158,7 @@ test "an unmarked game is refused if its pool's sides come from results" with sc
 }
 
 test "a friendly between two pools has a winner" with scenarios {
-  input = """
-    fields: North, South
-    walk: 10
-    length: 50
-    extra: 0
-    rest: 30
+  input = two_fields(length: 50, extra: 0, rest: 30) + """
     teams: Lions, Tigers, Bears, Wolves, Hawks
     pool A: Lions, Tigers
     pool B: Bears, Wolves
@@ -213,12 +187,7 @@ test "a friendly between two pools has a winner" with scenarios {
 }
 
 test "an afternoon kickoff without its pm is refused" with scenarios {
-  input = """
-    fields: North, South
-    walk: 10
-    length: 50
-    extra: 0
-    rest: 30
+  input = two_fields(length: 50, extra: 0, rest: 30) + """
     teams: Lions, Tigers, Bears, Wolves
     game A: 13:30, North, Bears vs Wolves
     game B: 01:30, North, Lions vs Tigers
@@ -230,12 +199,7 @@ test "an afternoon kickoff without its pm is refused" with scenarios {
 }
 
 test "a coach's line that names a team twice is refused" with scenarios {
-  input = """
-    fields: North, South
-    walk: 10
-    length: 50
-    extra: 0
-    rest: 30
+  input = two_fields(length: 50, extra: 0, rest: 30) + """
     teams: Lions 1, Lions 2, Bears, Wolves
     coach Ann Lee: Lions 1, lions 1
     game A: 09:00, North, Lions 1 vs Bears
@@ -247,18 +211,8 @@ test "a coach's line that names a team twice is refused" with scenarios {
   expect report_of(mended).contains("Coach: A and B")
 }
 
-// The next line is line 6.
-const two_fields = """
-  fields: North, South
-  walk: 10
-  length: 40
-  extra: 10
-  rest: 30
-
-  """
-
 test "a team with no game is refused" with scenarios {
-  input = two_fields + """
+  input = two_fields(length: 40, extra: 10, rest: 30) + """
     teams: Lions 1, Lions 2, Tigers, Bears, Hawks, Owls
     coach Ann Lee: Lions 2, Bears
     game G1: 09:00, North, Lions 1 vs Tigers
@@ -279,7 +233,7 @@ test "a team with no game is refused" with scenarios {
 }
 
 test "12:15am is refused, wherever it's written" with scenarios {
-  input = two_fields + """
+  input = two_fields(length: 40, extra: 10, rest: 30) + """
     teams: Lions, Tigers, Bears, Hawks
     game G1: 12:00pm, North, Lions vs Tigers
     game G2: 12:15am, North, Bears vs Hawks
@@ -305,7 +259,7 @@ test "a style of quote or dash doesn't make two people of one coach" with scenar
     ("Ann-Lee", "Ann\u{2212}Lee"),
   )
 
-  input = two_fields + """
+  input = two_fields(length: 40, extra: 10, rest: 30) + """
     teams: Lions, Tigers, Bears, Hawks
     coach {one}: Lions
     coach {other}: Bears
@@ -317,7 +271,7 @@ test "a style of quote or dash doesn't make two people of one coach" with scenar
 }
 
 test "a team is found with any style of quote or dash, and printed as it's listed" with scenarios {
-  input = two_fields + """
+  input = two_fields(length: 40, extra: 10, rest: 30) + """
     teams: O'Neil FC, Tigers, Red-Sox, Hawks "B"
     coach Ann Lee: O\u{2032}Neil FC, Red\u{2212}Sox
     game G1: 09:00, North, O\u{2bb}Neil FC vs Tigers
@@ -341,13 +295,8 @@ test "a team is found with any style of quote or dash, and printed as it's liste
 }
 
 test "a real finish replaces the latest one, earlier or later" with scenarios {
-  input = """
-    fields: North, South
-    walk: 10
+  input = two_fields(length: 50, extra: 15, rest: 45) + """
     teams: Lions, Tigers, Bears, Wolves, Hawks, Owls
-    length: 50
-    extra: 15
-    rest: 45
     game SF1: 09:00, North, Lions vs Tigers
     game SF2: 09:00, South, Bears vs Wolves
     game Friendly: 10:05, South, Hawks vs Owls
@@ -382,12 +331,8 @@ test "a real finish replaces the latest one, earlier or later" with scenarios {
 }
 
 test "a clash is past once both its games have finished" with scenarios {
-  input = """
-    fields: North
+  input = one_field(length: 50, extra: 0, rest: 30) + """
     teams: Lions, Tigers, Bears, Wolves
-    length: 50
-    extra: 0
-    rest: 30
     day: 2027-05-01
     game G1: 15:00, North, Lions vs Tigers
     game G2: 15:30, North, Bears vs Wolves
@@ -432,10 +377,11 @@ test "a time now that leaves nothing to check is refused" with scenarios {
 
     """
 
-  dated = "{two_fields}day: 2027-05-01\n{games}"
+  opening = two_fields(length: 40, extra: 10, rest: 30)
+  dated = "{opening}day: 2027-05-01\n{games}"
   message = "every game is over by then, so there's nothing to check: the last finish is"
-  expect_refusal("{two_fields}now: 9:00pm\n{games}", "line 6: {message} 11:05")
-  expect report_of("{two_fields}now: 9:00am\n{games}").contains("Field: G1 and G2")
+  expect_refusal("{opening}now: 9:00pm\n{games}", "line 6: {message} 11:05")
+  expect report_of("{opening}now: 9:00am\n{games}").contains("Field: G1 and G2")
   expect_refusal("{dated}now: 2028-05-01 09:00", "line 10: {message} Sat 2027-05-01 11:05")
   expect_refusal(
     "{dated}ended G2: 10:55\nnow: 2027-05-01 10:55",
@@ -444,7 +390,7 @@ test "a time now that leaves nothing to check is refused" with scenarios {
 }
 
 test "a minute before the last finish, there's still something to check" with scenarios {
-  input = two_fields + """
+  input = two_fields(length: 40, extra: 10, rest: 30) + """
     teams: Lions, Tigers, Bears, Hawks
     day: 2027-05-01
     game G1: 23:45, North, Lions vs Tigers
@@ -470,15 +416,10 @@ test "a minute before the last finish, there's still something to check" with sc
 }
 
 // The next line is line 13.
-const semifinals = """
-  fields: North, South
-  walk: 10
+const semifinals = two_fields(length: 50, extra: 10, rest: 30) + """
   teams: Lions, Tigers, Bears, Wolves, Hawks, Owls
   coach Ann Lee: Lions, Hawks
   coach Bob Ruiz: Wolves, Owls
-  length: 50
-  extra: 10
-  rest: 30
   game SF1: 09:00, North, Lions vs Tigers
   game SF2: 09:00, South, Bears vs Wolves
   game Final: 11:00, North, winner of SF1 vs winner of SF2
@@ -528,14 +469,9 @@ test "a winner has to be one of two known sides" with scenarios {
 }
 
 test "the teams that the standings leave out share the open places" with scenarios {
-  input = """
-    fields: North, South
-    walk: 10
+  input = two_fields(length: 50, extra: 0, rest: 30) + """
     teams: Lions, Tigers, Bears, Wolves
     pool A: Lions, Tigers, Bears, Wolves
-    length: 50
-    extra: 0
-    rest: 30
     game A1: 08:00, North, Lions vs Tigers, pool A
     game A2: 08:00, South, Bears vs Wolves, pool A
     game A3: 09:30, North, Lions vs Bears, pool A
@@ -574,14 +510,9 @@ test "the teams that the standings leave out share the open places" with scenari
 }
 
 test "--reach shows a known side in its row, and gives it no line" with scenarios {
-  input = """
-    winner Semi: Lions
-    fields: North
+  input = "winner Semi: Lions\n" + one_field(length: 50, extra: 0, rest: 30) + """
     teams: Lions, Tigers, Bears, Hawks, Owls
     pool A: Lions, Tigers, Bears
-    length: 50
-    extra: 0
-    rest: 30
     game A1: 08:00, North, Lions vs Tigers, pool A
     game A2: 09:30, North, Tigers vs Bears, pool A
     game Semi: 11:00, North, 2nd in A vs 3rd in A
@@ -606,7 +537,7 @@ test "--reach shows a known side in its row, and gives it no line" with scenario
 }
 
 test "only its own standings change the row of a pool of one team" with scenarios {
-  input = opening("A, B, C, D, E") + """
+  input = with_first_game("A, B, C, D, E") + """
     pool P: C
     game G2: 09:00, South, C vs D, pool P
     game G3: 10:15, South, 1st in P vs E
@@ -625,15 +556,10 @@ test "only its own standings change the row of a pool of one team" with scenario
 }
 
 test "the place in a pool of one team is open until any result is entered" with scenarios {
-  input = """
-    fields: North, South
-    walk: 10
+  input = two_fields(length: 50, extra: 0, rest: 30) + """
     teams: Lions, Tigers, Bears, Wolves
     pool A: Lions
     pool B: Tigers
-    length: 50
-    extra: 0
-    rest: 30
     game X: 09:00, North, Lions vs Tigers, pool A, pool B
     game Cup: 10:00, North, 1st in A vs Bears
     game Plate: 10:10, South, 1st in B vs Wolves
@@ -686,14 +612,9 @@ test "the place in a pool of one team is open until any result is entered" with 
 }
 
 test "any result can change the choice among equally short examples" with scenarios {
-  input = """
-    fields: North, South
-    walk: 10
+  input = two_fields(length: 50, extra: 10, rest: 30) + """
     teams: Lions, Tigers, Bears, Wolves, Hawks, Owls
     coach Ann Lee: Lions, Bears
-    length: 50
-    extra: 10
-    rest: 30
     game G1: 09:00, North, Lions vs Tigers
     game Friendly: 09:00, South, Hawks vs Owls
     game G2: 11:30, North, loser of G1 vs Bears
@@ -749,7 +670,7 @@ test "any result can change the choice among equally short examples" with scenar
 
 // "Ann with C and A, if A lose G1 and C win G2" is as short, and the close estimate would pick it.
 test "a time or a finish doesn't change the choice among equally short examples" with scenarios {
-  input = opening("A, B, C, D") + """
+  input = with_first_game("A, B, C, D") + """
     coach Ann: A, C
     game G2: 11:30, North, loser of G1 vs C
     game G3: 11:00, South, D vs winner of G2
@@ -760,14 +681,9 @@ test "a time or a finish doesn't change the choice among equally short examples"
   expect printed.contains("  - Ann with A and C, if A win G2\n")
 }
 
-const cup_and_plate = """
-  fields: North, South
-  walk: 10
+const cup_and_plate = two_fields(length: 40, extra: 10, rest: 30) + """
   teams: Lions, Tigers, Bears, Wolves, Hawks, Owls, Eagles, Crows
   coach Ann Lee: Lions, Hawks
-  length: 40
-  extra: 10
-  rest: 30
   game QF1: 08:00, North, Lions vs Tigers
   game SF1: 10:00, North, winner of QF1 vs Bears
   game Cup: 13:00, North, winner of SF1 vs Wolves
@@ -815,13 +731,8 @@ test "a team that's already in its game still has no result" with scenarios {
 }
 
 test "a rest example gives only its team's last result" with scenarios {
-  input = """
-    fields: North, South
-    walk: 10
+  input = two_fields(length: 40, extra: 10, rest: 30) + """
     teams: Lions, Tigers, Bears, Wolves, Hawks
-    length: 40
-    extra: 10
-    rest: 30
     game QF1: 08:00, North, Lions vs Tigers
     game QF2: 08:00, South, Bears vs Wolves
     game SF: 10:00, North, winner of QF1 vs winner of QF2
@@ -849,12 +760,8 @@ test "a rest example gives only its team's last result" with scenarios {
 }
 
 test "examples are in order of their whole ways" with scenarios {
-  input = """
-    fields: North
+  input = one_field(length: 40, extra: 10, rest: 30) + """
     teams: Lions, Tigers, Bears, Wolves, Hawks
-    length: 40
-    extra: 10
-    rest: 30
     game R1: 08:00, North, Lions vs Tigers
     game QF: 09:30, North, winner of R1 vs Bears
     game SF: 11:00, North, winner of QF vs Wolves
@@ -882,17 +789,12 @@ test "examples are in order of their whole ways" with scenarios {
 }
 
 test "a team's last result may be a place in a pool" with scenarios {
-  input = """
-    fields: North, South
-    walk: 10
+  input = two_fields(length: 40, extra: 10, rest: 30) + """
     teams: Lions, Tigers, Bears, Wolves, Hawks, Owls, Eagles
     coach Ann Lee: Lions, Hawks
     pool A: Lions, Tigers
     pool B: Bears, Wolves
     pool Wild: 2nd in A, 2nd in B
-    length: 40
-    extra: 10
-    rest: 30
     game A1: 09:00, North, Lions vs Tigers, pool A
     game B1: 09:00, South, Bears vs Wolves, pool B
     game Playoff: 11:00, North, 1st in Wild vs Eagles
@@ -917,12 +819,8 @@ test "a team's last result may be a place in a pool" with scenarios {
 }
 
 test "an example is shortened if its team is named in the later game" with scenarios {
-  input = """
-    fields: North
+  input = one_field(length: 40, extra: 10, rest: 30) + """
     teams: Lions, Tigers, Bears, Wolves, Hawks
-    length: 40
-    extra: 10
-    rest: 30
     game QF: 08:00, North, Lions vs Tigers
     game SF: 09:30, North, winner of QF vs Bears
     game Final: 11:00, North, winner of SF vs Wolves
@@ -956,12 +854,8 @@ test "an example is shortened if its team is named in the later game" with scena
 }
 
 test "a finish after midnight is refused" with scenarios {
-  input = """
-    fields: North
+  input = one_field(length: 40, extra: 10, rest: 30) + """
     teams: Lions, Tigers
-    length: 40
-    extra: 10
-    rest: 30
     game Late: 23:30, North, Lions vs Tigers
     ended Late: 00:20
     """
@@ -970,7 +864,7 @@ test "a finish after midnight is refused" with scenarios {
 }
 
 test "an earlier result stays if the team could have its last one and miss a game" with scenarios {
-  input = opening("A, B, C, D, E") + """
+  input = with_first_game("A, B, C, D, E") + """
     game Upper: 11:00, North, winner of G1 vs C
     rest: 200
     game Lower: 13:00, North, loser of Upper vs D
@@ -991,7 +885,7 @@ test "an earlier result stays if the team could have its last one and miss a gam
 }
 
 test "a team that goes on to two games at once keeps a result from each" with scenarios {
-  input = opening("A, B, C, D, E, F") + """
+  input = with_first_game("A, B, C, D, E, F") + """
     game Cup: 11:00, North, winner of G1 vs C
     game Shield: 13:00, North, winner of G1 vs D
     game Cup Final: 15:00, North, winner of Cup vs E
@@ -1003,7 +897,7 @@ test "a team that goes on to two games at once keeps a result from each" with sc
 }
 
 test "a refusal still gives a team's whole way" with scenarios {
-  input = opening("A, B, C") + """
+  input = with_first_game("A, B, C") + """
     game G2: 11:00, North, winner of G1 vs C
     game G3: 13:00, North, winner of G2 vs A
     """

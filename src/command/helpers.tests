@@ -28,3 +28,23 @@ pub fn expect_refusal(input: Str, message: Str) {
     expect run(arguments, input) == CommandResult { exit_code: 2, stderr: "clashes: {message}\n" }
   }
 }
+
+// Returns the first four lines of a schedule that's played on North.
+pub fn one_field(length: Int, extra: Int, rest: Int) -> Text {
+  "fields: North\n{settings(length, extra, rest)}"
+}
+
+// Returns the first five lines of a schedule that's played on North and South.
+pub fn two_fields(length: Int, extra: Int, rest: Int, walk: Int = 10) -> Text {
+  "fields: North, South\nwalk: {walk}\n{settings(length, extra, rest)}"
+}
+
+// Returns the first seven lines of a schedule, in which A play B from 09:00 to 10:00 at the latest.
+pub fn with_first_game(teams: Str) -> Text {
+  two_fields(length: 50, extra: 10, rest: 30, walk: 0)
+    + "teams: {teams}\ngame G1: 09:00, North, A vs B\n"
+}
+
+fn settings(length: Int, extra: Int, rest: Int) -> Text {
+  "length: {length}\nextra: {extra}\nrest: {rest}\n"
+}
