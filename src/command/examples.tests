@@ -166,6 +166,45 @@ test "an earlier result stays if the team could have its last one and miss a gam
     """)
 }
 
+test "in a double elimination, only a team with a second way keeps a loss" with scenarios {
+  input = one_field(length: 50, extra: 0, rest: 0) + """
+    teams: Lions, Tigers, Bears
+    game Upper: 09:00, North, Lions vs Tigers
+    rest: 90
+    game Lower: 10:00, North, loser of Upper vs Bears
+    rest: 0
+    game Final: 11:00, North, winner of Upper vs winner of Lower
+    game Replay: 12:00, North, winner of Final vs loser of Final
+    """
+
+  printed = """
+    CERTAIN CLASHES (in every outcome)
+
+    Rest: Lower and Final, 80 minutes short
+      Lower  10:00-10:50  North  loser of Upper vs Bears
+      Final  11:00-11:50  North  winner of Upper vs winner of Lower
+      Final starts 10 minutes after Lower's latest finish, and rest takes 90 minutes.
+      For example:
+      - Bears, if Bears win Lower
+      - Lions, if Lions win Lower
+      - Tigers, if Tigers win Lower
+
+    Rest: Lower and Replay, 20 minutes short
+      Lower   10:00-10:50  North  loser of Upper vs Bears
+      Replay  12:00-12:50  North  winner of Final vs loser of Final
+      Replay starts 70 minutes after Lower's latest finish, and rest takes 90 minutes.
+      For example:
+      - Bears, if Bears win Final
+      - Lions, if Lions lose Upper and Lions win Final
+      - Tigers, if Tigers lose Upper and Tigers win Final
+
+    Clashes in 4 games: 2 certain, 0 possible.
+
+    """
+
+  expect_report(input, printed)
+}
+
 test "a team that goes on to two games at once keeps a result from each" with scenarios {
   input = with_first_game("A, B, C, D, E, F") + """
     game Cup: 11:00, North, winner of G1 vs C

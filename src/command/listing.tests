@@ -1,6 +1,6 @@
 // How the report lists clashes, and --reach lists teams.
 import server/scenarios
-import ./helpers { expect_report, one_field, report_of, run, with_first_game }
+import ./helpers { expect_report, one_field, report_of, run, two_fields, with_first_game }
 
 test "clashes that need no results say so" with scenarios {
   input = with_first_game("A, B, C, D")
@@ -20,6 +20,33 @@ test "clashes that need no results say so" with scenarios {
       - Ann with A and C, whatever the results
 
     Clashes in 3 games: 2 certain, 0 possible.
+
+    """
+
+  expect_report(input, printed)
+}
+
+test "a clash is certain if its coach has too many teams to miss either game" with scenarios {
+  input = two_fields(length: 50, extra: 0, rest: 30, walk: 0) + """
+    teams: Lions, Tigers, Bears, Guests
+    coach Ann Lee: Lions, Tigers, Bears
+    game SF1: 08:00, North, Lions vs Guests
+    game SF2: 09:00, North, Tigers vs Bears
+    game Final: 11:00, North, winner of SF1 vs winner of SF2
+    game Bronze: 11:00, South, loser of SF1 vs loser of SF2
+    """
+
+  printed = """
+    CERTAIN CLASHES (in every outcome)
+
+    Coach: Final and Bronze, 50 minutes short
+      Final   11:00-11:50  North  winner of SF1 vs winner of SF2
+      Bronze  11:00-11:50  South  loser of SF1 vs loser of SF2
+      Bronze starts 50 minutes before Final's latest finish, and nobody can be at both.
+      For example:
+      - Ann Lee with Lions and Tigers, if Lions win SF1 and Tigers lose SF2
+
+    Clashes in 4 games: 1 certain, 0 possible.
 
     """
 

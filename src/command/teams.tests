@@ -1,6 +1,8 @@
 // Naming teams and coaches, and the mistakes that would hide their clashes.
 import server/scenarios
-import ./helpers { expect_refusal, expect_report, report_of, two_fields, with_first_game }
+import ./helpers {
+  expect_refusal, expect_report, one_field, report_of, two_fields, with_first_game,
+}
 
 test "a team with no game is refused" with scenarios {
   input = two_fields(length: 40, extra: 10, rest: 30) + """
@@ -30,6 +32,21 @@ test "a refusal still gives a team's whole way" with scenarios {
     """
 
   expect_refusal(input, "line 9: A would be in game G3 twice, if A win G1 and A win G2")
+}
+
+test "a team that could play itself is refused, though the results rule that out" with scenarios {
+  input = one_field(length: 40, extra: 10, rest: 30) + """
+    teams: Lions, Tigers, Bears
+    game Semi: 09:00, North, Lions vs Tigers
+    game Final: 11:00, North, winner of Semi vs Bears
+    game Show: 13:00, North, winner of Final vs Lions
+    winner Semi: Tigers
+    """
+
+  expect_refusal(
+    input,
+    "line 8: Lions would be in game Show twice, if Lions win Semi and Lions win Final",
+  )
 }
 
 test "a coach's line that names a team twice is refused" with scenarios {

@@ -1,6 +1,10 @@
 // Kickoffs, real finishes and the time now.
 import server/scenarios
-import ./helpers { expect_refusal, expect_report, one_field, report_of, two_fields }
+import ./helpers {
+  expect_refusal, expect_report, one_field, report_of, two_fields, with_first_game,
+}
+
+const nothing_left = "every game is over by then, so there's nothing to check: the last finish is"
 
 test "an afternoon kickoff without its pm is refused" with scenarios {
   input = two_fields(length: 50, extra: 0, rest: 30) + """
@@ -127,14 +131,33 @@ test "a time now that leaves nothing to check is refused" with scenarios {
 
   opening = two_fields(length: 40, extra: 10, rest: 30)
   dated = "{opening}day: 2027-05-01\n{games}"
-  message = "every game is over by then, so there's nothing to check: the last finish is"
-  expect_refusal("{opening}now: 9:00pm\n{games}", "line 6: {message} 11:05")
+  expect_refusal("{opening}now: 9:00pm\n{games}", "line 6: {nothing_left} 11:05")
   expect report_of("{opening}now: 9:00am\n{games}").contains("Field: G1 and G2")
-  expect_refusal("{dated}now: 2028-05-01 09:00", "line 10: {message} Sat 2027-05-01 11:05")
+  expect_refusal("{dated}now: 2028-05-01 09:00", "line 10: {nothing_left} Sat 2027-05-01 11:05")
   expect_refusal(
     "{dated}ended G2: 10:55\nnow: 2027-05-01 10:55",
-    "line 11: {message} Sat 2027-05-01 10:55",
+    "line 11: {nothing_left} Sat 2027-05-01 10:55",
   )
+}
+
+test "a last finish after midnight is given with its own date" with scenarios {
+  input = one_field(length: 40, extra: 10, rest: 30) + """
+    teams: Lions, Tigers
+    day: 2027-05-01
+    game Late: 23:30, North, Lions vs Tigers
+    now: 2027-05-02 00:20
+    """
+
+  expect_refusal(input, "line 8: {nothing_left} Sun 2027-05-02 00:20")
+}
+
+test "a stray date is reported before a team with no game, and a late time after" with scenarios {
+  input = with_first_game("A, B, C")
+  expect_refusal(
+    input + "now: 2027-05-01 11:30",
+    `line 8: the games have no days, so this takes no date, as in "now: 11:30"`,
+  )
+  expect_refusal(input + "now: 11:30", "line 6: C have no game")
 }
 
 test "a minute before the last finish, there's still something to check" with scenarios {
