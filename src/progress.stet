@@ -28,7 +28,7 @@ type Settling =
   | shown       // It's settled, and the report gives its team.
 
 // What the results say of one stage.
-type Standing {
+type StageState {
   sides: List<Slot>,       // Its entrants, as slots of the remaining bracket.
   order: List<Size>,       // A finishing order that agrees with them, as the entrant at each rank.
   open_ranks: List<Size>,  // The rank that each place of the remaining stage stands for.
@@ -40,19 +40,19 @@ type Standing {
   claim every rank, entrant in @order { @open_ranks.has(rank) or @sides[entrant] is :team(_) }
 
 // Returns the entrants that have no place yet.
-fn Standing.unplaced(self) -> List<Slot> { @open_ranks.map(rank => @sides[@order[rank]]) }
+fn StageState.unplaced(self) -> List<Slot> { @open_ranks.map(rank => @sides[@order[rank]]) }
 
 pub type Progress {
   pub readonly whole: Bracket,
   pub readonly entered: Map<Size, Ranking>,  // The results, by stage.
   remaining: Bracket,
-  standings: List<Standing>,
+  states: List<StageState>,
 }
   claim entrants_differ(@whole.stages)
   claim every stage, _ in @entered { stage < @whole.stages.size }
-  claim @standings.size == @whole.stages.size
-  claim describe(@whole.stages, @entered, @standings)
-  claim ranks_the_unplaced(@remaining.stages, @standings)
+  claim @states.size == @whole.stages.size
+  claim are_states_so_far(@whole.stages, @entered, @states)
+  claim ranks_the_unplaced(@remaining.stages, @states)
 
 // Returns the team that a result gives this rank in this stage.
 spec fn entered_at(entered: Map<Size, Ranking>, stage: Size, rank: Int) -> Team? {
@@ -121,9 +121,9 @@ pub fn Progress.new(take whole: Bracket, take entered: Map<Size, Ranking>) -> Pr
     identical(result.whole, old whole) and result.entered == old entered
   }
 
-  var standings = List<Standing>()
+  var states = List<StageState>()
   for index, stage in whole.stages {
-    sides = stage.entrants.map(slot => as_left(standings, slot))
+    sides = stage.entrants.map(slot => as_left(states, slot))
     var ranking: Ranking = List.filled(sides.size, none)
     if entered.get(index) is some(given) {
       if fault_in(given, stage.entrants, sides) is some(fault) {
@@ -133,13 +133,13 @@ pub fn Progress.new(take whole: Bracket, take entered: Map<Size, Ranking>) -> Pr
       ranking = given
     }
 
-    standing = standing_of(sides, ranking, settling_of(whole, entered, index))
-    proof one_more_is_described(whole, entered, standings, standing)
-    standings.push(standing)
+    state = state_of(sides, ranking, settling_of(whole, entered, index))
+    proof one_more_state_is_right(whole, entered, states, state)
+    states.push(state)
   }
 
-  remaining = whole.with_entrants(standings.map(standing => standing.unplaced()))
-  Progress { whole, entered, remaining, standings }
+  remaining = whole.with_entrants(states.map(state => state.unplaced()))
+  Progress { whole, entered, remaining, states }
 }
 
 // The place in a pool of one team needs no result to decide it. Until any result is entered, the
@@ -154,12 +154,12 @@ fn settling_of(whole: Bracket, entered: Map<Size, Ranking>, stage: Size) -> Sett
 fn indexes(count: Size) -> List<Size> { List.filled_by(count, index => index) }
 
 // Returns the slot of the remaining bracket that has the same team.
-fn as_left(standings: [Standing], slot: Slot) -> Slot {
-  claim result == slot_left(standings, slot)
+fn as_left(states: [StageState], slot: Slot) -> Slot {
+  claim result == slot_left(states, slot)
 
   :place(place) = slot else return slot
-  standing = standings[place.stage]
-  rank = standing.open_ranks.find(place.rank) else return standing.sides[standing.order[place.rank]]
+  state = states[place.stage]
+  rank = state.open_ranks.find(place.rank) else return state.sides[state.order[place.rank]]
   :place(Place { stage: place.stage, rank })
 }
 
@@ -175,9 +175,9 @@ fn fault_in(ranking: [Team?], entrants: [Slot], sides: [Slot]) -> Fault? {
   none
 }
 
-fn standing_of(sides: [Slot], ranking: [Team?], settling: Settling) -> Standing {
+fn state_of(sides: [Slot], ranking: [Team?], settling: Settling) -> StageState {
   require ranking.size == sides.size
-  claim result.sides == sides and follows(result, ranking)
+  claim result.sides == sides and matches_ranking(result, ranking)
 
   order = order_for(sides, ranking)
   var open_ranks = indexes(ranking.size).filter(rank => ranking[rank] is none)
@@ -187,7 +187,7 @@ fn standing_of(sides: [Slot], ranking: [Team?], settling: Settling) -> Standing 
     open_ranks.clear()
   }
 
-  Standing { sides, order, open_ranks, settling }
+  StageState { sides, order, open_ranks, settling }
 }
 
 // Gives each ranked team its place, and the open places to the others in the order that they
@@ -232,13 +232,13 @@ fn Progress.known_team(self, slot: Slot) -> Team? {
   }
 
   proof known_slot_has_its_team(self, slot)
-  if as_left(@standings, slot) is :team(team) { team } else { none }
+  if as_left(@states, slot) is :team(team) { team } else { none }
 }
 
 // Returns the team that the report gives for a side that's written as a place.
 pub fn Progress.shown_team(self, slot: Slot) -> Team? {
   :place(place) = slot else return none
-  if @standings[place.stage].settling is :shown { @known_team(slot) } else { none }
+  if @states[place.stage].settling is :shown { @known_team(slot) } else { none }
 }
 
 // Returns the teams that can still fill the slot.
@@ -247,7 +247,7 @@ pub fn Progress.teams_in(self, slot: Slot) -> BitSet {
   claim every team: Team { result.has(team) == can_fill(self, slot, team) }
 
   proof same_teams_reach(self, slot)
-  @remaining.teams_in(as_left(@standings, slot))
+  @remaining.teams_in(as_left(@states, slot))
 }
 
 // Returns the shortest way to meet the goal, if an outcome that's still possible does. It has only
@@ -291,17 +291,17 @@ fn Progress.all_as_left(self, slots: [Slot]) -> List<Slot> {
   proved require are_defined(@whole.stages, slots)
   claim are_left_of(self, slots, result) and are_defined(@remaining.stages, result)
 
-  slots.map(slot => as_left(@standings, slot))
+  slots.map(slot => as_left(@states, slot))
 }
 
 // Renumbers a result of the remaining bracket.
 fn Progress.as_whole(self, finish: Finish) -> Finish {
   claim is_renumbered(self, finish, result)
 
-  standing = @standings[finish.place.stage]
+  state = @states[finish.place.stage]
   Finish {
-    place: Place { stage: finish.place.stage, rank: standing.open_ranks[finish.place.rank] },
-    entrant: standing.order[standing.open_ranks[finish.entrant]],
+    place: Place { stage: finish.place.stage, rank: state.open_ranks[finish.place.rank] },
+    entrant: state.order[state.open_ranks[finish.entrant]],
     team: finish.team,
   }
 }

@@ -57,8 +57,13 @@ pub data Scenario {
   way_length: Size,  // The number of results that it had before any shortening.
 }
 
-// The scenario's results are consistent, and bring its teams to the two games.
-pub spec fn is_sound(stages: [Stage], first: [Slot], second: [Slot], found: Scenario) -> Bool {
+// The scenario's results are consistent, and take its teams round by round to the two games.
+pub spec fn gives_whole_way(
+  stages: [Stage],
+  first: [Slot],
+  second: [Slot],
+  found: Scenario,
+) -> Bool {
   fit_bracket(stages, found.results)
     and (any slot in first { is_put_in(found.results, slot, found.first) })
     and (any slot in second { is_put_in(found.results, slot, found.second) })
@@ -79,7 +84,8 @@ pub fn find(
 ) -> Scenario? {
   claim (result is not none) == can_meet(bracket.stages, first, second, goal)
   claim if result is some(found) {
-    is_sound(bracket.stages, first, second, found) and is_met_by(goal, found.first, found.second)
+    gives_whole_way(bracket.stages, first, second, found)
+      and is_met_by(goal, found.first, found.second)
   }
 
   found = try search(bracket, first, second, goal, estimate)
@@ -91,7 +97,7 @@ pub fn find(
     panic("the search found results that don't lead to its goal")
   }
 
-  proof sound_scenario_can_happen(bracket, first, second, goal, found)
+  proof whole_way_can_happen(bracket, first, second, goal, found)
 
   found
 }

@@ -29,7 +29,7 @@ spec fn is_last(finishes: [Finish], at: Int) -> Bool {
 // Keeps each team's last result. If a team could have that result and still miss one of its games,
 // the result that puts it in that game stays too.
 pub fn shorten(bracket: Bracket, first: [Slot], second: [Slot], found: Scenario) -> Scenario {
-  proved require scenario.is_sound(bracket.stages, first, second, found)
+  proved require scenario.gives_whole_way(bracket.stages, first, second, found)
   claim result.first == found.first and result.second == found.second
   claim result.way_length == found.way_length
   claim is_sound(bracket.stages, first, second, result)

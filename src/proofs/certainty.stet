@@ -58,12 +58,12 @@ spec fn has_clash(stages: [Stage], outcome: [[Int]], links: Links, path: Trace) 
   }
 }
 
-// The trace allows the outcome, and its slots don't clash in it.
+// The outcome is still open to the trace, and its slots don't clash in it.
 spec fn escapes(stages: [Stage], outcome: [[Int]], links: Links, path: Trace) -> Bool {
   opaque
   is_outcome(stages, outcome)
     and tracing.is_valid(stages, path)
-    and tracing.allows(path, outcome)
+    and tracing.places_none_twice(path, outcome)
     and not has_clash(stages, outcome, links, path)
 }
 
@@ -254,7 +254,7 @@ proof fn step_still_escapes(
 
   tracing.step_makes_progress(bracket, path, step)
   tracing.step_keeps_teams(bracket, outcome, path, step)
-  tracing.step_allows_outcome(bracket, outcome, path, step)
+  tracing.step_places_none_twice(bracket, outcome, path, step)
 }
 
 proof fn part_still_escapes(
@@ -268,7 +268,7 @@ proof fn part_still_escapes(
 
   claim escapes(stages, outcome, links, rest)
 
-  tracing.part_allows_outcome(stages, outcome, path, rest)
+  tracing.part_places_none_twice(stages, outcome, path, rest)
 }
 
 // One turn of the search takes the last pending trace, and marks a part of it as seen.
@@ -369,7 +369,7 @@ spec fn is_reached_by(
 ) -> Bool {
   is_outcome(stages, choices)
     and tracing.is_valid(stages, path)
-    and tracing.allows(path, choices)
+    and tracing.places_none_twice(path, choices)
     and every outcome: [[Int]] {
       if tracing.keeps_choices(path, choices, outcome)
           and has_clash(stages, outcome, links, start) {
@@ -431,7 +431,7 @@ proof fn narrowed_is_reachable(
       is_reached_by(stages, links, start, rest, choices)
     }
   } by {
-    tracing.part_allows_outcome(stages, choices, path, rest)
+    tracing.part_places_none_twice(stages, choices, path, rest)
     prove every outcome: [[Int]] {
       if tracing.keeps_choices(rest, choices, outcome)
           and has_clash(stages, outcome, links, start) {

@@ -18,36 +18,34 @@ spec fn is_shuffle(items: [Size], size: Int) -> Bool {
     and every item: Size { items.has(item) == (item < size) }
 }
 
-spec fn slot_left(standings: [Standing], slot: Slot) -> Slot {
+spec fn slot_left(states: [StageState], slot: Slot) -> Slot {
   :place(place) = slot else return slot
-  standing = standings.get(place.stage) else return slot
-  if standing.open_ranks.find(place.rank) is some(rank) and Size.of(rank) is some(open_rank) {
+  state = states.get(place.stage) else return slot
+  if state.open_ranks.find(place.rank) is some(rank) and Size.of(rank) is some(open_rank) {
     return :place(Place { stage: place.stage, rank: open_rank })
   }
 
-  entrant = standing.order.get(place.rank) else return slot
-  standing.sides.get(entrant) else slot
+  entrant = state.order.get(place.rank) else return slot
+  state.sides.get(entrant) else slot
 }
 
 spec fn are_left_of(played: Progress, slots: [Slot], left: [Slot]) -> Bool {
   are_defined(played.whole.stages, slots)
     and left.size == slots.size
-    and every at, slot in slots { left[at] == slot_left(played.standings, slot) }
+    and every at, slot in slots { left[at] == slot_left(played.states, slot) }
 }
 
 // A place is settled exactly as the ranking says, or else because it's the only one left.
-spec fn follows(standing: Standing, ranking: [Team?]) -> Bool {
+spec fn matches_ranking(state: StageState, ranking: [Team?]) -> Bool {
   every rank: Size {
     if (ranking.get(rank) else none) is some(team) {
-      rank < standing.order.size
-        and not standing.open_ranks.has(rank)
-        and standing.sides.get(standing.order[rank]) == some(:team(team))
+      rank < state.order.size
+        and not state.open_ranks.has(rank)
+        and state.sides.get(state.order[rank]) == some(:team(team))
     } else {
-      rank >= standing.order.size
-        or standing.open_ranks.has(rank)
-        or every other in 0..standing.order.size {
-          other == rank or (ranking.get(other) else none) is not none
-        }
+      rank >= state.order.size or state.open_ranks.has(rank) or every other in 0..state.order.size {
+        other == rank or (ranking.get(other) else none) is not none
+      }
     }
   }
 }
@@ -56,76 +54,77 @@ spec fn ranking_of(entered: Map<Size, Ranking>, stage: Size) -> [Team?] {
   if entered.get(stage) is some(ranking) { ranking } else { [] }
 }
 
-spec fn describes(
+// The state with this index is what the results leave of that stage.
+spec fn is_state_of(
   stages: [Stage],
   entered: Map<Size, Ranking>,
-  standings: [Standing],
+  states: [StageState],
   index: Size,
 ) -> Bool {
   opaque
   stage = stages.get(index) else return false
-  standing = standings.get(index) else return false
-  standing.sides.size == stage.entrants.size
-    and (every at, slot in stage.entrants { standing.sides[at] == slot_left(standings, slot) })
-    and follows(standing, ranking_of(entered, index))
+  state = states.get(index) else return false
+  state.sides.size == stage.entrants.size
+    and (every at, slot in stage.entrants { state.sides[at] == slot_left(states, slot) })
+    and matches_ranking(state, ranking_of(entered, index))
 }
 
-// The standings are what the results leave of the first few stages.
-spec fn describe(stages: [Stage], entered: Map<Size, Ranking>, standings: [Standing]) -> Bool {
+// The states are what the results leave of the first few stages.
+spec fn are_states_so_far(
+  stages: [Stage],
+  entered: Map<Size, Ranking>,
+  states: [StageState],
+) -> Bool {
   every index: Size {
-    if index < standings.size { describes(stages, entered, standings, index) }
+    if index < states.size { is_state_of(stages, entered, states, index) }
   }
 }
 
 // Each remaining stage is entered by the sides that have no place yet.
-spec fn ranks_the_unplaced(remaining: [Stage], standings: [Standing]) -> Bool {
-  remaining.size == standings.size and every index, standing in standings {
-    remaining[index].entrants.size == standing.open_ranks.size
-      and every at, rank in standing.open_ranks {
-        remaining[index].entrants[at] == standing.sides[standing.order[rank]]
-      }
+spec fn ranks_the_unplaced(remaining: [Stage], states: [StageState]) -> Bool {
+  remaining.size == states.size and every index, state in states {
+    remaining[index].entrants.size == state.open_ranks.size and every at, rank in state.open_ranks {
+      remaining[index].entrants[at] == state.sides[state.order[rank]]
+    }
   }
 }
 
-proof fn one_more_is_described(
+proof fn one_more_state_is_right(
   whole: Bracket,
   entered: Map<Size, Ranking>,
-  standings: [Standing],
-  added: Standing,
+  states: [StageState],
+  added: StageState,
 ) {
-  require describe(whole.stages, entered, standings) and standings.size < whole.stages.size
-  require added.sides.size == whole.stages[standings.size].entrants.size
-  require every at, slot in whole.stages[standings.size].entrants {
-    added.sides[at] == slot_left(standings, slot)
+  require are_states_so_far(whole.stages, entered, states) and states.size < whole.stages.size
+  require added.sides.size == whole.stages[states.size].entrants.size
+  require every at, slot in whole.stages[states.size].entrants {
+    added.sides[at] == slot_left(states, slot)
   }
 
-  require follows(added, ranking_of(entered, standings.size))
+  require matches_ranking(added, ranking_of(entered, states.size))
 
-  claim describe(whole.stages, entered, standings + [added])
+  claim are_states_so_far(whole.stages, entered, states + [added])
 }
 
 // `order` gives the settled places to their entrants, and the open ones as `left` does.
-spec fn orders_pair(standing: Standing, order: [Int], left: [Int]) -> Bool {
-  is_order(order, standing.sides.size)
-    and is_order(left, standing.open_ranks.size)
-    and keeps_settled(standing, order)
-    and every at, rank in standing.open_ranks {
-      order[rank] == standing.order[standing.open_ranks[left[at]]]
+spec fn orders_pair(state: StageState, order: [Int], left: [Int]) -> Bool {
+  is_order(order, state.sides.size)
+    and is_order(left, state.open_ranks.size)
+    and keeps_settled(state, order)
+    and every at, rank in state.open_ranks {
+      order[rank] == state.order[state.open_ranks[left[at]]]
     }
 }
 
-spec fn keeps_settled(standing: Standing, order: [Int]) -> Bool {
-  order.size == standing.order.size and every rank, entrant in standing.order {
-    standing.open_ranks.has(rank) or order[rank] == entrant
-  }
+spec fn keeps_settled(state: StageState, order: [Int]) -> Bool {
+  order.size == state.order.size
+    and every rank, entrant in state.order { state.open_ranks.has(rank) or order[rank] == entrant }
 }
 
 spec fn outcomes_pair(played: Progress, outcome: [[Int]], left: [[Int]]) -> Bool {
   is_outcome(played.whole.stages, outcome)
     and is_outcome(played.remaining.stages, left)
-    and every stage, standing in played.standings {
-      orders_pair(standing, outcome[stage], left[stage])
-    }
+    and every stage, state in played.states { orders_pair(state, outcome[stage], left[stage]) }
 }
 
 proof fn pair_has_same_team(
@@ -140,19 +139,19 @@ proof fn pair_has_same_team(
   decreases depth(slot)
 
   claim fills(played.whole.stages, outcome, slot, team)
-    == fills(played.remaining.stages, left, slot_left(played.standings, slot), team)
+    == fills(played.remaining.stages, left, slot_left(played.states, slot), team)
 
   :place(place) = slot else return
-  prove describes(played.whole.stages, played.entered, played.standings, place.stage)
+  prove is_state_of(played.whole.stages, played.entered, played.states, place.stage)
   source = played.whole.stages[place.stage].entrants[outcome[place.stage][place.rank]]
   pair_has_same_team(played, outcome, left, source, team)
 
   // An open place goes to the same entrant in both outcomes, and a settled one is its entrant.
-  if played.standings[place.stage].open_ranks.find(place.rank) is some(at) {
+  if played.states[place.stage].open_ranks.find(place.rank) is some(at) {
     prove played.remaining.stages[place.stage].entrants[left[place.stage][at]]
-      == slot_left(played.standings, source)
+      == slot_left(played.states, source)
   } else {
-    prove slot_left(played.standings, slot) == slot_left(played.standings, source)
+    prove slot_left(played.states, slot) == slot_left(played.states, source)
   }
 }
 
@@ -181,27 +180,26 @@ proof fn pair_has_same_teams(
 }
 
 // The entrant that takes the rank if the open places go as in `left`.
-spec fn entrant_given(standing: Standing, left: [Int], rank: Int) -> Int {
-  at = standing.open_ranks.find_where(each => each == rank)
-    else return standing.order.get(rank) else -1
-  open_rank = standing.open_ranks.get(left.get(at) else -1) else return -1
-  standing.order.get(open_rank) else -1
+spec fn entrant_given(state: StageState, left: [Int], rank: Int) -> Int {
+  at = state.open_ranks.find_where(each => each == rank) else return state.order.get(rank) else -1
+  open_rank = state.open_ranks.get(left.get(at) else -1) else return -1
+  state.order.get(open_rank) else -1
 }
 
-spec fn whole_order(standing: Standing, left: [Int]) -> [Int] {
-  range_list(0, standing.sides.size).map(rank => entrant_given(standing, left, rank))
+spec fn whole_order(state: StageState, left: [Int]) -> [Int] {
+  range_list(0, state.sides.size).map(rank => entrant_given(state, left, rank))
 }
 
-proof fn whole_order_pairs(standing: Standing, left: [Int]) {
-  require is_order(left, standing.open_ranks.size)
+proof fn whole_order_pairs(state: StageState, left: [Int]) {
+  require is_order(left, state.open_ranks.size)
 
-  claim orders_pair(standing, whole_order(standing, left), left)
+  claim orders_pair(state, whole_order(state, left), left)
 }
 
 spec fn whole_outcome(played: Progress, left: [[Int]]) -> [[Int]] {
   opaque
-  range_list(0, played.standings.size)
-    .map(stage => whole_order(played.standings[stage], left.get(stage) else []))
+  range_list(0, played.states.size)
+    .map(stage => whole_order(played.states[stage], left.get(stage) else []))
 }
 
 // Each outcome of the remaining bracket pairs with one that agrees with the results.
@@ -213,10 +211,8 @@ proof fn whole_outcome_pairs(played: Progress, left: [[Int]]) {
 
   outcome = whole_outcome(played, left)
   sizes_match(played)
-  prove every stage, standing in played.standings {
-    orders_pair(standing, outcome[stage], left[stage])
-  } by {
-    whole_order_pairs(standing, left[stage])
+  prove every stage, state in played.states { orders_pair(state, outcome[stage], left[stage]) } by {
+    whole_order_pairs(state, left[stage])
   }
 
   prove every place: Place {
@@ -231,55 +227,54 @@ proof fn whole_outcome_pairs(played: Progress, left: [[Int]]) {
 }
 
 proof fn sizes_match(played: Progress) {
-  claim every stage, standing in played.standings {
-    standing.sides.size == played.whole.stages[stage].entrants.size
-      and standing.open_ranks.size == played.remaining.stages[stage].entrants.size
+  claim every stage, state in played.states {
+    state.sides.size == played.whole.stages[stage].entrants.size
+      and state.open_ranks.size == played.remaining.stages[stage].entrants.size
   }
 }
 
 // The entrant of the remaining stage that stands for this entrant of the whole one.
-spec fn entrant_left(standing: Standing, entrant: Int) -> Int {
-  standing.open_ranks.find_where(rank => (standing.order.get(rank) else -1) == entrant) else -1
+spec fn entrant_left(state: StageState, entrant: Int) -> Int {
+  state.open_ranks.find_where(rank => (state.order.get(rank) else -1) == entrant) else -1
 }
 
-spec fn order_left(standing: Standing, order: [Int]) -> [Int] {
-  standing.open_ranks.map(rank => entrant_left(standing, order.get(rank) else -1))
+spec fn order_left(state: StageState, order: [Int]) -> [Int] {
+  state.open_ranks.map(rank => entrant_left(state, order.get(rank) else -1))
 }
 
-proof fn order_left_pairs(standing: Standing, order: [Int]) {
-  require is_order(order, standing.sides.size) and keeps_settled(standing, order)
+proof fn order_left_pairs(state: StageState, order: [Int]) {
+  require is_order(order, state.sides.size) and keeps_settled(state, order)
 
-  claim orders_pair(standing, order, order_left(standing, order))
+  claim orders_pair(state, order, order_left(state, order))
 
-  left = order_left(standing, order)
-  prove every at, rank in standing.open_ranks {
-    0 <= left[at] < standing.open_ranks.size
-      and order[rank] == standing.order[standing.open_ranks[left[at]]]
+  left = order_left(state, order)
+  prove every at, rank in state.open_ranks {
+    0 <= left[at] < state.open_ranks.size and order[rank] == state.order[state.open_ranks[left[at]]]
   } by {
-    // The entrant's rank in the standing's own order is open too, or it would have two places.
-    prove standing.order.has(order[rank])
+    // The entrant's rank in the state's own order is open too, or it would have two places.
+    prove state.order.has(order[rank])
   }
 }
 
 // In an outcome that agrees with the results, a settled place has the entrant and the team that its
-// standing says.
+// stage's state says.
 proof fn place_stays_settled(played: Progress, outcome: [[Int]], place: Place, team: Team) {
   require allows(played, outcome)
   require is_defined(played.whole.stages, :place(place), played.whole.stages.size)
-  require slot_left(played.standings, :place(place)) == :team(team)
+  require slot_left(played.states, :place(place)) == :team(team)
   decreases (place.stage, Int(entered_at(played.entered, place.stage, place.rank) is none))
 
   claim fills(played.whole.stages, outcome, :place(place), team)
-  claim played.standings[place.stage].order.get(place.rank) is some(entrant)
+  claim played.states[place.stage].order.get(place.rank) is some(entrant)
     and outcome[place.stage][place.rank] == entrant
 
   stages = played.whole.stages
-  prove describes(stages, played.entered, played.standings, place.stage)
-  standing = played.standings[place.stage]
+  prove is_state_of(stages, played.entered, played.states, place.stage)
+  state = played.states[place.stage]
   entrants = stages[place.stage].entrants
-  expected = standing.order[place.rank]
+  expected = state.order[place.rank]
   actual = outcome[place.stage][place.rank]
-  prove slot_left(played.standings, entrants[expected]) == :team(team)
+  prove slot_left(played.states, entrants[expected]) == :team(team)
   if entrants[expected] is :place(source) { place_stays_settled(played, outcome, source, team) }
   prove fills(stages, outcome, entrants[expected], team)
 
@@ -289,8 +284,8 @@ proof fn place_stays_settled(played: Progress, outcome: [[Int]], place: Place, t
     entrant_is_unique(stages, outcome, place.stage, expected, actual, team)
   } else {
     // Every other entrant has a place of its own.
-    prove standing.order.has(actual)
-    own = Place { stage: place.stage, rank: standing.order.find(actual) else 0 }
+    prove state.order.has(actual)
+    own = Place { stage: place.stage, rank: state.order.find(actual) else 0 }
     if own.rank != place.rank {
       prove entered_at(played.entered, own.stage, own.rank) is not none
       if entered_at(played.entered, own.stage, own.rank) is some(other) {
@@ -318,8 +313,8 @@ proof fn entrant_is_unique(
 
 spec fn outcome_left(played: Progress, outcome: [[Int]]) -> [[Int]] {
   opaque
-  range_list(0, played.standings.size)
-    .map(stage => order_left(played.standings[stage], outcome.get(stage) else []))
+  range_list(0, played.states.size)
+    .map(stage => order_left(played.states[stage], outcome.get(stage) else []))
 }
 
 // Each outcome that agrees with the results pairs with one of the remaining bracket.
@@ -329,18 +324,16 @@ proof fn outcome_left_pairs(played: Progress, outcome: [[Int]]) {
   claim outcomes_pair(played, outcome, outcome_left(played, outcome))
 
   left = outcome_left(played, outcome)
-  prove every stage, standing in played.standings {
-    orders_pair(standing, outcome[stage], left[stage])
-  } by {
-    prove every rank, entrant in standing.order {
-      standing.open_ranks.has(rank) or outcome[stage][rank] == entrant
+  prove every stage, state in played.states { orders_pair(state, outcome[stage], left[stage]) } by {
+    prove every rank, entrant in state.order {
+      state.open_ranks.has(rank) or outcome[stage][rank] == entrant
     } by {
-      if not standing.open_ranks.has(rank) and standing.sides[entrant] is :team(team) {
+      if not state.open_ranks.has(rank) and state.sides[entrant] is :team(team) {
         place_stays_settled(played, outcome, Place { stage, rank }, team)
       }
     }
 
-    order_left_pairs(standing, outcome[stage])
+    order_left_pairs(state, outcome[stage])
   }
 }
 
@@ -353,13 +346,13 @@ pub proof fn some_outcome_is_allowed(played: Progress) {
 
 proof fn known_slot_has_its_team(played: Progress, slot: Slot) {
   claim every outcome: [[Int]] {
-    if allows(played, outcome) and slot_left(played.standings, slot) is :team(team) {
+    if allows(played, outcome) and slot_left(played.states, slot) is :team(team) {
       fills(played.whole.stages, outcome, slot, team)
     }
   } by {
     if allows(played, outcome)
         and slot is :place(place)
-        and slot_left(played.standings, slot) is :team(team) {
+        and slot_left(played.states, slot) is :team(team) {
       place_stays_settled(played, outcome, place, team)
     }
   }
@@ -368,7 +361,7 @@ proof fn known_slot_has_its_team(played: Progress, slot: Slot) {
 proof fn same_teams_reach(played: Progress, slot: Slot) {
   require is_defined(played.whole.stages, slot, played.whole.stages.size)
 
-  spec here = slot_left(played.standings, slot)
+  spec here = slot_left(played.states, slot)
   claim every team: Team {
     bracket.may_fill(played.remaining.stages, here, team) == can_fill(played, slot, team)
   } by {
@@ -476,7 +469,7 @@ proof fn same_groups_are_joined(
 spec fn is_renumbered(played: Progress, left: Finish, finish: Finish) -> Bool {
   finish.team == left.team
     and is_defined(played.whole.stages, :place(finish.place), played.whole.stages.size)
-    and slot_left(played.standings, :place(finish.place)) == :place(left.place)
+    and slot_left(played.states, :place(finish.place)) == :place(left.place)
 }
 
 spec fn are_renumbered(played: Progress, left: [Finish], finishes: [Finish]) -> Bool {

@@ -20,7 +20,7 @@ spec fn leads_to(stages: [Stage], outcome: [[Int]], path: Trace, goal: Goal) -> 
     and path.first.size == 1
     and path.second.size == 1
     and tracing.is_valid(stages, path)
-    and tracing.allows(path, outcome)
+    and tracing.places_none_twice(path, outcome)
     and meets(stages, outcome, path.first, path.second, goal)
 }
 
@@ -144,7 +144,7 @@ proof fn step_comes_closer(
   // The goal is still met, since the step brings the same teams to both games.
   tracing.step_keeps_teams(bracket, outcome, path, step)
   tracing.step_makes_progress(bracket, path, step)
-  tracing.step_allows_outcome(bracket, outcome, path, step)
+  tracing.step_places_none_twice(bracket, outcome, path, step)
   met_goal_is_in_reach(bracket, outcome, step.rest.first[0], step.rest.second[0], goal)
 }
 
@@ -245,14 +245,14 @@ proof fn nothing_is_missed(
   }
 }
 
-proof fn sound_scenario_can_happen(
+proof fn whole_way_can_happen(
   bracket: Bracket,
   first: [Slot],
   second: [Slot],
   goal: Goal,
   found: Scenario,
 ) {
-  require is_sound(bracket.stages, first, second, found)
+  require gives_whole_way(bracket.stages, first, second, found)
     and is_met_by(goal, found.first, found.second)
 
   claim can_meet(bracket.stages, first, second, goal)

@@ -1,5 +1,6 @@
-// What a trace means, and why a search through traces overlooks no outcome: each outcome that a
-// trace allows has a step that it takes, which keeps the same teams and leaves less to trace.
+// What a trace means, and why a search through traces overlooks no outcome. Each outcome that
+// places none of a trace's entrants twice takes one of its steps, which keeps the same teams and
+// leaves less to trace.
 part of tracing
 
 pub spec fn follows(path: Trace, slot: Slot) -> Bool {
@@ -88,7 +89,7 @@ pub spec fn entrant_in(outcome: [[Int]], place: Place) -> Int {
 }
 
 // The outcome gives none of the trace's places to an entrant that already has one.
-pub spec fn allows(path: Trace, outcome: [[Int]]) -> Bool {
+pub spec fn places_none_twice(path: Trace, outcome: [[Int]]) -> Bool {
   every place: Place {
     if follows(path, :place(place)) { not is_placed(path, place.stage, entrant_in(outcome, place)) }
   }
@@ -136,12 +137,12 @@ pub proof fn step_keeps_teams(bracket: Bracket, outcome: [[Int]], path: Trace, s
   claim have_same_teams(bracket.stages, outcome, path, step.rest)
 }
 
-pub proof fn step_allows_outcome(bracket: Bracket, outcome: [[Int]], path: Trace, step: Step) {
+pub proof fn step_places_none_twice(bracket: Bracket, outcome: [[Int]], path: Trace, step: Step) {
   require is_outcome(bracket.stages, outcome) and is_valid(bracket.stages, path)
   require is_step(bracket.stages, path, step) and entrant_in(outcome, step.place) == step.entrant
-  require allows(path, outcome)
+  require places_none_twice(path, outcome)
 
-  claim allows(step.rest, outcome)
+  claim places_none_twice(step.rest, outcome)
 }
 
 // `rest` follows some of the trace's slots, and remembers the choices that those depend on.
@@ -154,10 +155,10 @@ pub spec fn is_part_of(path: Trace, rest: Trace) -> Bool {
     }
 }
 
-pub proof fn part_allows_outcome(stages: [Stage], outcome: [[Int]], path: Trace, rest: Trace) {
-  require is_part_of(path, rest) and is_valid(stages, path) and allows(path, outcome)
+pub proof fn part_places_none_twice(stages: [Stage], outcome: [[Int]], path: Trace, rest: Trace) {
+  require is_part_of(path, rest) and is_valid(stages, path) and places_none_twice(path, outcome)
 
-  claim is_valid(stages, rest) and allows(rest, outcome)
+  claim is_valid(stages, rest) and places_none_twice(rest, outcome)
 }
 
 // The trace has finished with the stage, or has given the entrant a place in it.
@@ -194,18 +195,18 @@ pub proof fn part_keeps_choices(
 
 // Any step can be added to the results that were chosen before it, without undoing one.
 pub proof fn step_can_be_chosen(bracket: Bracket, choices: [[Int]], path: Trace, step: Step) {
-  require is_outcome(bracket.stages, choices) and allows(path, choices)
+  require is_outcome(bracket.stages, choices) and places_none_twice(path, choices)
   require is_valid(bracket.stages, path) and is_step(bracket.stages, path, step)
 
   spec after = with_result(choices, step.place, step.entrant)
-  claim is_outcome(bracket.stages, after) and allows(step.rest, after)
+  claim is_outcome(bracket.stages, after) and places_none_twice(step.rest, after)
   claim every outcome: [[Int]] {
     if keeps_choices(step.rest, after, outcome) {
       keeps_choices(path, choices, outcome) and entrant_in(outcome, step.place) == step.entrant
     }
   }
 
-  step_allows_outcome(bracket, after, path, step)
+  step_places_none_twice(bracket, after, path, step)
   step_makes_progress(bracket, path, step)
   prove is_decided(step.rest, step.place.stage, step.entrant)
 
