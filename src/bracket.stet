@@ -107,7 +107,7 @@ pub fn Bracket.results_to_fill(self, slot: Slot, team: Team) -> Int {
 }
 
 fn Bracket.are_all_apart(self, slots: [Slot]) -> Bool {
-  claim if result { are_never_repeated(@stages, slots) }
+  claim if result { always_differ(@stages, slots) }
 
   for count, slot in slots {
     if not slots[..count].all(earlier => @are_apart(earlier, slot)) { return false }

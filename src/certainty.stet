@@ -5,7 +5,7 @@
 import bitset { BitSet }
 import ./bracket {
   Bracket, Place, Slot, Stage, Team, are_defined, are_never_same, fills, is_defined, is_outcome,
-  may_fill, plays_in, slot_is_filled, as_entered, no_team_is_overlooked, with_result,
+  may_fill, plays_in, slot_is_filled, as_entered, no_team_is_ever_overlooked, with_result,
 }
 import ./tracing { Step, Trace }
 

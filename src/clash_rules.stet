@@ -121,12 +121,8 @@ spec fn needs_coach(
   coach: Coach,
 ) -> Bool {
   can_be_torn(plan, early, late, coach)
-    and (any team: Team {
-      coach.teams.has(team) and is_playing(plan, outcome, early, team)
-    })
-    and (any team: Team {
-      coach.teams.has(team) and is_playing(plan, outcome, late, team)
-    })
+    and is_due_at(plan, outcome, early, coach)
+    and is_due_at(plan, outcome, late, coach)
 }
 
 // No outcome avoids the clash, though it may not always fall on the same team or coach.

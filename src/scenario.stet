@@ -2,7 +2,7 @@
 import bitset { BitSet }
 import ./bracket {
   Bracket, Place, Slot, Stage, Team, are_never_same, fills, is_outcome, may_fill,
-  no_team_is_overlooked, plays_in, slot_has_one_team,
+  no_team_is_ever_overlooked, plays_in, slot_has_one_team,
 }
 import ./results { Finish, are_consistent, fit_bracket, is_put_in, puts_in }
 import ./tracing { Step, Trace }

@@ -1,6 +1,7 @@
 // Leaves the results that go without saying out of a scenario.
 import ./bracket {
-  Bracket, Place, Slot, Stage, Team, fills, is_outcome, may_fill, no_team_is_overlooked, plays_in,
+  Bracket, Place, Slot, Stage, Team, fills, is_outcome, may_fill, no_team_is_ever_overlooked,
+  plays_in,
 }
 import ./results { Finish, come_true }
 import ./scenario { Scenario }

@@ -81,6 +81,19 @@ proof fn path_is_followed(bracket: Bracket, slot: Slot, team: Team) {
   later_stages_change_nothing(stages, before, after, entrants[entrant], team)
 }
 
+// This is `no_team_is_overlooked`, for every outcome, slot and team at once.
+pub proof fn no_team_is_ever_overlooked(bracket: Bracket) {
+  claim every outcome: [[Int]] {
+    every slot: Slot {
+      every team: Team {
+        if fills(bracket.stages, outcome, slot, team) { may_fill(bracket.stages, slot, team) }
+      }
+    }
+  } by {
+    no_team_is_overlooked(bracket, outcome, slot, team)
+  }
+}
+
 // Any team that an outcome puts in the stage is one of the stage's `teams`.
 pub proof fn players_are_listed(bracket: Bracket, index: Size) {
   require index < bracket.stages.size
@@ -93,15 +106,7 @@ pub proof fn players_are_listed(bracket: Bracket, index: Size) {
     }
   }
 
-  prove every outcome: [[Int]] {
-    every slot: Slot {
-      every team: Team {
-        if fills(bracket.stages, outcome, slot, team) { may_fill(bracket.stages, slot, team) }
-      }
-    }
-  } by {
-    no_team_is_overlooked(bracket, outcome, slot, team)
-  }
+  no_team_is_ever_overlooked(bracket)
 }
 
 // An outcome puts some team in every slot.
@@ -134,12 +139,6 @@ pub proof fn slot_has_one_team(stages: [Stage], outcome: [[Int]], slot: Slot, a:
   slot_has_one_team(stages, outcome, source, a, b)
 }
 
-spec fn are_never_repeated(stages: [Stage], slots: [Slot]) -> Bool {
-  every later, slot in slots {
-    every earlier in 0..later { are_never_same(stages, slots[earlier], slot) }
-  }
-}
-
 spec fn is_ruled_out(stages: [Stage], entrants: [Slot], place: Place) -> Bool {
   place.stage < stages.size
     and every slot in entrants { are_never_same(stages, slot, :place(place)) }
@@ -148,7 +147,7 @@ spec fn is_ruled_out(stages: [Stage], entrants: [Slot], place: Place) -> Bool {
 // What the stage says about which slots have different teams is true in every outcome.
 spec fn is_rightly_noted(stages: [Stage], stage: Stage) -> Bool {
   opaque
-  (not stage.has_distinct_entrants or are_never_repeated(stages, stage.entrants))
+  (not stage.has_distinct_entrants or always_differ(stages, stage.entrants))
     and every place in stage.ruled_out { is_ruled_out(stages, stage.entrants, place) }
 }
 
@@ -244,13 +243,5 @@ proof fn other_teams_stay_apart(bracket: Bracket, one: Slot, other: Slot) {
     may_fill(bracket.stages, one, team) and may_fill(bracket.stages, other, team)
   }
 
-  prove every outcome: [[Int]] {
-    every slot: Slot {
-      every team: Team {
-        if fills(bracket.stages, outcome, slot, team) { may_fill(bracket.stages, slot, team) }
-      }
-    }
-  } by {
-    no_team_is_overlooked(bracket, outcome, slot, team)
-  }
+  no_team_is_ever_overlooked(bracket)
 }

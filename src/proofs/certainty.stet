@@ -192,15 +192,7 @@ proof fn suspects_bring_clash(bracket: Bracket, links: Links, path: Trace, suspe
     always_clashes(bracket.stages, links, path)
   }
 
-  prove every outcome: [[Int]] {
-    every slot: Slot {
-      every team: Team {
-        if fills(bracket.stages, outcome, slot, team) { may_fill(bracket.stages, slot, team) }
-      }
-    }
-  } by {
-    no_team_is_overlooked(bracket, outcome, slot, team)
-  }
+  no_team_is_ever_overlooked(bracket)
 }
 
 proof fn some_step_escapes(bracket: Bracket, links: Links, path: Trace, steps: [Step]) {
@@ -404,13 +396,7 @@ proof fn narrowing_keeps_clash(
 
   claim has_clash(bracket.stages, outcome, links, rest)
 
-  prove every slot: Slot {
-    every team: Team {
-      if fills(bracket.stages, outcome, slot, team) { may_fill(bracket.stages, slot, team) }
-    }
-  } by {
-    no_team_is_overlooked(bracket, outcome, slot, team)
-  }
+  no_team_is_ever_overlooked(bracket)
 }
 
 proof fn narrowed_is_reachable(

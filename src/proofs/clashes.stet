@@ -180,6 +180,7 @@ proof fn team_cases_are_right(
     == is_unavoidable(plan, :rest, early, late)
 
   players_are_listed(plan, early)
+  players_are_listed(plan, late)
   prove every candidate in candidates {
     every team: Team {
       if is_for_team(plan, candidate, team) {

@@ -107,13 +107,7 @@ proof fn met_goal_is_in_reach(
 
   claim may_meet(bracket.stages, here, there, goal)
 
-  prove every slot: Slot {
-    every team: Team {
-      if fills(bracket.stages, outcome, slot, team) { may_fill(bracket.stages, slot, team) }
-    }
-  } by {
-    no_team_is_overlooked(bracket, outcome, slot, team)
-  }
+  no_team_is_ever_overlooked(bracket)
 
   prove every a: Team {
     every b: Team {

@@ -55,13 +55,7 @@ proof fn places_ensure(bracket: Bracket, stage: Size, sides: [Slot], team: Team)
     ensures(bracket.stages, :place(Place { stage, rank }), sides, team)
   }
 
-  prove every outcome: [[Int]] {
-    every slot: Slot {
-      if fills(bracket.stages, outcome, slot, team) { may_fill(bracket.stages, slot, team) }
-    }
-  } by {
-    no_team_is_overlooked(bracket, outcome, slot, team)
-  }
+  no_team_is_ever_overlooked(bracket)
 }
 
 proof fn consistent_results_come_true(played: Bracket, finishes: [Finish]) {
