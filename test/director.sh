@@ -2,6 +2,7 @@
 # Runs the built program on 32 teams that play off for every place, nearly all with one coach. No
 # side is sure to have a team of theirs, so a search that tries every route takes minutes.
 set -eu
+. "$(dirname "$0")/helpers.sh"
 
 # Prints the schedule, given how many teams the coach doesn't have, and which games are played at
 # the same time: those of each round, or just those for the first eight places.
@@ -54,26 +55,20 @@ schedule() {
     }'
 }
 
-# Each takes under a second, so the limit on CPU time leaves room for a slow machine.
-check() {
-  code=0
-  (ulimit -t 10; "$PROGRAM" "$1" > out) || code=$?
-  if [ "$code" != 1 ] || ! grep -qxF "$2" out; then
-    echo "$1: expected exit code 1 and '$2' in time, but got $code and '$(tail -n 2 out)'"
-    exit 1
-  fi
-}
+# Each takes under a second.
+cpu_seconds=10
 
 schedule 1 rounds > one-guest
-check one-guest 'Clashes in 96 games: 720 certain, 0 possible.'
+expect_summary 1 one-guest 'Clashes in 96 games: 720 certain, 0 possible.'
 
 schedule 2 rounds > guest-is-last
 awk 'BEGIN { printf "standings P: "; for (i = 1; i < 32; i++) printf "?, "; print "T0" }' \
   >> guest-is-last
-check guest-is-last 'Clashes left in 96 games: 395 certain, 310 possible.'
+expect_summary 1 guest-is-last 'Clashes left in 96 games: 395 certain, 310 possible.
+Results entered: 1. Past clashes: 0.'
 
 schedule 1 finals > four-finals
-check four-finals 'Clashes in 96 games: 6 certain, 0 possible.'
+expect_summary 1 four-finals 'Clashes in 96 games: 6 certain, 0 possible.'
 diff - out <<END
 CERTAIN CLASHES (in every outcome)
 

@@ -1,16 +1,7 @@
 #!/bin/sh
 # Runs the built program on tournaments with far too many outcomes to play out.
 set -eu
-
-expect_summary() {
-  code=0
-  "$PROGRAM" "$1" > out || code=$?
-  summary=$(tail -n "$(echo "$2" | wc -l)" out)
-  if [ "$code" != 1 ] || [ "$summary" != "$2" ]; then
-    echo "$1: expected exit code 1 and '$2', but got $code and '$summary'"
-    exit 1
-  fi
-}
+. "$(dirname "$0")/helpers.sh"
 
 # 500 divisions of four teams each play a pool on their own field, and then all the finals kick off
 # together. Each pair of divisions shares a coach, whose pool games are an hour apart.
@@ -29,7 +20,7 @@ awk 'BEGIN {
     print "game Final" d ": 20:00, F" d ", 1st in P" d " vs 2nd in P" d
   }
 }' > divisions
-expect_summary divisions 'Clashes in 3,500 games: 0 certain, 250 possible.'
+expect_summary 1 divisions 'Clashes in 3,500 games: 0 certain, 250 possible.'
 
 # A coach's first team reaches its final in every other pair of divisions, and is last in the rest.
 # The second team wins its pool in half of each, and may finish anywhere but last in the others.
@@ -39,7 +30,7 @@ awk '{ print } END {
     print "standings P" (d + 1) ": " (d % 8 < 4 ? "a" (d + 1) ", ?, ?, ?" : "?, ?, ?, b" (d + 1))
   }
 }' divisions > divisions-played
-expect_summary divisions-played 'Clashes left in 3,500 games: 63 certain, 62 possible.
+expect_summary 1 divisions-played 'Clashes left in 3,500 games: 63 certain, 62 possible.
 Results entered: 500. Past clashes: 0.'
 
 # A knockout of 1,024 teams, in which every winner but the last gets a minute too little rest.
@@ -56,7 +47,7 @@ awk 'BEGIN {
     hour--
   }
 }' > knockout
-expect_summary knockout 'Clashes in 1,023 games: 1,022 certain, 0 possible.'
+expect_summary 1 knockout 'Clashes in 1,023 games: 1,022 certain, 0 possible.'
 
 # The first three rounds have results, and the third ended a minute early, which leaves enough rest.
 awk '{ print } END {
@@ -67,5 +58,5 @@ awk '{ print } END {
     if (g < 256) print "ended G" g ": 13:49"
   }
 }' knockout > knockout-played
-expect_summary knockout-played 'Clashes left in 1,023 games: 126 certain, 0 possible.
+expect_summary 1 knockout-played 'Clashes left in 1,023 games: 126 certain, 0 possible.
 Results entered: 896. Past clashes: 768.'

@@ -2,6 +2,7 @@
 # Runs the built program on playoffs in which many games are open to the same teams. There the lists
 # of who can reach each game don't narrow a search, so one that tries every route takes minutes.
 set -eu
+. "$(dirname "$0")/helpers.sh"
 
 # Prints a schedule for 64 teams, given its seeding, its playoff, the rest and how many coaches.
 schedule() {
@@ -75,49 +76,28 @@ schedule() {
     }'
 }
 
-# Each takes two seconds at most, so the limit on CPU time leaves room for a slow machine.
-expect_summary() {
-  schedule "$1" "$2" "$3" "$4" > cup
-  summary=$(ulimit -t 15; "$PROGRAM" cup | tail -n 1)
-  if [ "$summary" != "$5" ]; then
-    echo "$1 $2 $3 $4: expected '$5' in time, but got '$summary'"
-    exit 1
-  fi
+# Has a director coach every team but the first few.
+schedule_with_director() {
+  schedule "$1" "$2" 10 0
+  echo "coach Director: $(awk -v t="$3" 'BEGIN { while (t < 63) printf "T%d, ", t++ }')T63"
 }
 
 # Some pools have their winners, who are then a round ahead of the other teams of their coaches.
-expect_summary_partway() {
-  schedule "$1" places 11 16 > cup
-  for pool in 0 1 2 3 4 5 6 7; do echo "standings P$pool: T$((4 * pool)), ?, ?, ?" >> cup; done
-  summary=$(ulimit -t 15; "$PROGRAM" cup | tail -n 2 | head -n 1)
-  if [ "$summary" != "$2" ]; then
-    echo "$1 partway: expected '$2' in time, but got '$summary'"
-    exit 1
-  fi
-}
-
-# A director coaches every team but the first few, and there may be standings for the first pool.
-expect_summary_with_director() {
-  schedule "$1" "$2" 10 0 > cup
-  echo "coach Director: $(awk -v t="$3" 'BEGIN { while (t < 63) printf "T%d, ", t++ }')T63" >> cup
-  if [ -n "$4" ]; then echo "standings P0: $4" >> cup; fi
-  summary=$(ulimit -t 15; "$PROGRAM" cup | grep '^Clashes' || true)
-  if [ "$summary" != "$5" ]; then
-    echo "$1 $2 with a director and $3 other teams: expected '$5' in time, but got '$summary'"
-    exit 1
-  fi
-}
-
 # Every team is ranked again with all the others, so it can still reach every game.
-expect_summary_partway overall 'Clashes left in 224 games: 336 certain, 4,000 possible.'
+schedule overall places 11 16 > partway
+for pool in 0 1 2 3 4 5 6 7; do echo "standings P$pool: T$((4 * pool)), ?, ?, ?" >> partway; done
+expect_summary 1 partway 'Clashes left in 224 games: 336 certain, 4,000 possible.
+Results entered: 8. Past clashes: 0.'
 
 for seeding in table overall tiers lower; do
   for playoff in places ladder; do
-    expect_summary $seeding $playoff 10 0 'No clashes in 224 games, whatever the results.'
+    cup=$seeding-$playoff
+    schedule $seeding $playoff 10 0 > $cup
+    expect_summary 0 $cup 'No clashes in 224 games, whatever the results.'
 
     # With one other team, the director is due at all 32 games of each round (7 * 496).
-    expect_summary_with_director $seeding $playoff 1 '' \
-      'Clashes in 224 games: 3,472 certain, 0 possible.'
+    schedule_with_director $seeding $playoff 1 > $cup-director
+    expect_summary 1 $cup-director 'Clashes in 224 games: 3,472 certain, 0 possible.'
 
     # Now every team is a minute short of rest, and 16 coaches have two teams each. That's certain
     # to hurt 5 * 64 times between rounds of the playoff, and each coach in the opening round. It
@@ -125,15 +105,21 @@ for seeding in table overall tiers lower; do
     # games of a round (6 * 496). But a ladder keeps the pools' own seeds out of some games.
     possible=4,000
     if [ "$seeding $playoff" = 'lower ladder' ]; then possible=3,378; fi
-    expect_summary $seeding $playoff 11 16 "Clashes in 224 games: 336 certain, $possible possible."
+    schedule $seeding $playoff 11 16 > $cup-tight
+    expect_summary 1 $cup-tight "Clashes in 224 games: 336 certain, $possible possible."
   done
 done
 
 # Two other teams meet in the opening round, which leaves 465 clashes there, and T0 finishes last.
 # Later, a clash can only be avoided if T0 can reach one of its games. From a table that's 1, 2, 4,
 # 8, 16 and then 32 games of each round, and from an overall ranking it's all of them.
-last_of_64=$(awk 'BEGIN { for (i = 1; i < 64; i++) printf "?, "; print "T0" }')
-expect_summary_with_director table places 2 "$last_of_64" \
-  'Clashes left in 224 games: 2,139 certain, 1,302 possible.'
-expect_summary_with_director overall places 2 '?, ?, ?, T0' \
-  'Clashes left in 224 games: 465 certain, 2,976 possible.'
+schedule_with_director table places 2 > table-last
+awk 'BEGIN { printf "standings P0: "; for (i = 1; i < 64; i++) printf "?, "; print "T0" }' \
+  >> table-last
+expect_summary 1 table-last 'Clashes left in 224 games: 2,139 certain, 1,302 possible.
+Results entered: 1. Past clashes: 0.'
+
+schedule_with_director overall places 2 > overall-last
+echo 'standings P0: ?, ?, ?, T0' >> overall-last
+expect_summary 1 overall-last 'Clashes left in 224 games: 465 certain, 2,976 possible.
+Results entered: 1. Past clashes: 0.'

@@ -1,18 +1,7 @@
 #!/bin/sh
-# Tests the output and exit codes of the built program, $PROGRAM. It runs in an empty folder.
+# Tests the output and exit codes of the built program.
 set -eu
-
-# Runs a command, saves what it prints in the files out and err, and checks its exit code.
-expect_exit() {
-  expected_code=$1
-  shift
-  code=0
-  "$@" > out 2> err || code=$?
-  if [ "$code" != "$expected_code" ]; then
-    echo "$*: expected exit code $expected_code, but got $code: $(cat err)"
-    exit 1
-  fi
-}
+. "$(dirname "$0")/helpers.sh"
 
 expect_text() {
   grep -qF -- "$2" "$1" || { echo "expected '$2' in $1, but got: $(cat "$1")"; exit 1; }
@@ -29,15 +18,15 @@ game Semi: 09:00, North, Lions vs Tigers
 game Final: 11:00, North, winner of Semi vs Bears
 game Friendly: 12:05, South, Hawks vs Owls
 END
-expect_exit 0 "$PROGRAM" cup
+expect_exit 0 cup
 expect_text out 'No clashes in 3 games'
 
 echo 'coach Ann: Lions, Hawks' >> cup
-expect_exit 1 "$PROGRAM" - < cup
+expect_exit 1 - < cup
 expect_text out 'Ann with Lions and Hawks, if Lions win Semi'
 
-expect_exit 2 "$PROGRAM" missing
+expect_exit 2 missing
 expect_text err 'no such file or folder'
 
-expect_exit 0 "$PROGRAM" --help
+expect_exit 0 --help
 expect_text out usage
