@@ -26,3 +26,9 @@ expect_summary() {
     exit 1
   fi
 }
+
+# Usage: playoff NAME=VALUE...
+# Prints a schedule. The settings are at the top of playoff.awk.
+playoff() {
+  awk -f "$(dirname "$0")/playoff.awk" "$@" /dev/null
+}
