@@ -102,7 +102,7 @@ fn Links.new(groups: [BitSet]) -> Links {
 fn Links.narrowed(self, bracket: Bracket, path: Trace) -> Trace {
   claim is_narrowed(bracket.stages, self, path, result)
 
-  path.narrowed((here, there) => @may_join(bracket, here, there))
+  path.narrowed((here, there) => @slots_may_join(bracket, here, there))
 }
 
 // Returns what's left to trace after each next result, or nothing if the clash can't be avoided.
@@ -110,14 +110,7 @@ fn Links.ways_out(self, bracket: Bracket, path: Trace) -> List<Trace> {
   claim are_ways_out(bracket.stages, self, path, result)
   claim every next in result { is_next(bracket.stages, path, next) }
 
-  has_no_way_out =
-    path.first.any(here => path.second.any(there => @must_join(bracket, here, there)))
-  if has_no_way_out {
-    proof no_outcome_escapes(bracket, self, path)
-    return []
-  }
-
-  if @has_too_few_others(bracket, path) { return [] }
+  if @is_clash_sure(bracket, path) { return [] }
 
   steps = path.steps(bracket, _ => true)
   proof some_step_escapes(bracket, self, path, steps)
@@ -125,7 +118,7 @@ fn Links.ways_out(self, bracket: Bracket, path: Trace) -> List<Trace> {
 }
 
 // If this is false, no outcome fills the slots with linked teams.
-fn Links.may_join(self, bracket: Bracket, here: Slot, there: Slot) -> Bool {
+fn Links.slots_may_join(self, bracket: Bracket, here: Slot, there: Slot) -> Bool {
   claim result == may_link(bracket.stages, self, here, there)
 
   teams = bracket.teams_in(here)
@@ -133,8 +126,23 @@ fn Links.may_join(self, bracket: Bracket, here: Slot, there: Slot) -> Bool {
   teams.list().any(team => @partners.get(team) is some(linked) and linked.has_any(others))
 }
 
+// If this is true, the clash happens however the rest of the trace turns out. If it's false, the
+// search has to try the next result.
+//
+// Each check sees something that the other would leave to a long search. Only the first sees that
+// a slot which leads to both games brings the same team to each. Only the second sees that a coach
+// with all the teams but one is due at every game, though on neither side for sure.
+fn Links.is_clash_sure(self, bracket: Bracket, path: Trace) -> Bool {
+  claim if result { always_clashes(bracket.stages, self, path) }
+  claim if has_sure_link(bracket.stages, self, path) { result }
+
+  proof sure_link_brings_clash(bracket, self, path)
+  path.first.any(here => path.second.any(there => @slots_must_join(bracket, here, there)))
+    or @games_must_join(bracket, path)
+}
+
 // If this is true, every outcome fills the slots with linked teams.
-fn Links.must_join(self, bracket: Bracket, here: Slot, there: Slot) -> Bool {
+fn Links.slots_must_join(self, bracket: Bracket, here: Slot, there: Slot) -> Bool {
   claim result == must_link(bracket.stages, self, here, there)
 
   teams = bracket.teams_in(here)
@@ -145,32 +153,34 @@ fn Links.must_join(self, bracket: Bracket, here: Slot, there: Slot) -> Bool {
   })
 }
 
-// If this is true, too few other teams can reach the games to keep linked teams out of them. A game
-// takes two teams, so a coach with all but one is sure to be at each, though on no side for sure.
-fn Links.has_too_few_others(self, bracket: Bracket, path: Trace) -> Bool {
+// If this is true, every outcome gives the games linked teams, on one side or another. That's so if
+// the first game must have a team for which the second must have a partner.
+fn Links.games_must_join(self, bracket: Bracket, path: Trace) -> Bool {
   claim if result { always_clashes(bracket.stages, self, path) }
 
-  // A team is cleared if the second game may have none of its partners. Two are often enough.
-  var suspects = BitSet.of(@partners.keys())
+  // The loop finds those teams. It starts with all the linked ones, and drops each that could play
+  // the first game while the second has none of its partners. That way it can stop as soon as the
+  // first game could be played by dropped teams, which often takes just one for each side.
+  var clashing = BitSet.of(@partners.keys())
   for team, linked in @partners {
-    // A team that's been tried and not cleared would bring the clash, if it played the first game.
-    invariant every suspect: Team {
-      if suspects.has(suspect) {
-        _rest.has(suspect) or always_meets_partner(bracket.stages, self, path, suspect)
+    invariant every kept: Team {
+      if clashing.has(kept) {
+        _rest.has(kept) or always_meets_partner(bracket.stages, self, path, kept)
       }
     }
 
     if not path.first.any(slot => bracket.is_open_to(slot, team)) { continue }
     if must_have_one_of(bracket, path.second, linked) { continue }
-    suspects.remove(team)
-    if not must_have_one_of(bracket, path.first, suspects) { return false }
+    clashing.remove(team)
+    if not must_have_one_of(bracket, path.first, clashing) { return false }
   }
 
-  proof suspects_bring_clash(bracket, self, path, suspects)
-  must_have_one_of(bracket, path.first, suspects)
+  proof sure_partners_bring_clash(bracket, self, path, clashing)
+  must_have_one_of(bracket, path.first, clashing)
 }
 
-// If this is true, every outcome puts one of the teams on one of the sides.
+// If this is true, every outcome puts one of the teams on one of the sides. Either a side is open
+// to nobody else, or the two sides take different teams and at most one other can reach them.
 fn must_have_one_of(bracket: Bracket, sides: [Slot], teams: BitSet) -> Bool {
   claim if result { always_has_one_of(bracket.stages, sides, teams) }
 

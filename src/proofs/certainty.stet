@@ -139,10 +139,10 @@ spec fn always_clashes(stages: [Stage], links: Links, path: Trace) -> Bool {
   every outcome: [[Int]] { not escapes(stages, outcome, links, path) }
 }
 
-proof fn no_outcome_escapes(bracket: Bracket, links: Links, path: Trace) {
-  require has_sure_link(bracket.stages, links, path)
-
-  claim every outcome: [[Int]] { not escapes(bracket.stages, outcome, links, path) }
+proof fn sure_link_brings_clash(bracket: Bracket, links: Links, path: Trace) {
+  claim if has_sure_link(bracket.stages, links, path) {
+    always_clashes(bracket.stages, links, path)
+  }
 
   every_slot_is_filled(bracket)
 }
@@ -183,12 +183,12 @@ proof fn two_teams_take_two_sides(
   every_slot_is_filled(bracket)
 }
 
-proof fn suspects_bring_clash(bracket: Bracket, links: Links, path: Trace, suspects: BitSet) {
+proof fn sure_partners_bring_clash(bracket: Bracket, links: Links, path: Trace, teams: BitSet) {
   require every team: Team {
-    if suspects.has(team) { always_meets_partner(bracket.stages, links, path, team) }
+    if teams.has(team) { always_meets_partner(bracket.stages, links, path, team) }
   }
 
-  claim if always_has_one_of(bracket.stages, path.first, suspects) {
+  claim if always_has_one_of(bracket.stages, path.first, teams) {
     always_clashes(bracket.stages, links, path)
   }
 
