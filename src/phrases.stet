@@ -40,45 +40,45 @@ pub fn date(text: Str) -> Date {
   Date.parse(text) else fail expected("a date such as 2027-05-01", text)
 }
 
-// Children don't play in these hours, so "01:30" is likely to be the afternoon, and reading it as
-// the night would hide its clashes.
-fn is_small_hours(minute: MinuteOfDay) -> Bool { 1 * 60 <= minute < 7 * 60 }
+// A time as it's written, which may not be a real one.
+data Reading { hour: Int, has_two_digits: Bool, minute: Int, half: Half }
+type Half = am | pm | unsaid
 
+// Refuses a time that's easily 12 hours out, since that would hide its game's clashes.
 pub fn time_of_day(text: Str) -> MinuteOfDay {
-  // Adding "am" only makes a time of text that has no am or pm already.
-  if clock_reading("{text}am") is some(minute) and is_small_hours(minute) {
-    fail night_or_day(text, "{text}am", "{text}pm")
+  reading = reading_in(text.lower_ascii()) else fail not_a_time(text)
+  hour = match (reading.half, reading.hour) {
+    // Children don't play in the small hours, so "01:30" is likely to be the afternoon.
+    (:unsaid, 1..=6) => fail night_or_day(text, "{text}am", "{text}pm")
+
+    // "12:15am" is often written for a quarter past noon.
+    (:am, 12) => {
+      past = reading.minute.zero_pad(2)
+      fail night_or_day(text, "00:{past}", "12:{past}pm")
+    }
+
+    (:unsaid, 0..=23) if reading.has_two_digits => reading.hour
+    (:am, 1..=11) | (:pm, 12) => reading.hour
+    (:pm, 1..=11) => reading.hour + 12
+    else => fail not_a_time(text)
   }
 
-  lower = text.lower_ascii()
-  minute = clock_reading(lower) else fail expected("a time such as 09:00 or 1:30pm", text)
-
-  // "12:15am" is often written for a quarter past noon.
-  if minute < 60 and lower.ends_with("am") {
-    fail night_or_day(text, "00:{minute.zero_pad(2)}", "12:{minute.zero_pad(2)}pm")
-  }
-
-  minute
+  hour * 60 + reading.minute
 }
+
+fn reading_in(text: Str) -> Reading? {
+  half: Half = if text.ends_with("am") { :am } else if text.ends_with("pm") { :pm } else { :unsaid }
+  digits = text.strip_suffix("am") else text.strip_suffix("pm") else text
+  (hours, some(rest)) = digits.trim().cut(':') else return none
+  minute = try rest.parse_digits(10)
+  if rest.size != 2 or minute > 59 { return none }
+  Reading { hour: try hours.parse_digits(10), has_two_digits: hours.size == 2, minute, half }
+}
+
+fn not_a_time(text: Str) -> BadPhrase { expected("a time such as 09:00 or 1:30pm", text) }
 
 fn night_or_day(text: Str, at_night: Str, by_day: Str) -> BadPhrase {
   BadPhrase { message: "\"{text}\" could be night or day, so write {at_night} or {by_day}" }
-}
-
-fn clock_reading(text: Str) -> MinuteOfDay? {
-  twelve_hour = text.strip_suffix("am") else text.strip_suffix("pm")
-  (hours, some(rest)) = (twelve_hour else text).trim().cut(':') else return none
-  hour = try hours.parse_digits(10)
-  minute = try rest.parse_digits(10)
-  if rest.size != 2 or minute > 59 { return none }
-
-  if twelve_hour is none {
-    if hours.size != 2 or hour > 23 { return none }
-    return MinuteOfDay.of(hour * 60 + minute)
-  }
-
-  if not 1 <= hour <= 12 { return none }
-  MinuteOfDay.of((hour % 12 + if text.ends_with("pm") { 12 } else { 0 }) * 60 + minute)
 }
 
 pub fn side(text: Str) -> Side {
