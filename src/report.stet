@@ -3,7 +3,7 @@ import unicode
 import ./bracket { Slot }
 import ./clashes { Case, Clash, Findings }
 import ./schedule { Game, Schedule }
-import ./timing { minutes_per_day }
+import ./timing
 import ./wording
 
 const usual_case_count = 3
@@ -119,24 +119,12 @@ pub fn of_reach(plan: Schedule) -> Text {
 
 fn game_row(plan: Schedule, game: Game) -> List<Text> {
   matchup = plan.sides(game).map(slot => side_text(plan, slot)).join(" vs ")
-  [game.name, times(game), plan.venue.fields.name_of(game.field), matchup]
+  times = wording.period(game.period, with_date: game.day is not none)
+  [game.name, times, plan.venue.fields.name_of(game.field), matchup]
 }
 
 fn side_text(plan: Schedule, slot: Slot) -> Text {
   written = wording.side(plan.draw, slot).text()
   team = plan.progress.shown_team(slot) else return written
   "{plan.draw.teams.name_of(team)} ({written})"
-}
-
-// Gives the day if there is one, the kickoff, and the real or else the latest finish.
-fn times(game: Game) -> Text {
-  kickoff = game.period.kickoff.floor_mod(minutes_per_day)
-  finish = kickoff + (game.period.latest_finish() - game.period.kickoff)
-  start = wording.moment(game.period.kickoff, with_date: game.day is not none)
-  var text = "{start}-{wording.clock(finish % minutes_per_day)}"
-  if finish >= minutes_per_day {
-    text.add(" (+{(finish / minutes_per_day).with_noun("day")})")
-  }
-
-  text
 }

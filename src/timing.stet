@@ -11,6 +11,11 @@ pub type MinuteOfDay = Int where 0 <= it < minutes_per_day
 // date with a four-digit year.
 pub type Time = Int where -5_000_000_000 <= it <= 5_000_000_000
 
+// Days are counted from the start of 1970 too. A schedule with no dates begins on day 0.
+pub fn day_of(time: Int) -> Int { time.floor_div(minutes_per_day) }
+
+pub fn minute_of(time: Int) -> MinuteOfDay { time.floor_mod(minutes_per_day) }
+
 pub data Period {
   kickoff: Time,
   length: Length,      // This includes half-time.
@@ -28,7 +33,7 @@ pub fn Period.ended_at(self, minute: MinuteOfDay) -> Period? {
     played.kickoff == @kickoff and played.kickoff + played.length + played.extra == finish
   }
 
-  length = try Length.of(minute - @kickoff.floor_mod(minutes_per_day))
+  length = try Length.of(minute - minute_of(@kickoff))
   Period { kickoff: @kickoff, length }
 }
 

@@ -4,7 +4,7 @@ import ./bracket { Slot, winner }
 import ./draw { Draw }
 import ./phrases { Side, ordinal }
 import ./results { Finish }
-import ./timing { Time, minutes_per_day }
+import ./timing { Period, Time, day_of, minute_of }
 
 const weekdays = ["Mon", "Tue", "Wed", "Thu", "Fri", "Sat", "Sun"]
 
@@ -41,17 +41,31 @@ fn result_of(cup: Draw, finish: Finish) -> Text {
 
 // Returns a phrase such as "Sat 2027-05-01 13:30", or just "13:30".
 pub fn moment(at: Time, with_date: Bool) -> Text {
-  on_clock = clock(at.floor_mod(minutes_per_day))
-  if not with_date { return on_clock }
-  date = Date.from_day_number(at.floor_div(minutes_per_day))
-  "{weekdays[date.weekday() - 1]} {date} {on_clock}"
+  if not with_date { return clock(at) }
+  date = Date.from_day_number(day_of(at))
+  "{weekdays[date.weekday() - 1]} {date} {clock(at)}"
 }
 
-pub fn clock(minute: Int) -> Text { "{(minute / 60).zero_pad(2)}:{(minute % 60).zero_pad(2)}" }
+// Returns a phrase such as "23:30-00:20 (+1 day)", from the kickoff to the latest finish.
+pub fn period(played: Period, with_date: Bool) -> Text {
+  finish = played.latest_finish()
+  text = "{moment(played.kickoff, with_date)}-{clock(finish)}"
+  days_later = day_of(finish) - day_of(played.kickoff)
+  if days_later == 0 { text } else { "{text} (+{days_later.with_noun("day")})" }
+}
+
+fn clock(at: Int) -> Text {
+  minute = minute_of(at)
+  "{(minute / 60).zero_pad(2)}:{(minute % 60).zero_pad(2)}"
+}
 
 fn series(items: [Text]) -> Text {
   if items.size <= 2 { return items.join(" and ") }
   "{items[..items.size - 1].join(", ")} and {items[items.size - 1]}"
 }
 
+expect period(Period { kickoff: -30, length: 30 }, with_date: true)
+  == "Wed 1969-12-31 23:30-00:00 (+1 day)"
+
+expect period(Period { kickoff: 540, length: 3000 }, with_date: false) == "09:00-11:00 (+2 days)"
 expect series(["a"]) == "a" and series(["a", "b", "c"]) == "a, b and c"
