@@ -1,7 +1,8 @@
 // Reads the lines of a schedule. Names aren't looked up yet, so a line may refer to a later one.
 import time { Date }
 import ./phrases { BadPhrase, Side, expected, items, tidy }
-import ./timing { Length, MinuteOfDay, Minutes, Period, Time, minutes_per_day }
+import ./time_now { Now }
+import ./timing { Length, MinuteOfDay, Minutes, Period }
 
 // A reason to refuse a schedule. There's no line if it's about the whole file.
 pub data Mistake { line: Int?, message: Text }
@@ -18,7 +19,6 @@ pub data Mark { pool: Text, counts: Bool }
 
 pub data Game {
   name: Name,
-  day: Date?,
   period: Period,
   rest: Minutes,
   field: Text,
@@ -35,8 +35,6 @@ pub data Result { stage: Name, verdict: Verdict }
 // When a game really finished, on the day of its kickoff.
 pub data Ending { game: Name, minute: MinuteOfDay }
 
-pub data Now { line: Int, has_date: Bool, time: Time }
-
 pub data Draft {
   fields: List<Name> = [],
   walks: List<Walk> = [],
@@ -44,6 +42,7 @@ pub data Draft {
   coaches: List<Coach> = [],
   pools: List<Pool> = [],
   games: List<Game> = [],
+  has_dates: Bool = false,  // Either every game has a day, or none does.
   results: List<Result> = [],
   endings: List<Ending> = [],
   now: Now? = none,
@@ -104,7 +103,7 @@ fn Reader.add_line(edit self, bytes: [u8]) {
     ("ended", some(game)) => {
       @draft.endings.push(Ending { game: @name(game), minute: phrases.time_of_day(value) })
     }
-    ("now", none) => @set_now(value)
+    ("now", none) => @draft.now = time_now.read_line(@line, value, earlier: @draft.now)
     else => {
       @settings.set(head.trim(), value)
       @unused_setting_line = @line
@@ -148,8 +147,12 @@ fn Reader.add_game(edit self, name: Str, value: Str) {
   parts = items(value)
   [clock, field, matchup, ..] = parts else fail expected("KICKOFF, FIELD, SIDE vs SIDE", value)
   day = @settings.day
-  if day is not none and @draft.games.first() is some(first) and first.day is none {
-    fail BadPhrase { message: "this game has a day, so game {first.name.text} needs one too" }
+  if day is not none and not @draft.has_dates {
+    if @draft.games.first() is some(first) {
+      fail BadPhrase { message: "this game has a day, so game {first.name.text} needs one too" }
+    }
+
+    @draft.has_dates = true
   }
 
   length = @settings.length else fail unset("length")
@@ -157,8 +160,7 @@ fn Reader.add_game(edit self, name: Str, value: Str) {
   rest = @settings.rest else fail unset("rest")
   @draft.games.push(Game {
     name: @name(name),
-    day,
-    period: Period { kickoff: time_on(day, clock), length, extra },
+    period: Period { kickoff: phrases.time_on(day, clock), length, extra },
     rest,
     field,
     sides: phrases.matchup(matchup),
@@ -170,26 +172,6 @@ fn Reader.add_game(edit self, name: Str, value: Str) {
 
 fn Reader.add_result(edit self, stage: Str, take verdict: Verdict) {
   @draft.results.push(Result { stage: @name(stage), verdict })
-}
-
-// Reads "2027-05-02 11:30" or "11:30". A time may have a space too, before its am or pm.
-fn Reader.set_now(edit self, value: Str) {
-  if @draft.now is some(earlier) {
-    fail BadPhrase { message: "line {earlier.line} already gives the time now" }
-  }
-
-  var day: Date? = none, clock = value
-  if value.cut(' ') is (word, some(rest)) and not word.has(':') {
-    day = phrases.date(word)
-    clock = rest
-  }
-
-  @draft.now = Now { line: @line, has_date: day is not none, time: time_on(day, clock) }
-}
-
-fn time_on(day: Date?, clock: Str) -> Time {
-  midnight = if day is some(date) { date.day_number() * minutes_per_day } else { 0 }
-  midnight + phrases.time_of_day(clock)
 }
 
 fn mark(text: Str) -> Mark {

@@ -1,7 +1,7 @@
 // Reads the values that a schedule's lines are made of: names, minutes, times and sides.
 import time { Date }
 import unicode
-import ./timing { MinuteOfDay, Minutes, max_minutes }
+import ./timing { MinuteOfDay, Minutes, Time, max_minutes, minutes_per_day }
 
 pub data BadPhrase { message: Text }
 
@@ -38,6 +38,11 @@ pub fn minutes(text: Str) -> Minutes {
 
 pub fn date(text: Str) -> Date {
   Date.parse(text) else fail expected("a date such as 2027-05-01", text)
+}
+
+pub fn time_on(day: Date?, clock: Str) -> Time {
+  midnight = if day is some(given) { given.day_number() * minutes_per_day } else { 0 }
+  midnight + time_of_day(clock)
 }
 
 // A time as it's written, which may not be a real one.

@@ -119,7 +119,7 @@ pub fn of_reach(plan: Schedule) -> Text {
 
 fn game_row(plan: Schedule, game: Game) -> List<Text> {
   matchup = plan.sides(game).map(slot => side_text(plan, slot)).join(" vs ")
-  times = wording.period(game.period, with_date: game.day is not none)
+  times = wording.period(game.period, with_date: plan.has_dates)
   [game.name, times, plan.venue.fields.name_of(game.field), matchup]
 }
 

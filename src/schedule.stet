@@ -1,11 +1,10 @@
 // A whole schedule, with its names looked up and its bracket checked.
 import bitset { BitSet }
-import time { Date }
 import ./bracket {
   Bracket, Place, Slot, Stage, Team, always_differ, entrants_differ, fills, is_outcome, loser,
   plays_in, winner,
 }
-import ./draft { Draft, Mistake, Now }
+import ./draft { Draft, Mistake }
 import ./draw { Draw }
 import ./names { Names }
 import ./progress { Progress }
@@ -19,7 +18,6 @@ pub data Game {
   name: Text,
   stage: Size,
   field: Field,
-  day: Date?,
   period: Period,
   rest: Minutes,    // What its teams need before they play again.
   has_ended: Bool,  // Its period ends at its real finish.
@@ -32,6 +30,7 @@ pub type Schedule {
   pub readonly draw: Draw,
   pub readonly coaches: List<Coach>,
   pub readonly games: List<Game>,  // These are in order of kickoff, and then as they were written.
+  pub readonly has_dates: Bool,
   pub readonly progress: Progress,
   pub readonly now: Time?,
 }
@@ -82,10 +81,24 @@ pub fn parse(input: [u8]) -> Schedule {
   games = games_by_kickoff(written, grounds, cup)
   coaches = coaches_of(written, cup.teams)
   played = updates.progress_of(written, cup)
-  now = updates.time_now(written)
+  Draft { now, has_dates, .. } = written
+  if now is some(given) { given.check_date(has_dates) }
+
+  // Another mistake could be behind either of these, so they come last.
   check_every_team_plays(cup, games)
-  if written.now is some(given) { check_game_is_left(games, given) }
-  Schedule { venue: grounds, coaches, draw: cup, games, progress: played, now }
+  if now is some(given) {
+    given.check_game_is_left(games.map(game => game.period), has_dates)
+  }
+
+  Schedule {
+    venue: grounds,
+    coaches,
+    draw: cup,
+    games,
+    has_dates,
+    progress: played,
+    now: now?.time,
+  }
 }
 
 pub fn Schedule.sides(self, game: Game) -> [Slot] { @draw.bracket.stages[game.stage].entrants }
@@ -142,17 +155,6 @@ fn check_every_team_plays(cup: Draw, games: [Game]) {
   }
 }
 
-// A time after every game is probably a slip, and would make every clash past.
-fn check_game_is_left(games: [Game], now: Now) {
-  claim succeeds == has_game_left(games, now.time)
-
-  last = games.map(game => game.period.latest_finish()).max() else panic("a schedule has a game")
-  if last > now.time { return }
-  message = "every game is over by then, so there's nothing to check: the last finish is "
-    + wording.moment(last, with_date: now.has_date)
-  fail Mistake { line: now.line, message }
-}
-
 fn games_by_kickoff(written: Draft, grounds: Venue, cup: Draw) -> List<Game> {
   claim if succeeds { is_by_kickoff(result) }
 
@@ -163,7 +165,6 @@ fn games_by_kickoff(written: Draft, grounds: Venue, cup: Draw) -> List<Game> {
       name: game.name.text,
       stage: cup.game_stages[index],
       field: grounds.fields.number_of(game.field, game.name.line),
-      day: game.day,
       period: played.get(index) else game.period,
       rest: game.rest,
       has_ended: played.has(index),

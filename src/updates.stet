@@ -1,9 +1,9 @@
-// Looks up the lines that are added while the tournament is played, and refuses their mistakes.
+// Looks up the results and the real finishes that were entered, and refuses their mistakes.
 import ./bracket
 import ./draft { Draft, Mistake, Result }
 import ./draw { Draw }
 import ./progress { Fault, Progress, Ranking }
-import ./timing { Period, Time }
+import ./timing { Period }
 import ./wording
 
 pub fn progress_of(written: Draft, cup: Draw) -> Progress {
@@ -83,18 +83,4 @@ pub fn real_periods(written: Draft, cup: Draw) -> Map<Size, Period> {
   }
 
   periods
-}
-
-pub fn time_now(written: Draft) -> Time? {
-  now = try written.now
-  has_days = written.games.any(game => game.day is not none)
-  if now.has_date == has_days { return now.time }
-
-  message = if has_days {
-    `the games have days, so this needs a date, as in "now: 2027-05-02 11:30"`
-  } else {
-    `the games have no days, so this takes no date, as in "now: 11:30"`
-  }
-
-  fail Mistake { line: now.line, message }
 }
