@@ -1,29 +1,68 @@
 # Tournament Clashes in Waiting
 
-Checks a youth soccer schedule whose later games depend on results. It finds the coach, field and
-rest clashes that some outcome would produce, separates the certain from the possible, and gives a
-short set of results that leads to each.
+This command checks a youth soccer schedule whose later games depend on results. A schedule can look
+fine until the winner of one game turns out to share a coach with a team that's playing elsewhere.
+The command finds the coach, field and rest clashes that some outcome would produce. It separates
+the certain ones from the possible ones, and gives a short set of results that leads to each.
 
-    stet release -o out/clashes                  # builds it
-    out/clashes examples/spring-cup.txt          # reports the clashes; - reads standard input
-    out/clashes --all examples/spring-cup.txt    # lists everyone a clash could affect, not just 3
-    out/clashes --reach examples/spring-cup.txt  # lists the teams that can reach each game
+## Checking a schedule
+Here is a whole schedule, which is in [examples/first-cup.txt](examples/first-cup.txt). Each game
+takes 50 minutes and may run 10 over, and a team needs 45 minutes of rest after it.
 
-This is one of the possible clashes in [that report](examples/spring-cup.out):
+    fields: North, South
+    walk: 10
+    teams: Lions, Tigers, Bears, Hawks, Owls
+    coach Ann Lee: Lions, Hawks
+    length: 50
+    extra: 10
+    rest: 45
+    game Semi: 09:00, North, Lions vs Tigers
+    game Final: 10:30, North, winner of Semi vs Bears
+    game Friendly: 11:15, South, Hawks vs Owls
 
-    Coach: P2 and U10 Bronze, 45 minutes short
-      P2          Sat 2027-05-01 10:45-11:45  River  Owls vs Eagles
-      U10 Bronze  Sat 2027-05-01 11:15-12:15  South  loser of SF1 vs loser of SF2
-      U10 Bronze starts 30 minutes before P2's latest finish, and the walk takes 15 minutes.
+Build the program once, and then give it the file:
+
+    stet release -o out/clashes
+    out/clashes examples/first-cup.txt
+
+It prints this report:
+
+    CERTAIN CLASHES (in every outcome)
+
+    Rest: Semi and Final, 15 minutes short
+      Semi   09:00-10:00  North  Lions vs Tigers
+      Final  10:30-11:30  North  winner of Semi vs Bears
+      Final starts 30 minutes after Semi's latest finish, and rest takes 45 minutes.
       For example:
-      - Bob Ruiz with Owls and Wolves, if Wolves lose SF2
+      - Lions, if Lions win Semi
+      - Tigers, if Tigers win Semi
 
-It exits with 0 for no clashes, 1 for any clash that isn't past, 2 for bad input and 3 if the report
-was lost. A closed pipe, as with `| head`, ends it with 141.
+    POSSIBLE CLASHES (in some outcomes)
+
+    Coach: Final and Friendly, 25 minutes short
+      Final     10:30-11:30  North  winner of Semi vs Bears
+      Friendly  11:15-12:15  South  Hawks vs Owls
+      Friendly starts 15 minutes before Final's latest finish, and the walk takes 10 minutes.
+      For example:
+      - Ann Lee with Lions and Hawks, if Lions win Semi
+
+    Clashes in 3 games: 1 certain, 1 possible.
+
+Whoever wins the semifinal is short of rest, so that clash is *certain*. Ann Lee is only needed in
+two places if Lions win, so hers is *possible*. "Minutes short" is how much later the second game
+would have to kick off.
+
+A clash lists up to three of the teams or coaches that it could affect, and `--all` lists them all.
+With `--reach`, the command lists the teams that can reach each game, and looks for no clashes. To
+read the schedule from standard input, give `-` as the file.
+
+The command exits with 1 if it lists a clash, and with 0 if it doesn't. It exits with 2 for bad
+input, and with 3 if the report couldn't be written. A closed pipe, as with `| head`, ends it with
+141.
 
 ## What clashes
 A game's *latest finish* is its kickoff, plus its length, plus all its extra time. Once its real
-finish is given, that takes its place.
+finish is given, that takes its place. Exactly enough time is no clash.
 
 | Clash | When |
 |-|-|
@@ -44,10 +83,12 @@ between that game and the replay, the result that puts them in it stays too:
 
     - Lions, if Lions lose Upper and Lions win Final
 
-The teams and coaches that need the fewest results come first, counting those that go without saying.
+The teams and coaches that need the fewest results come first, counting those that go without
+saying.
 
 ## Writing a schedule
-Start from [examples/spring-cup.txt](examples/spring-cup.txt). Durations are whole minutes.
+[The Spring Cup](examples/spring-cup.txt) is a larger schedule to start from, with a pool and two
+age groups, and [this is its report](examples/spring-cup.out). Durations are whole minutes.
 
 | Line | Meaning |
 |-|-|
@@ -80,9 +121,10 @@ are ignored.
 Put all of a coach's teams on one line. A misspelled coach can't be noticed: `Ann Lee` and
 `Anne Lee` are taken for two people, and the clashes between their teams would be missed.
 
-A kickoff from `01:00` to `06:59` needs am or pm, so that an afternoon game isn't read as the night.
-`12:00am` to `12:59am` are refused, so write `12:15pm` for the day or `00:15` for the night. Both
-rules go for `ended` and `now` too.
+A kickoff needs two digits for its hour, or else am or pm, so `9:30` is refused. From `01:00` to
+`06:59` it always needs am or pm, so that an afternoon game isn't read as the night. `12:00am` to
+`12:59am` are refused, so write `12:15pm` for the day or `00:15` for the night. These rules go for
+`ended` and `now` too.
 
 `length`, `extra` and `rest` have to be set above the first game. They and `day` last until they're
 set again. The other lines can be in any order.
@@ -111,7 +153,8 @@ A clash is *past* if both its games finish at or before `now`. Those are counted
 If every game finishes at or before `now`, there's nothing left to check, so that line is refused.
 Results and finishes aren't checked against `now`, so you can enter one to see what it would do.
 
-Halfway through the Spring Cup, [these lines](examples/spring-cup-midday.txt) have been added:
+Halfway through the Spring Cup, the organizer has added
+[these lines](examples/spring-cup-midday.txt):
 
     now: 2027-05-01 12:25
     winner SF1: Lions
@@ -119,8 +162,12 @@ Halfway through the Spring Cup, [these lines](examples/spring-cup-midday.txt) ha
     ended P2: 12:00
     standings U12: ?, ?, Owls
 
-P2's late finish has caused a new clash, and the one above is past. Bob Ruiz's teams are out of both
-finals, and Ann Lee is now sure to be needed at both:
+They aren't a schedule by themselves, so this command joins them to the rest:
+
+    cat examples/spring-cup.txt examples/spring-cup-midday.txt | out/clashes -
+
+P2's late finish has caused a new clash, and the one between P2 and U10 Bronze is past. Bob Ruiz's
+teams are out of both finals, and Ann Lee is now sure to be needed at both:
 
     CERTAIN CLASHES (in every outcome)
 
@@ -150,78 +197,58 @@ finals, and Ann Lee is now sure to be needed at both:
 
 ## How sure it is
 Finding the clashes is proved, for schedules of any size and every run that finishes. Reading the
-schedule and printing the report are only tested. An *outcome* here is a way for the tournament to go
-that agrees with every result that was entered, and it's proved that there always is one. The exact
+schedule and printing the report are only tested. An *outcome* is a way for the tournament to go
+that agrees with the results that were entered, and it's proved that there always is one. The exact
 definitions are in [src/clash_rules.stet](src/clash_rules.stet),
 [src/all_clear.stet](src/all_clear.stet) and [src/progress.stet](src/progress.stet).
 
-**Proved**
-- If no clash is found, then in every outcome each game kicks off with its field free, its teams
-  rested, time for its teams and coaches to have walked there, and the games that it waits for over.
-  That's what "No clashes, whatever the results" means. It says nothing about two games that have
-  both finished by `now`.
-- No clash that some outcome would produce is left out unless it's past, and nor is a team or a
-  coach that it could affect. No past clash is listed.
+**These are proved.**
+- "No clashes" means that in every outcome, each game kicks off with its field free, its teams
+  rested, time for everyone to have walked there, and the games that it waits for over. It says
+  nothing about two games that have both finished by `now`.
+- The clashes that are found are exactly those that some outcome produces and that aren't past. Each
+  has every team or coach that it could affect, and the right number of minutes short.
 - A clash is called certain exactly when no outcome avoids it, though it may not always hit the same
-  team or coach. For a coach clash, that's when every outcome has one of its listed coaches due at
-  both games, even if with the same team.
-- Time is counted in whole minutes from the latest finish. The minutes short are at least 1, and are
-  exactly how much later the second game would have to kick off for that rest, walk, field or
-  result. Putting a real finish in place of the right game's latest one is only tested.
-- In a schedule that's accepted, no outcome has a team play itself or enter one pool twice, and the
-  winner of a game is never its loser. That goes for the outcomes that the results rule out too.
-- In a schedule that's accepted, a game with a side on a pool's line is among that pool's games,
-  unless it's marked `not pool` for it. The side has to be written as the pool has it: a game that
-  says `Lions` is missed by a pool that says `winner of S1`, even if Lions won S1. Making the
-  standings wait for the pool's games is only tested.
-- In a schedule that's accepted, every team is named as a side of some game, and some game finishes
-  after `now`, if that's given.
+  team or coach. A listed coach who's due at both games counts as hit, even if it's with one team.
+- Every possible clash has an example. An example's results can all happen in one outcome, and then
+  the clash hits the team or coach that it names, whatever else happens.
 - The teams that can reach a game are exactly those that some outcome puts in it. A side that's
-  taken as known has that team in every outcome.
-- An example's results, as shortened, can all happen in one outcome, and then the clash happens to
-  the team or coach that's named, whatever else does. So no example contradicts a result that was
-  entered. Every possible clash has such results. This rests on the check below.
-- Shortening an example adds no result, and keeps the last one that it lists for each team. That
-  they're listed in the order of the rounds, and that the others are dropped, is only tested.
+  taken as known has its team in every outcome.
+- In a schedule that's accepted, no team can play itself, enter a pool twice, or both win and lose a
+  game. Every team is named in some game, and if there's a `now`, some game finishes after it. A
+  game with a side on a pool's line is one of that pool's games, unless it's marked `not pool`.
 
-**Checked on every run:** before they're shortened, the results for each rest or coach clash have to
-be consistent with what's left of the bracket, and bring one team to both games, or two different
-teams of the coach. If they don't, the program stops with a panic. So no clash is ever invented, and
-the proofs above rely on that, but it's only tested that the panic never comes.
+**One thing is checked on every run.** The results behind each example have to fit the bracket and
+lead to the clash, or the program stops with a panic. The proofs rely on that check.
 
-**Only tested**
-- Reading the schedule's bracket, pool marks, times, walks, coaches and results. That includes
-  matching names, working out which games each game waits for, deciding which results to accept, and
-  refusing other mistakes.
-- That an example's results are all still open and come from a shortest way to the games, that an
-  earlier result only stays where it's needed, and that clashes, examples and their results are
-  listed once each and in order.
-- The wording of the report and of `--reach`, with its known sides and counts, and the exit code.
-- To test all of the above, the command is compared with playing out every outcome of small random
-  schedules. They have pools, crossovers, wild cards, pools fed by results and a second day, and the
-  printed results are read back and tried. They're also tried with random results, real finishes
-  and times. Each mark is left out in turn, which has to be refused.
-- That a schedule without the lines for a tournament under way keeps its report, apart from the
-  shorter examples. That's tested by examples.
-- That a kickoff from 01:00 to 06:59 needs am or pm and that 12:00am to 12:59am are refused, for
-  every minute of the day. That quotes match quotes and dashes match dashes, for every character.
-  That no list may name one thing twice, and what's said of a team with no game or a `now` that's
-  too late, on random schedules. Other mistakes are tested by examples.
-- That it finishes, and how fast. 3,500 games in pools and finals, a knockout of 1,024 teams, or 64
-  seeded teams that play off for every place take about three seconds or less, with results or
-  without. So does that playoff if one coach has all its teams but one.
+**These are only tested.**
+- The schedule is read correctly, and its other mistakes are refused. That includes matching names,
+  reading times, deciding which results to accept, giving each real finish to its game, and working
+  out which games each game or standing waits for.
+- Examples are as short as this page says, and give only results that are still open.
+- The report and `--reach` have the right wording, order and counts, and the exit code is right.
+- The check above never fails, and the program finishes in good time.
+
+The tests compare the command with playing out every outcome of small random schedules, both before
+and during the tournament. They also try every minute of the day, every quote and dash, and some
+large schedules. To run the proofs and the tests, use `stet prove` and `stet test --scripts`.
 
 ## What it can't notice
 - `07:30` is the morning, and `00:15` is the start of its `day`. A game after midnight needs a new
   `day` above it.
 - A wrong date in `day` can't be noticed, and nor can a wrong `now` that's before the last finish.
-- Nor can a game that's left out, if its teams have others.
+- A game that's left out can't be noticed, if its teams have others.
+- A pool only knows its sides as its line writes them. If it says `winner of S1`, it misses a game
+  that says `Lions`, even if Lions won S1.
 
 ## What's still slow
-Nothing is printed until the whole report is ready.
-- 128 or more teams whose pools feed one overall ranking. With a knockout and two teams to each
-  coach, 128 take about 10 seconds, and 256 about two minutes.
-- One coach with all but two or a few of 64 or more teams. That can take 10 seconds in a playoff for
-  every place, and minutes on a ladder. With 32 teams it takes about a second or less.
-- Three or more coaches who each have half or more of one division. That can take minutes with 32
-  teams.
+Most schedules are quick. It takes about three seconds or less to check 3,500 games in pools and
+finals, a knockout of 1,024 teams, or 64 seeded teams that play off for every place, with results or
+without. So does that playoff if one coach has all its teams but one.
+
+These three kinds are slow, and nothing is printed until the whole report is ready.
+- A division is slow if it has 128 or more teams whose pools feed one overall ranking. With a
+  knockout and two teams to each coach, 128 take about 10 seconds, and 256 about two minutes.
+- One coach with all but two or a few of 64 or more teams can take 10 seconds in a playoff for every
+  place, and minutes on a ladder. With 32 teams it takes about a second or less.
+- Three or more coaches who each have half or more of one division can take minutes with 32 teams.

@@ -9,9 +9,24 @@ import ./command/helpers {
 import ./cup_model { random_cup }
 import ./tournament_model
 
+const readme: [u8] = embed "../README.md"
+const first_cup: [u8] = embed "../examples/first-cup.txt"
+const first_cup_report: [u8] = embed "../examples/first-cup.out"
 const spring_cup_report: [u8] = embed "../examples/spring-cup.out"
 const midday_lines: [u8] = embed "../examples/spring-cup-midday.txt"
 const midday_report: [u8] = embed "../examples/spring-cup-midday.out"
+
+test "the first example gets its report" with scenarios {
+  expect_report(first_cup.utf8_lossy(), first_cup_report.utf8_lossy())
+}
+
+test "README.md shows the first example and its report whole, and the midday report" {
+  lines = each(first_cup, first_cup_report, midday_report)
+    .utf8_lossy()
+    .lines()
+    .map(line => if line.is_empty() { "" } else { "    {line}" })
+  expect readme.contains("\n\n{lines.join("\n")}\n\n")
+}
 
 test "the example's clashes are reported, with exit code 1" with scenarios {
   expect run("cup") == CommandResult { exit_code: 1, stdout: spring_cup_report.utf8_lossy() }
