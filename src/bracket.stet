@@ -143,7 +143,6 @@ pub fn Bracket.are_apart(self, one: Slot, other: Slot) -> Bool {
       not @stages[place.stage].teams.has(team)
     }
     (:place(a), :place(b)) if a.stage == b.stage => {
-      proof distinct_entrants_stay_apart(self, a, b)
       a.rank != b.rank and @stages[a.stage].has_distinct_entrants
     }
     (:place(a), :place(b)) => {

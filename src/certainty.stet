@@ -163,6 +163,7 @@ fn Links.games_must_join(self, bracket: Bracket, path: Trace) -> Bool {
   // first game could be played by dropped teams, which often takes just one for each side.
   var clashing = BitSet.of(@partners.keys())
   for team, linked in @partners {
+    // A team that's been tried and kept would bring the clash, if it played the first game.
     invariant every kept: Team {
       if clashing.has(kept) {
         _rest.has(kept) or always_meets_partner(bracket.stages, self, path, kept)

@@ -221,15 +221,6 @@ proof fn notes_stay_right(bracket: Bracket, added: Stage) {
   }
 }
 
-// Two places of a stage go to two of its entrants.
-proof fn distinct_entrants_stay_apart(bracket: Bracket, a: Place, b: Place) {
-  claim if a.stage == b.stage < bracket.stages.size
-      and a.rank != b.rank
-      and bracket.stages[a.stage].has_distinct_entrants {
-    are_never_same(bracket.stages, :place(a), :place(b))
-  }
-}
-
 // A place goes to one of its stage's entrants.
 proof fn ruled_out_stays_apart(bracket: Bracket, early: Place, late: Place) {
   claim if late.stage < bracket.stages.size and bracket.stages[late.stage].ruled_out.has(early) {

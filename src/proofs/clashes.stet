@@ -180,6 +180,8 @@ proof fn team_cases_are_right(
     == is_unavoidable(plan, :rest, early, late)
 
   players_are_listed(plan, early)
+
+  // A team that plays both games is listed for each, and so it's a candidate.
   players_are_listed(plan, late)
   prove every candidate in candidates {
     every team: Team {
